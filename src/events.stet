@@ -1,0 +1,55 @@
+// What terminals and the processor report, and how it's written as a line of JSON.
+import format
+import json { Json }
+import ./money { Amount }
+
+// Ids are printed as they are, so one that could disturb a terminal is refused.
+pub type Id = Text where is_id(it), "can't be blank or hold control characters"
+
+fn is_id(text: Str) -> Bool {
+  not text.is_blank() and not text.chars.any(char => char.is_unsafe_to_print())
+}
+
+pub type Method = credit | debit | pix | voucher | cash
+
+// A terminal starts to collect `amount` toward `bill`, which is the whole of what's owed.
+pub data Start {
+  merchant: Id,
+  terminal: Id,
+  order: Id? = none,
+  method: Method,
+  amount: Amount,
+  bill: Amount,
+}
+
+// `charge` is the processor's own id for the money that it took.
+pub data Approval { charge: Id, amount: Amount }
+
+// The processor gave back some or all of one charge.
+pub data Refund { charge: Id, refund: Id, amount: Amount }
+
+pub type Promise = approved | declined | reversed
+pub data Receipt { says: Promise, amount: Amount }
+
+pub type Detail =
+  | attempt(Start)
+  | timeout  // The terminal stopped waiting for the processor.
+  | approval(Approval)
+  | decline
+  | reversal  // The processor undid the attempt, whether or not it had approved it.
+  | refund(Refund)
+  | receipt(Receipt)
+
+pub Detail is Json { tag = :member("type") }
+
+pub data Event { at: Moment, attempt: Id, detail: Detail }
+
+data Line { at: Moment, attempt: Id, detail: format.Flat<Detail> }
+Line is Json
+
+// Unknown fields are refused. Otherwise a misspelled "order" would change the grouping, and a
+// reversal with an "amount" would be taken for a reversal of everything.
+pub fn parse(line: [u8]) -> Event {
+  Line { at, attempt, detail } = json.decode_strict<Line>(line)
+  Event { at, attempt, detail: detail.value }
+}

@@ -1,0 +1,59 @@
+// paid-twice [FILE...]
+//
+// This is the only module that touches files and streams.
+import cli
+import io
+import system
+import ./events { Event }
+
+const exit_bad_events: u8 = 1
+const exit_unreadable: u8 = 2
+
+// Tells whether each checkout left its customer charged once, twice or never.
+data Options {
+  files: List<cli.FileOrDash>,  // events as JSON lines (default: standard input)
+}
+
+Options is cli.Cli { files as "FILE" }
+
+// Reports each line that isn't an event, and returns how many there were.
+fn read_events(take reader: io.Reader, name: Str, edit found: List<Event>) -> Int {
+  var line_number = 0, bad_lines = 0
+  reader.each_line(line => {
+    line_number += 1
+    if line.trim().is_empty() { return }
+    found.push(events.parse(line)) catch e {
+      io.print_error("paid-twice: {name}:{line_number}: {e}")
+      bad_lines += 1
+    }
+  })
+
+  bad_lines
+}
+
+fn read_all(files: [cli.FileOrDash], edit found: List<Event>) -> Int {
+  if files.is_empty() { return read_events(io.stdin(), "-", edit found) }
+  var bad_lines = 0
+  for file in files {
+    bad_lines += read_events(io.reader_or_stdin(file.path()), file.text(), edit found)
+  }
+
+  bad_lines
+}
+
+fn main() -> u8 {
+  options = cli.read<Options>("paid-twice") catch e { return cli.report(e) }
+  var found = List<Event>()
+  bad_lines = read_all(options.files, edit found) catch e {
+    return io.report(exit_unreadable, "paid-twice: {e}")
+  }
+
+  // A skipped line could be the reversal that makes a refund wrong, so there's no partial report.
+  if bad_lines > 0 {
+    problem = "no report, because of {bad_lines.with_noun("bad line", "bad lines")}"
+    return io.report(exit_bad_events, "paid-twice: {system.unquoted_line(problem)}")
+  }
+
+  Console.print(found.size.with_noun("event", "events"))
+  0
+}
