@@ -53,3 +53,14 @@ pub fn parse(line: [u8]) -> Event {
   Line { at, attempt, detail } = json.decode_strict<Line>(line)
   Event { at, attempt, detail: detail.value }
 }
+
+// The money that an event names, if any.
+pub fn Detail.amount(self) -> Amount? {
+  match self {
+    :attempt(start) => start.amount
+    :approval(approval) => approval.amount
+    :refund(refund) => refund.amount
+    :receipt(receipt) => receipt.amount
+    :timeout | :decline | :reversal => none
+  }
+}

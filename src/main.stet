@@ -4,7 +4,8 @@
 import cli
 import io
 import system
-import ./events { Event }
+import ./events
+import ./journal { Journal }
 
 const exit_bad_events: u8 = 1
 const exit_unreadable: u8 = 2
@@ -17,12 +18,12 @@ data Options {
 Options is cli.Cli { files as "FILE" }
 
 // Reports each line that isn't an event, and returns how many there were.
-fn read_events(take reader: io.Reader, name: Str, edit found: List<Event>) -> Int {
+fn read_events(take reader: io.Reader, name: Str, edit known: Journal) -> Int {
   var line_number = 0, bad_lines = 0
   reader.each_line(line => {
     line_number += 1
     if line.trim().is_empty() { return }
-    found.push(events.parse(line)) catch e {
+    known.record(events.parse(line)) catch e {
       io.print_error("paid-twice: {name}:{line_number}: {e}")
       bad_lines += 1
     }
@@ -31,11 +32,11 @@ fn read_events(take reader: io.Reader, name: Str, edit found: List<Event>) -> In
   bad_lines
 }
 
-fn read_all(files: [cli.FileOrDash], edit found: List<Event>) -> Int {
-  if files.is_empty() { return read_events(io.stdin(), "-", edit found) }
+fn read_all(files: [cli.FileOrDash], edit known: Journal) -> Int {
+  if files.is_empty() { return read_events(io.stdin(), "-", edit known) }
   var bad_lines = 0
   for file in files {
-    bad_lines += read_events(io.reader_or_stdin(file.path()), file.text(), edit found)
+    bad_lines += read_events(io.reader_or_stdin(file.path()), file.text(), edit known)
   }
 
   bad_lines
@@ -43,8 +44,8 @@ fn read_all(files: [cli.FileOrDash], edit found: List<Event>) -> Int {
 
 fn main() -> u8 {
   options = cli.read<Options>("paid-twice") catch e { return cli.report(e) }
-  var found = List<Event>()
-  bad_lines = read_all(options.files, edit found) catch e {
+  var known = Journal.new()
+  bad_lines = read_all(options.files, edit known) catch e {
     return io.report(exit_unreadable, "paid-twice: {e}")
   }
 
@@ -54,6 +55,6 @@ fn main() -> u8 {
     return io.report(exit_bad_events, "paid-twice: {system.unquoted_line(problem)}")
   }
 
-  Console.print(found.size.with_noun("event", "events"))
+  Console.print("{known.timeline().size} distinct, {known.repeat_count()} repeated")
   0
 }
