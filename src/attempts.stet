@@ -1,0 +1,32 @@
+// Everything that's known about one try at taking a payment.
+import ./events { Detail, Event, Id, Start }
+
+// `events` are in order of time. The processor's notices can arrive before the terminal's own
+// record of the attempt, so there may be no start among them.
+pub data Attempt { id: Id, events: List<Event> }
+
+pub fn of_timeline(timeline: [Event]) -> List<Attempt> {
+  timeline.group_by(event => event.attempt).map((id, events) => Attempt { id, events })
+}
+
+// The terminal's record of the attempt. If it sent several that differ, this is the earliest.
+pub fn Attempt.start(self) -> read Start? {
+  for event in @events {
+    if event.detail is :attempt(start) { return start }
+  }
+
+  none
+}
+
+pub fn Attempt.has(self, detail: Detail) -> Bool { @events.any(event => event.detail == detail) }
+
+pub fn Attempt.is_approved(self) -> Bool { @events.any(event => event.detail is :approval(_)) }
+
+// Whether the terminal gave up or printed a refusal, which is what makes a customer try again.
+pub fn Attempt.looked_failed(self) -> Bool {
+  @events.any(event => match event.detail {
+    :timeout => true
+    :receipt(receipt) => receipt.says == :declined
+    else => false
+  })
+}

@@ -1,0 +1,81 @@
+import ./samples { approval, decline, journal_of, receipt, reversal, start, timeout }
+
+// Writes the groups as "a b | c", with a ~ before each one that was joined by timing.
+fn grouped(reported: [Event]) -> Text {
+  group(journal_of(reported).timeline(), 5m)
+    .map(found => {
+      mark = if found.is_by_timing { "~" } else { "" }
+      mark + found.attempts.map(attempt => attempt.id).join(" ")
+    })
+    .join(" | ")
+}
+
+test "an order holds attempts together across terminals and days, but not across merchants" {
+  first = start(0, "a", order: "7")
+  expect grouped([first, start(200_000, "b", order: "7", terminal: "T2")]) == "a b"
+  expect grouped([first, timeout(30, "a"), start(40, "b", order: "7", merchant: "bar")]) == "a | b"
+  expect grouped([first, timeout(30, "a"), start(40, "b", order: "8")]) == "a | b"
+}
+
+test "an attempt after one that looked failed is a retry" {
+  failure = each(timeout(30, "a"), decline(3, "a"), reversal(9, "a"), receipt(4, "a", :declined))
+  expect grouped([start(0, "a"), failure, start(40, "b")]) == "~a b"
+}
+
+test "a retry stays a retry when the attempt before it turns out to be approved" {
+  approved = approval(each(2, 35, 9000), "a")
+  expect grouped([start(0, "a"), timeout(each(30, 45), "a"), approved, start(40, "b")]) == "~a b"
+}
+
+test "the next customer who pays the same price is another checkout" {
+  expect grouped([start(0, "a"), approval(each(2, 9000), "a"), start(40, "b")]) == "a | b"
+  expect grouped([start(0, "a"), start(40, "b")]) == "a | b"
+  expect grouped([start(0, "a"), approval(2, "a"), start(40, "b"), reversal(9000, "a")]) == "a | b"
+}
+
+test "a receipt counts from the moment that it's printed" {
+  retried: List<Event> = [start(0, "z"), timeout(30, "z"), start(40, "b")]
+  expect grouped(retried + [receipt(40, "z", :approved)]) == "z | b"
+  expect grouped(retried + [receipt(41, "z", :approved)]) == "~z b"
+}
+
+test "a payment that's canceled at the terminal leaves the bill open, but a part refund doesn't" {
+  paid: List<Event> = [start(0, "a"), approval(2, "a"), receipt(3, "a", :approved), start(40, "b")]
+  expect grouped(paid + [receipt(20, "a", :reversed)]) == "~a b"
+  expect grouped(paid + [receipt(20, "a", :reversed, 20)]) == "a | b"
+}
+
+test "a retry has the same merchant, terminal and bill, and starts within the window" {
+  failed: List<Event> = [start(0, "a"), timeout(30, "a")]
+  expect grouped(failed + [start(300, "b"), decline(301, "b"), start(600, "c")]) == "~a b c"
+  other = each(
+    start(301, "b"),
+    start(40, "b", terminal: "T2"),
+    start(40, "b", merchant: "bar"),
+    start(40, "b", bill: 101),
+  )
+
+  expect grouped(failed + [other]) == "a | b"
+}
+
+test "a retry is found past another customer, and when only one attempt names the order" {
+  expect grouped([start(0, "a"), timeout(30, "a"), start(40, "x", 7, 7), start(80, "b")])
+    == "~a b | x"
+  expect grouped([start(0, "a", order: "7"), timeout(30, "a"), start(40, "b")]) == "~a b"
+  expect grouped([
+    start(0, "a"),
+    timeout(30, "a"),
+    start(40, "b", order: "7"),
+    start(999, "c", order: "7"),
+  ]) == "~a b c"
+}
+
+test "parts join until the bill looks paid" {
+  expect grouped([start(0, "a", 60), start(9, "b", 40), start(20, "c", 40)]) == "~a b | c"
+  expect grouped([start(0, "a", 60), start(9, "b", 50), start(20, "c", 50)]) == "a | ~b c"
+  expect grouped([start(0, "a"), approval(1, "a", 30), start(9, "b", 70)]) == "~a b"
+}
+
+test "an attempt with no record, or with two, is still in one group" {
+  expect grouped([approval(0, "x"), start(5, "a"), start(6, "a", order: "7")]) == "a | x"
+}
