@@ -20,7 +20,10 @@ pub fn Attempt.start(self) -> read Start? {
 
 pub fn Attempt.has(self, detail: Detail) -> Bool { @events.any(event => event.detail == detail) }
 
-pub fn Attempt.is_approved(self) -> Bool { @events.any(event => event.detail is :approval(_)) }
+// Only the processor can say what became of an attempt. A receipt, a retry or a long wait can't.
+pub fn Attempt.is_answered(self) -> Bool {
+  @events.any(event => event.detail is :approval(_) | :decline | :reversal)
+}
 
 // Whether the terminal gave up or printed a refusal, which is what makes a customer try again.
 pub fn Attempt.looked_failed(self) -> Bool {

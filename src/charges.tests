@@ -1,0 +1,58 @@
+import ./events { Event }
+import ./samples { approval, decline, journal_of, refund, reversal, start, timeout }
+
+fn ledger_for(reported: [Event]) -> Ledger {
+  ledger_of(attempts.of_timeline(journal_of(reported).timeline()), Set())
+}
+
+// What each charge still holds, and then the reason for each one that's in doubt.
+fn held(reported: [Event]) -> Text {
+  ledger = ledger_for(reported)
+  kept = ledger.charges.map((id, charge) => "{id}={charge.kept()}")
+  (kept + ledger.questions.map(question => "{question.id}:{question.reason}")).join(" ")
+}
+
+test "a charge counts once, even when a retry is answered with it" {
+  expect held([approval(0, "a"), approval(9, "a")]) == "ca=100"
+  expect held([approval(0, "a"), approval(9, "a", charge: "c2")]) == "ca=100 c2=100"
+  retried: List<Event> = [timeout(0, "a"), approval(1, "a"), approval(9, "b", charge: "ca")]
+  expect ledger_for(retried).charges.values()
+    == [Charge { id: "ca", attempt: "a", looked_failed: false, amount: 100, returned: 0 }]
+  expect held(retried + [refund(20, "a", 30), refund(21, "b", 30, charge: "ca")]) == "ca=70"
+  expect held(retried + [reversal(20, each("a", "b"))]) == "ca=0"
+}
+
+test "refunds add up by their ids, and a reversal returns the rest" {
+  refunded: List<Event> = [approval(0, "a"), refund(5, "a", 30), refund(6, "a", 30)]
+  expect held(refunded) == "ca=70"
+  expect held(refunded + [refund(7, "a", 30, "r2")]) == "ca=40"
+  expect held(refunded + [refund(7, "a", 70, "r2")]) == "ca=0"
+  expect held(refunded + [reversal(7, "a")]) == "ca=0"
+}
+
+test "an approval that's dated after its reversal doesn't bring the charge back" {
+  expect held([reversal(0, "a"), approval(900, "a"), approval(901, "b")]) == "ca=0 cb=100"
+}
+
+test "a charge whose notices don't fit together is questioned and not counted" {
+  paid = approval(0, "a")
+  expect held([paid, approval(1, "a", 99)]) == "ca:approvals_differ"
+  expect held([paid, refund(1, "a", 5), refund(2, "a", 6)]) == "ca:refunds_differ"
+  expect held([paid, refund(1, "a", 101)]) == "ca:refunded_too_much"
+  expect held([refund(1, "a")]) == "ca:never_approved"
+  expect held([paid, decline(1, "a")]) == "ca:approved_and_declined"
+  expect held([paid, decline(1, "a"), each(reversal(2, "a"), refund(2, "a"))]) == "ca=0"
+}
+
+test "a charge that two checkouts name is counted in neither" {
+  reported = [
+    start(0, "a", order: "1"),
+    approval(1, "a"),
+    start(9, "b", order: "2"),
+    approval(10, "b", charge: "ca"),
+  ]
+
+  groups = grouping.group(journal_of(reported).timeline(), 5m)
+  expect ledger_of(groups[each(0, 1)].attempts, find_contested(groups))
+    == Ledger { questions: [Question { reason: :in_two_checkouts, id: "ca" }] }
+}

@@ -1,0 +1,35 @@
+// What keeps a checkout from being settled.
+import ./attempts { Attempt }
+import ./events { Id }
+
+// A missing answer can only add money, so what's already paid over the bill can still be refunded.
+// Any other question puts the money itself in doubt.
+pub table Reason        | blocks_refunds: Bool | subject: Str | problem: Str {
+  timed_out             | false                | "attempt"    | "timed out, and the processor hasn't answered"
+  unanswered            | false                | "attempt"    | "has no answer from the processor"
+  no_record             | true                 | "attempt"    | "hasn't been reported by a terminal"
+  records_differ        | true                 | "attempt"    | "has terminal records that differ"
+  approvals_differ      | true                 | "charge"     | "was approved for different amounts"
+  approved_and_declined | true                 | "charge"     | "was approved, but its attempt was also declined"
+  refunds_differ        | true                 | "charge"     | "has a refund that was reported with different amounts"
+  refunded_too_much     | true                 | "charge"     | "has refunds for more than was approved"
+  never_approved        | true                 | "charge"     | "has a refund, but no approval"
+  in_two_checkouts      | true                 | "charge"     | "is also named in another checkout"
+}
+
+// `id` is an attempt's or a charge's, as the reason's `subject` says.
+pub data Question { reason: Reason, id: Id }
+
+pub fn Question.text(self) -> Text { "{@reason.subject} {@id} {@reason.problem}" }
+
+pub fn about_attempt(attempt: Attempt) -> List<Question> {
+  var reasons = List<Reason>()
+  records = attempt.events.count(event => event.detail is :attempt(_))
+  if records == 0 { reasons.push(:no_record) }
+  if records > 1 { reasons.push(:records_differ) }
+  if not attempt.is_answered() {
+    reasons.push(if attempt.has(:timeout) { :timed_out } else { :unanswered })
+  }
+
+  reasons.map(reason => Question { reason, id: attempt.id })
+}

@@ -1,0 +1,20 @@
+import ./events { Event }
+import ./samples { approval, decline, receipt, reversal, start, timeout }
+
+fn asked(reported: [Event]) -> List<Text> {
+  about_attempt(Attempt { id: "a", events: reported }).map(question => question.text())
+}
+
+test "only the processor settles a timeout" {
+  timed_out: List<Event> = [start(0, "a"), timeout(30, "a")]
+  expect asked(timed_out + [receipt(31, "a", each(events.Promise.all))])
+    == ["attempt a timed out, and the processor hasn't answered"]
+  expect asked(timed_out + [each(approval(2, "a"), decline(99, "a"), reversal(99, "a"))]).is_empty()
+}
+
+test "an attempt needs an answer, and just one record" {
+  expect asked([start(0, "a")]) == ["attempt a has no answer from the processor"]
+  expect asked([decline(0, "a")]) == ["attempt a hasn't been reported by a terminal"]
+  expect asked([start(0, "a"), start(0, "a", 5), decline(1, "a")])
+    == ["attempt a has terminal records that differ"]
+}
