@@ -1,0 +1,61 @@
+// Puts together what was decided about each checkout.
+import ./attempts { Attempt }
+import ./charges { Charge }
+import ./events { Event, Id }
+import ./grouping { Group }
+import ./money { Amount, Centavos }
+import ./questions { Question }
+import ./verdicts { Verdict }
+
+pub type Checkout {
+  pub readonly group: Group,
+  pub readonly bill: Amount?,  // none until a terminal reports the attempt
+  pub readonly charges: List<Charge>,
+  pub readonly questions: List<Question>,
+  pub readonly verdict: Verdict,
+}
+  // Nobody is told that they paid once, or never, while an attempt could still charge them.
+  claim if @group.attempts.any(attempt => not attempt.is_answered()) {
+    @verdict is :unresolved | :twice | :overpaid
+  }
+  // Payments that add up to the bill, or to less, are never flagged.
+  claim if @verdict is :twice | :overpaid {
+    @bill is some(bill) and @charges.sum(charge => charge.kept()) > bill
+  }
+
+// A checkout goes by the id of its first attempt.
+pub fn Checkout.id(self) -> Str { @group.attempts[0].id }
+
+pub fn Checkout.kept(self) -> Centavos { @charges.sum(charge => charge.kept()) }
+
+// Attempts for one order can name different bills, as when Pix earns a discount. Taking the largest
+// errs toward not calling a payment a duplicate. A bill that nothing was paid toward gives way.
+fn bill_of(tried: [Attempt], charged: [Charge]) -> Amount? {
+  paying = Set.of(charged.filter(charge => charge.kept() > 0).map(charge => charge.attempt))
+  paid_bills =
+    tried.filter_map(attempt => if paying.has(attempt.id) { attempt.start()?.bill } else { none })
+  paid_bills.max() else tried.filter_map(attempt => attempt.start()?.bill).max()
+}
+
+fn review(take group: Group, contested: Set<Id>) -> Checkout {
+  ledger = charges.ledger_of(group.attempts, contested)
+  charged = ledger.charges.values()
+  asked = group.attempts.flat_map(questions.about_attempt) + ledger.questions
+  bill = bill_of(group.attempts, charged)
+  is_waiting = group.attempts.any(attempt => not attempt.is_answered())
+
+  var verdict = Verdict.unresolved
+  if bill is some(owed) and not asked.any(question => question.reason.blocks_refunds) {
+    verdict = verdicts.decide(owed, charged.map(charge => charge.kept()), is_waiting)
+  }
+
+  Checkout { group, bill, charges: charged, questions: asked, verdict }
+}
+
+pub fn review_all(timeline: [Event], window: Duration) -> List<Checkout> {
+  groups = grouping.group(timeline, window)
+  contested = charges.find_contested(groups)
+  var reviewed = List<Checkout>()
+  for group in take groups { reviewed.push(review(group, contested)) }
+  reviewed
+}

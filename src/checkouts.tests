@@ -1,0 +1,74 @@
+import ./samples { approval, decline, journal_of, refund, reversal, start, timeout }
+
+fn reviewed(reported: [Event]) -> List<Checkout> { review_all(journal_of(reported).timeline(), 5m) }
+
+fn verdicts_of(reported: [Event]) -> List<Verdict> {
+  reviewed(reported).map(checkout => checkout.verdict)
+}
+
+fn retried() -> List<Event> {
+  [start(0, "a"), timeout(30, "a"), start(40, "b"), approval(42, "b")]
+}
+
+test "a retry after a timeout is unresolved until the processor answers" {
+  expect verdicts_of(retried()) == [:unresolved]
+  expect verdicts_of(retried() + [start(9_000_000, "z"), decline(9_000_001, "z")])
+    == [:unresolved, :never_charged]
+  expect verdicts_of(retried() + [approval(900, "a")]) == [:twice]
+  expect verdicts_of(retried() + [each(decline(900, "a"), reversal(900, "a"))]) == [:once]
+  expect verdicts_of(retried() + [approval(900, "a", charge: "cb")]) == [:once]
+  expect verdicts_of(retried() + [approval(900, "a"), refund(999, "a")]) == [:once]
+  expect verdicts_of(retried() + [reversal(900, "a"), reversal(900, "b")]) == [:never_charged]
+}
+
+test "a split bill isn't a second payment, even if its parts are equal and one timed out" {
+  order: Id? = each(none, "7")
+  parts = [
+    start(0, "a", 50, order: order),
+    timeout(30, "a"),
+    start(40, "b", 50, order: order),
+    approval(42, "b", 50),
+    approval(900, "a", 50),
+  ]
+
+  expect verdicts_of(parts) == [:split]
+}
+
+test "an order that's paid in full twice needs no timeout to be caught" {
+  reported = [
+    start(0, "a", order: "7"),
+    approval(1, "a"),
+    start(9000, "b", order: "7"),
+    approval(9001, "b"),
+  ]
+  expect verdicts_of(reported) == [:twice]
+}
+
+test "notices that contradict each other leave the checkout unresolved" {
+  twice = retried() + [approval(900, "a")]
+  expect verdicts_of(twice + [each(approval(901, "a", 99), decline(901, "a"), start(1, "a", 5))])
+    == [:unresolved]
+}
+
+test "an approval that arrives before its attempt has no bill yet" {
+  [checkout] = reviewed([approval(0, "a")]) else panic("there's one checkout")
+  expect (checkout.id(), checkout.bill, checkout.kept(), checkout.verdict)
+    == ("a", none, 100, :unresolved)
+}
+
+test "the bill is the largest that anything was paid toward" {
+  discounted = [
+    start(0, "a", order: "7"),
+    decline(1, "a"),
+    start(9, "b", 95, 95, "7"),
+    approval(10, "b", 95),
+  ]
+  expect verdicts_of(discounted) == [:once]
+  remainder = [
+    start(0, "a", 60, order: "7"),
+    approval(1, "a", 60),
+    start(9, "b", 40, 40, "7"),
+    approval(10, "b", 40),
+  ]
+  expect verdicts_of(remainder) == [:split]
+}
