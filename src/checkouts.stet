@@ -5,6 +5,7 @@ import ./events { Event, Id }
 import ./grouping { Group }
 import ./money { Amount, Centavos }
 import ./questions { Question }
+import ./refunds { Proposal }
 import ./verdicts { Verdict }
 
 pub type Checkout {
@@ -13,6 +14,7 @@ pub type Checkout {
   pub readonly charges: List<Charge>,
   pub readonly questions: List<Question>,
   pub readonly verdict: Verdict,
+  pub readonly refunds: List<Proposal>,
 }
   // Nobody is told that they paid once, or never, while an attempt could still charge them.
   claim if @group.attempts.any(attempt => not attempt.is_answered()) {
@@ -21,6 +23,12 @@ pub type Checkout {
   // Payments that add up to the bill, or to less, are never flagged.
   claim if @verdict is :twice | :overpaid {
     @bill is some(bill) and @charges.sum(charge => charge.kept()) > bill
+  }
+  // The refunds leave exactly the bill paid, and no other checkout has any.
+  claim if @verdict is :twice | :overpaid {
+    @bill == @charges.sum(charge => charge.kept()) - @refunds.sum(refund => refund.amount)
+  } else {
+    @refunds.is_empty()
   }
 
 // A checkout goes by the id of its first attempt.
@@ -44,12 +52,13 @@ fn review(take group: Group, contested: Set<Id>) -> Checkout {
   bill = bill_of(group.attempts, charged)
   is_waiting = group.attempts.any(attempt => not attempt.is_answered())
 
-  var verdict = Verdict.unresolved
+  var verdict = Verdict.unresolved, proposals = List<Proposal>()
   if bill is some(owed) and not asked.any(question => question.reason.blocks_refunds) {
     verdict = verdicts.decide(owed, charged.map(charge => charge.kept()), is_waiting)
+    proposals = refunds.propose(charged, owed)
   }
 
-  Checkout { group, bill, charges: charged, questions: asked, verdict }
+  Checkout { group, bill, charges: charged, questions: asked, verdict, refunds: proposals }
 }
 
 pub fn review_all(timeline: [Event], window: Duration) -> List<Checkout> {

@@ -72,3 +72,10 @@ test "the bill is the largest that anything was paid toward" {
   ]
   expect verdicts_of(remainder) == [:split]
 }
+
+test "a sure second payment is refunded while a third is awaited, but not while one is in doubt" {
+  waiting = retried() + [approval(900, "a"), start(20, "c"), timeout(35, "c")]
+  proposed = reviewed(waiting)[0].refunds.map(proposal => "{proposal.charge.id} {proposal.amount}")
+  expect proposed == ["ca 100"]
+  expect reviewed(waiting + [refund(950, "c")])[0].refunds.is_empty()
+}

@@ -1,0 +1,67 @@
+// Proposes which charges to refund when a customer paid more than the bill.
+import ./charges { Charge }
+import ./money { Amount, Centavos }
+
+pub data Proposal { charge: Charge, amount: Amount } where amount <= charge.kept()
+
+// Spreads `excess` over charges that hold `kept`, favoring the first ones. It refunds whole charges
+// where it can, since those are the easiest to explain to a customer.
+fn share_out(kept: [Centavos], excess: Amount) -> List<Centavos> {
+  require excess <= kept.sum()
+  claim result.size == kept.size and result.sum() == excess
+  claim every at, share in result { share <= kept[at] }
+
+  var shares = List<Centavos>.filled(kept.size, 0)
+  if kept.find(excess) is some(at) {
+    shares[at] = excess
+    return shares
+  }
+
+  var left: Int = excess
+  for at, amount in kept {
+    invariant left >= 0 and shares.sum() + left == excess
+    invariant every i in at..kept.size { shares[i] == 0 }
+
+    if amount <= left {
+      shares[at] = amount
+      left -= amount
+    }
+  }
+
+  // What's left is less than any charge that was passed over, so this takes it from the first.
+  for at, amount in kept {
+    invariant left >= 0 and shares.sum() + left == excess
+    invariant left == 0 or shares[..at].sum() == kept[..at].sum()
+
+    part = min(left, amount - shares[at])
+    shares[at] += part
+    left -= part
+  }
+
+  shares
+}
+
+// Orders charges by how readily they're refunded. A charge for the whole bill goes before a part,
+// so that a split bill is left whole. Next comes one that looked failed, since the customer holds
+// no receipt for it, and then the latest.
+fn by_preference(charged: [Charge], bill: Amount) -> List<Charge> {
+  charged.reversed().sorted_by(charge => (charge.kept() < bill, not charge.looked_failed))
+}
+
+pub fn propose(charged: [Charge], bill: Amount) -> List<Proposal> {
+  claim result.sum(proposal => proposal.amount)
+    == max(charged.sum(charge => charge.kept()) - bill, 0)
+  claim every proposal in result { charged.has(proposal.charge) }
+
+  excess = Amount.of(charged.sum(charge => charge.kept()) - bill) else return []
+  preferred = by_preference(charged, bill)
+  shares = share_out(preferred.map(charge => charge.kept()), excess)
+  var proposals = List<Proposal>()
+  for at, share in shares {
+    if share > 0 {
+      proposals.push(Proposal { charge: preferred[at], amount: share })
+    }
+  }
+
+  proposals
+}

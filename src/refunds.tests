@@ -1,0 +1,42 @@
+// Takes charges toward a bill of 100, as in "60 40? 100", where ? marks one that looked failed.
+// Returns what's refunded from each, in the same order.
+fn refunded(written: Str) -> Text {
+  var charged = List<Charge>()
+  for word in written.words() {
+    amount = word.trim_suffix("?").to_int() else panic("that's a number")
+    id = "{charged.size}"
+    charged.push(Charge {
+      id,
+      attempt: id,
+      looked_failed: word.ends_with("?"),
+      amount,
+      returned: 0,
+    })
+  }
+
+  proposals = propose(charged, 100)
+  charged
+    .map(charge => "{proposals.sum(each => if each.charge == charge { each.amount } else { 0 })}")
+    .join(" ")
+}
+
+test refunded {
+  "60? 40"          => "0 0"
+  "60 30"           => "0 0"
+  "100? 100"        => "100 0"
+  "100 100"         => "0 100"
+  "100? 100? 100"   => "100 100 0"
+  "50? 50 50"       => "50 0 0"
+  "100 60? 40"      => "100 0 0"
+  "60? 40 100? 100" => "0 0 100 100"
+  "20? 80 30"       => "0 0 30"
+  "30? 20? 100"     => "30 20 0"
+  "60? 60"          => "20 0"
+  "110"             => "10"
+}
+
+test "what was already returned isn't refunded again" {
+  first = Charge { id: "1", attempt: "a", looked_failed: true, amount: 100, returned: 30 }
+  second = Charge { id: "2", attempt: "b", looked_failed: false, amount: 100, returned: 0 }
+  expect propose([first, second], 100) == [Proposal { charge: first, amount: 70 }]
+}
