@@ -7,8 +7,14 @@ import ./questions { Question, Reason }
 
 // A processor may answer a retry with the charge that it had already made. That's still one charge.
 // `attempt` is the first that it was approved for, and `looked_failed` says that they all did.
-pub data Charge { id: Id, attempt: Id, looked_failed: Bool, amount: Amount, returned: Centavos }
-  where returned <= amount
+pub data Charge {
+  id: Id,
+  attempt: Id,
+  looked_failed: Bool,
+  amount: Amount,
+  returned: Centavos,
+  is_reversed: Bool = false,
+} where returned <= amount
 
 pub fn Charge.kept(self) -> Centavos { @amount - @returned }
 
@@ -26,7 +32,7 @@ data Evidence {
   looked_failed: Bool = true,
 }
 
-fn charge_named_by(detail: Detail) -> Id? {
+pub fn charge_named_by(detail: Detail) -> Id? {
   match detail {
     :approval(approval) => approval.charge
     :refund(refund) => refund.charge
@@ -82,7 +88,14 @@ fn settle(id: Id, evidence: Evidence) -> Charge {
 
   // Once the money is back, it no longer matters which of the two answers was right.
   if evidence.is_declined and returned < amount { fail Reason.approved_and_declined }
-  Charge { id, attempt, looked_failed: evidence.looked_failed, amount, returned }
+  Charge {
+    id,
+    attempt,
+    looked_failed: evidence.looked_failed,
+    amount,
+    returned,
+    is_reversed: evidence.is_reversed,
+  }
 }
 
 pub fn ledger_of(tried: [Attempt], contested: Set<Id>) -> Ledger {

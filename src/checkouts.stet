@@ -5,6 +5,7 @@ import ./events { Event, Id }
 import ./grouping { Group }
 import ./money { Amount, Centavos }
 import ./questions { Question }
+import ./receipts { Finding }
 import ./refunds { Proposal }
 import ./verdicts { Verdict }
 
@@ -15,6 +16,7 @@ pub type Checkout {
   pub readonly questions: List<Question>,
   pub readonly verdict: Verdict,
   pub readonly refunds: List<Proposal>,
+  pub readonly receipts: List<Finding>,
 }
   // Nobody is told that they paid once, or never, while an attempt could still charge them.
   claim if @group.attempts.any(attempt => not attempt.is_answered()) {
@@ -58,7 +60,16 @@ fn review(take group: Group, contested: Set<Id>) -> Checkout {
     proposals = refunds.propose(charged, owed)
   }
 
-  Checkout { group, bill, charges: charged, questions: asked, verdict, refunds: proposals }
+  findings = group.attempts.flat_map(attempt => receipts.check_attempt(attempt, ledger.charges))
+  Checkout {
+    group,
+    bill,
+    charges: charged,
+    questions: asked,
+    verdict,
+    refunds: proposals,
+    receipts: findings,
+  }
 }
 
 pub fn review_all(timeline: [Event], window: Duration) -> List<Checkout> {

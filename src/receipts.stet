@@ -1,0 +1,91 @@
+// Compares what each printed receipt promised with what the processor did.
+import ./attempts { Attempt }
+import ./charges { Charge }
+import ./events { Id, Promise, Receipt }
+import ./money { Centavos }
+
+pub type Problem =
+  | unconfirmed  // The attempt has no answer yet, or its charge is in doubt.
+  | was_declined
+  | was_reversed
+  | other_amount(charged: Centavos)
+  | was_charged(kept: Centavos)
+  | not_returned(missing: Centavos)
+
+pub data Finding { attempt: Id, at: Moment, receipt: Receipt, problem: Problem }
+
+// What the processor did with an attempt. `amounts` has the amount of each of its charges.
+data Outcome { amounts: Set<Int>, charged: Centavos, returned: Centavos, is_reversed: Bool }
+  where returned <= charged
+
+fn outcome_of(attempt: Attempt, settled: Map<Id, Charge>) -> Outcome? {
+  if not attempt.is_answered() { return none }
+  var own = List<Charge>()
+  for id in Set.of(attempt.events.filter_map(event => charges.charge_named_by(event.detail))) {
+    own.push(try settled.get(id))
+  }
+
+  Outcome {
+    amounts: Set.of(own.map(charge => Int(charge.amount))),
+    charged: own.sum(charge => charge.amount),
+    returned: own.sum(charge => charge.returned),
+    is_reversed: attempt.has(:reversal) or own.any(charge => charge.is_reversed),
+  }
+}
+
+// `is_canceled` says that a later receipt told the customer of a reversal.
+fn check_approved(amount: Int, is_canceled: Bool, outcome: Outcome) -> Problem? {
+  // A receipt that still stands as proof of payment has a charge of that amount behind it.
+  claim if result is none and not is_canceled {
+    outcome.amounts.has(amount) and not outcome.is_reversed
+  }
+
+  if outcome.is_reversed and not is_canceled { return :was_reversed }
+  if outcome.charged == 0 {
+    return if outcome.is_reversed { none } else { :was_declined }
+  }
+
+  if outcome.amounts.has(amount) { none } else { :other_amount(outcome.charged) }
+}
+
+fn check_declined(outcome: Outcome) -> Problem? {
+  kept = outcome.charged - outcome.returned
+  if kept > 0 { :was_charged(kept) } else { none }
+}
+
+// `promised` adds up the attempt's receipts for reversals, as far as this one.
+fn check_reversed(promised: Int, outcome: Outcome) -> Problem? {
+  // With no charge there's nothing to give back.
+  if outcome.charged == 0 or outcome.returned >= promised { return none }
+  :not_returned(promised - outcome.returned)
+}
+
+// Returns the attempt's receipts that are wrong or can't be confirmed, in the order of printing.
+pub fn check_attempt(attempt: Attempt, settled: Map<Id, Charge>) -> List<Finding> {
+  known = outcome_of(attempt, settled)
+  last_cancellation = attempt.events.find_last_where(event => {
+    event.detail is :receipt(receipt) and receipt.says == :reversed
+  })
+
+  var findings = List<Finding>(), promised_back = 0
+  for index, event in attempt.events {
+    :receipt(receipt) = event.detail else continue
+    if receipt.says == :reversed { promised_back += receipt.amount }
+    is_canceled = last_cancellation is some(last) and index < last
+    found: Problem? = if known is some(outcome) {
+      match receipt.says {
+        :approved => check_approved(receipt.amount, is_canceled, outcome)
+        :declined => check_declined(outcome)
+        :reversed => check_reversed(promised_back, outcome)
+      }
+    } else {
+      :unconfirmed
+    }
+
+    if found is some(problem) {
+      findings.push(Finding { attempt: attempt.id, at: event.at, receipt, problem })
+    }
+  }
+
+  findings
+}

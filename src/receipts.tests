@@ -1,0 +1,53 @@
+import ./events { Event }
+import ./samples { approval, decline, journal_of, receipt, refund, reversal, timeout }
+
+// The problems with the receipts of the attempt that's reported first.
+fn problems(reported: [Event]) -> List<Problem> {
+  tried = attempts.of_timeline(journal_of(reported).timeline())
+  check_attempt(tried[0], charges.ledger_of(tried, Set()).charges).map(finding => finding.problem)
+}
+
+test "a receipt that says approved needs a charge of that amount" {
+  printed = receipt(5, "a", :approved)
+  expect problems([printed, approval(1, "a")]).is_empty()
+  expect problems([printed, approval(1, "a"), refund(900, "a")]).is_empty()
+  expect problems([printed, approval(1, "a", 110)]) == [:other_amount(110)]
+  expect problems([printed, decline(900, "a")]) == [:was_declined]
+  expect problems([printed, reversal(900, "a")]) == [:was_reversed]
+  expect problems([printed, approval(1, "a"), reversal(900, "a")]) == [:was_reversed]
+  expect problems([printed, approval(1, "a"), approval(7, "b", charge: "ca"), reversal(9, "b")])
+    == [:was_reversed]
+}
+
+test "a reversal is no surprise if a later receipt told of it" {
+  undone: List<Event> = [approval(1, "a"), receipt(5, "a", :approved), reversal(900, "a")]
+  expect problems(undone + [receipt(60, "a", :reversed)]).is_empty()
+  expect problems(undone + [receipt(2, "a", :reversed)]) == [:was_reversed]
+}
+
+test "a receipt that says declined is wrong while any money is kept" {
+  printed = receipt(31, "a", :declined)
+  expect problems([printed, each(decline(1, "a"), reversal(1, "a"))]).is_empty()
+  expect problems([printed, approval(900, "a")]) == [:was_charged(100)]
+  expect problems([printed, approval(900, "a"), refund(999, "a", 99)]) == [:was_charged(1)]
+  expect problems([printed, approval(900, "a"), refund(999, "a")]).is_empty()
+}
+
+test "receipts that say reversed need that much to have gone back" {
+  paid = approval(1, "a")
+  expect problems([paid, receipt(9, "a", :reversed)]) == [:not_returned(100)]
+  expect problems([paid, receipt(9, "a", :reversed), reversal(900, "a")]).is_empty()
+  expect problems([decline(1, "a"), receipt(9, "a", :reversed)]).is_empty()
+  expect problems([
+    paid,
+    receipt(8, "a", :reversed, 20),
+    receipt(9, "a", :reversed, 30),
+    refund(10, "a", 30),
+  ]) == [:not_returned(20)]
+}
+
+test "no receipt is believed until the processor's answer is clear" {
+  printed = receipt(31, "a", each(Promise.all))
+  expect problems([printed, timeout(30, "a")]) == [:unconfirmed]
+  expect problems([printed, approval(1, "a"), approval(2, "a", 99)]) == [:unconfirmed]
+}
