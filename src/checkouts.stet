@@ -3,6 +3,7 @@ import ./attempts { Attempt }
 import ./charges { Charge }
 import ./events { Event, Id }
 import ./grouping { Group }
+import ./journal
 import ./money { Amount, Centavos }
 import ./questions { Question }
 import ./receipts { Finding }
@@ -35,6 +36,15 @@ pub type Checkout {
 
 // A checkout goes by the id of its first attempt.
 pub fn Checkout.id(self) -> Str { @group.attempts[0].id }
+
+pub fn Checkout.merchant(self) -> Id? { @group.attempts[0].start()?.merchant }
+
+// The events of all its attempts, from first to last.
+pub fn Checkout.timeline(self) -> List<Event> {
+  var timeline = @group.attempts.flat_map(attempt => attempt.events)
+  timeline.sort_with(journal.is_earlier)
+  timeline
+}
 
 pub fn Checkout.kept(self) -> Centavos { @charges.sum(charge => charge.kept()) }
 

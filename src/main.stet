@@ -4,15 +4,19 @@
 import cli
 import io
 import system
+import ./checkouts
 import ./events
 import ./journal { Journal }
+import ./story
 
 const exit_bad_events: u8 = 1
 const exit_unreadable: u8 = 2
+const exit_output_lost: u8 = 3
 
 // Tells whether each checkout left its customer charged once, twice or never.
 data Options {
   files: List<cli.FileOrDash>,  // events as JSON lines (default: standard input)
+  window: Duration = 5m,        // the longest gap between attempts that are grouped by timing
 }
 
 Options is cli.Cli { files as "FILE" }
@@ -55,6 +59,12 @@ fn main() -> u8 {
     return io.report(exit_bad_events, "paid-twice: {system.unquoted_line(problem)}")
   }
 
-  Console.print("{known.timeline().size} distinct, {known.repeat_count()} repeated")
+  reviewed = checkouts.review_all(known.timeline(), options.window)
+  io.with_stdout(add => {
+    for checkout in reviewed { add(story.tell(checkout, known)) }
+  }) catch e {
+    return io.report(exit_output_lost, "paid-twice: the report is incomplete: {e}")
+  }
+
   0
 }

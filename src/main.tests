@@ -9,10 +9,9 @@ fn with_tool(scene: fn()) {
 
 test "files and standard input are read together, and blank lines are skipped" with scenarios {
   with_tool(() => {
-    expect run_command("", input: "\n{timeout}\r\n \n")
-      == CommandResult { stdout: "1 distinct, 0 repeated\n" }
-    expect run_command("timeout.jsonl -", input: timeout)
-      == CommandResult { stdout: "1 distinct, 1 repeated\n" }
+    expect run_command("", input: "\n{timeout}\r\n \n").stdout.contains("terminal timed out\n")
+    expect run_command("timeout.jsonl -", input: timeout).stdout
+      .contains("terminal timed out (reported 2 times)\n")
   })
 }
 

@@ -20,7 +20,7 @@ expect_text() {
 
 echo '{"type":"timeout","attempt":"a","at":"2027-01-05T12:00:30-03:00"}' > good
 expect_exit 0 "$PROGRAM" good
-expect_text out '1 distinct'
+expect_text out 'Checkout a: unresolved'
 
 echo 'oops' > bad
 expect_exit 1 "$PROGRAM" good bad

@@ -1,0 +1,76 @@
+// Tells one checkout's story in words.
+import zone
+import ./checkouts { Checkout }
+import ./events { Detail, Start }
+import ./journal { Journal }
+import ./money { reais }
+
+// Brazil has had no summer time since 2019.
+const brasilia = zone.Offset { seconds: -3 * 3600, name: "BRT" }
+
+pub fn local_time(at: Moment) -> Text { brasilia.format("%F %T", at) }
+
+// Names a checkout, as in "A1 (padaria, order 1042)".
+pub fn name(checkout: Checkout) -> Text {
+  merchant = checkout.merchant() else return checkout.id()
+  order = checkout.group.order else return "{checkout.id()} ({merchant})"
+  "{checkout.id()} ({merchant}, order {order})"
+}
+
+// Mentions the bill, the merchant and the order only where they aren't the checkout's.
+fn describe_start(start: Start, checkout: Checkout) -> Text {
+  var text = "{start.method} attempt for {reais(start.amount)} at terminal {start.terminal}"
+  if checkout.merchant() != start.merchant { text += " of {start.merchant}" }
+  if checkout.bill != start.bill { text += ", on a bill of {reais(start.bill)}" }
+  if start.order != checkout.group.order {
+    text += if start.order is some(order) { ", for order {order}" } else { ", with no order" }
+  }
+
+  text
+}
+
+fn describe(detail: Detail, checkout: Checkout) -> Text {
+  match detail {
+    :attempt(start) => describe_start(start, checkout)
+    :timeout => "terminal timed out"
+    :approval(approval) => "processor approved {reais(approval.amount)} as charge {approval.charge}"
+    :decline => "processor declined"
+    :reversal => "processor reversed the attempt"
+    :refund(refund) => "processor returned {reais(refund.amount)} of charge {refund.charge} as refund {refund.refund}"
+    :receipt(receipt) => "receipt printed: {receipt.says}, {reais(receipt.amount)}"
+  }
+}
+
+fn remarks(checkout: Checkout) -> List<Text> {
+  var said = checkout.questions.map(question => "Open: {question.text()}.")
+  if checkout.group.is_by_timing {
+    said.push("Grouped by terminal, bill and time, with no order to confirm it.")
+  }
+
+  // A customer who gave up after a timeout paid only once, but may have left with nothing.
+  if checkout.verdict is :once | :split | :short {
+    for charge in checkout.charges {
+      if charge.looked_failed and charge.kept() > 0 {
+        said.push(
+          "Charge {charge.id} looked failed at the terminal. Check that the sale went ahead."
+        )
+      }
+    }
+  }
+
+  said
+}
+
+pub fn tell(checkout: Checkout, known: Journal) -> Text {
+  bill = if checkout.bill is some(amount) { reais(amount) } else { "unknown" }
+  var text = "Checkout {name(checkout)}: {checkout.verdict.title}\n"
+  text += "  Bill {bill}. Known to be charged {reais(checkout.kept())}.\n"
+  for event in checkout.timeline() {
+    text += "  {local_time(event.at)}  {event.attempt}  {describe(event.detail, checkout)}"
+    repeats = known.repeats_of(event)
+    text += if repeats > 0 { " (reported {repeats + 1} times)\n" } else { "\n" }
+  }
+
+  for remark in remarks(checkout) { text += "  {remark}\n" }
+  text
+}

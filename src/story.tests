@@ -1,0 +1,59 @@
+import ./events { Event }
+import ./samples { approval, decline, journal_of, receipt, refund, reversal, start, timeout }
+
+fn told(reported: [Event]) -> List<Text> {
+  known = journal_of(reported)
+  checkouts.review_all(known.timeline(), 5m)
+    .flat_map(checkout => tell(checkout, known).lines().map(line => "{line}"))
+}
+
+test "a story has each event once, in the order that it happened" {
+  reported = [
+    refund(86_400, "a", 30),
+    approval(600, "a"),
+    approval(700, "a"),
+    start(0, "a", order: "7"),
+    timeout(30, "a"),
+    receipt(31, "a", :declined),
+    start(40, "b", 95, 95, "7"),
+    decline(41, "b"),
+    start(50, "c", 30, order: "7", terminal: "T2"),
+    reversal(55, "c"),
+  ]
+
+  expect told(reported) == [
+    "Checkout a (shop, order 7): charged less than the bill",
+    "  Bill R$ 1,00. Known to be charged R$ 0,70.",
+    "  2027-01-05 12:00:00  a  credit attempt for R$ 1,00 at terminal T1",
+    "  2027-01-05 12:00:30  a  terminal timed out",
+    "  2027-01-05 12:00:31  a  receipt printed: declined, R$ 1,00",
+    "  2027-01-05 12:00:40  b  credit attempt for R$ 0,95 at terminal T1, on a bill of R$ 0,95",
+    "  2027-01-05 12:00:41  b  processor declined",
+    "  2027-01-05 12:00:50  c  credit attempt for R$ 0,30 at terminal T2",
+    "  2027-01-05 12:00:55  c  processor reversed the attempt",
+    "  2027-01-05 12:10:00  a  processor approved R$ 1,00 as charge ca (reported 2 times)",
+    "  2027-01-06 12:00:00  a  processor returned R$ 0,30 of charge ca as refund r",
+    "  Charge ca looked failed at the terminal. Check that the sale went ahead.",
+  ]
+}
+
+test "a story shows how records differ, and what's still unknown" {
+  reported = [
+    start(0, "a"),
+    start(1, "a", order: "7", merchant: "bar"),
+    decline(2, "a"),
+    approval(3, "x"),
+  ]
+  expect told(reported) == [
+    "Checkout a (shop): unresolved",
+    "  Bill R$ 1,00. Known to be charged R$ 0,00.",
+    "  2027-01-05 12:00:00  a  credit attempt for R$ 1,00 at terminal T1",
+    "  2027-01-05 12:00:01  a  credit attempt for R$ 1,00 at terminal T1 of bar, for order 7",
+    "  2027-01-05 12:00:02  a  processor declined",
+    "  Open: attempt a has terminal records that differ.",
+    "Checkout x: unresolved",
+    "  Bill unknown. Known to be charged R$ 1,00.",
+    "  2027-01-05 12:00:03  x  processor approved R$ 1,00 as charge cx",
+    "  Open: attempt x hasn't been reported by a terminal.",
+  ]
+}
