@@ -54,8 +54,6 @@ pub fn Journal.record(edit self, event: Event) {
 // How many more times the event was reported after the first.
 pub fn Journal.repeats_of(self, event: Event) -> Int { @repeats.get(fact_of(event)) else 0 }
 
-pub fn Journal.repeat_count(self) -> Int { @repeats.values().sum() }
-
 // Orders events that have the same time as they'd usually happen.
 table stage(detail: Detail) -> Int {
   :attempt(_)  => 0

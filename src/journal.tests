@@ -5,7 +5,6 @@ test "a notice that's sent again is kept once, at its earliest time" {
   expect known.timeline() == [approval(5, "a"), timeout(30, "a")]
   expect known.repeats_of(approval(5, "a")) == 2
   expect known.repeats_of(timeout(30, "a")) == 0
-  expect known.repeat_count() == 2
 }
 
 test "approvals of different charges aren't repeats" {

@@ -7,7 +7,7 @@ import system
 import ./checkouts
 import ./events
 import ./journal { Journal }
-import ./story
+import ./report
 
 const exit_bad_events: u8 = 1
 const exit_unreadable: u8 = 2
@@ -60,9 +60,7 @@ fn main() -> u8 {
   }
 
   reviewed = checkouts.review_all(known.timeline(), options.window)
-  io.with_stdout(add => {
-    for checkout in reviewed { add(story.tell(checkout, known)) }
-  }) catch e {
+  io.with_stdout(add => report.write(reviewed, known, add)) catch e {
     return io.report(exit_output_lost, "paid-twice: the report is incomplete: {e}")
   }
 

@@ -3,8 +3,28 @@ import server/scenarios { CommandResult, run_command }
 
 const timeout = `{"type":"timeout","attempt":"a","at":"2027-01-05T12:00:30-03:00"}`
 
+const terminals: Str = embed "../sample/terminals.jsonl"
+const processor: Str = embed "../sample/processor.jsonl"
+const sample_report: Str = embed "../sample/report.txt"
+
 fn with_tool(scene: fn()) {
-  scenarios.run(main, autostart: false, files: [("timeout.jsonl", timeout)], scene)
+  files = [("timeout.jsonl", timeout), ("terminals", terminals), ("processor", processor)]
+  scenarios.run(main, autostart: false, files: files.map(x => (x.0, x.1.bytes)), scene)
+}
+
+test "the sample's report is the same whichever file comes first" with scenarios {
+  with_tool(() => {
+    expect run_command("terminals processor") == CommandResult { stdout: sample_report }
+    expect run_command("processor terminals") == CommandResult { stdout: sample_report }
+  })
+}
+
+test "--window sets how far apart a retry can be" with scenarios {
+  with_tool(() => {
+    expect run_command("--window 60s terminals processor").stdout.starts_with("4 checkouts")
+    expect run_command("--window 59s terminals processor").stdout.starts_with("6 checkouts")
+    expect run_command("--window -1s terminals").exit_code == 2
+  })
 }
 
 test "files and standard input are read together, and blank lines are skipped" with scenarios {

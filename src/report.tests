@@ -1,0 +1,46 @@
+import ./events { Event }
+import ./samples { approval, decline, journal_of, receipt, start, timeout }
+
+fn written(reported: [Event]) -> Text {
+  known = journal_of(reported)
+  var text = List<u8>()
+  write(checkouts.review_all(known.timeline(), 5m), known, piece => text.extend(piece))
+  text.into_text() else panic("a report is text")
+}
+
+test "a refund says when it rests on timing, and when it's only part of a charge" {
+  reported = [
+    start(0, "a", 60),
+    timeout(30, "a"),
+    start(40, "b", 60),
+    approval(41, "b", 60),
+    approval(900, "a", 60),
+  ]
+  expect written(reported).contains(
+    "  a (shop): refund R$ 0,20 of R$ 0,60 on charge ca, from attempt a. Grouped by timing: check that it's one customer.\n"
+  )
+}
+
+test "each kind of wrong receipt is explained" {
+  text = written([
+    approval(0, "a", 110),
+    receipt(1, "a", :approved),
+    receipt(2, "a", :reversed, 40),
+    decline(3, "b"),
+    receipt(4, "b", :approved),
+  ])
+
+  expected = """
+    REFUNDS TO REVIEW
+      None.
+
+    RECEIPTS THAT WERE WRONG
+      a: the receipt for attempt a says approved R$ 1,00, but the processor approved R$ 1,10.
+      a: the receipt for attempt a says reversed R$ 0,40, but R$ 0,40 hasn't been returned.
+      b: the receipt for attempt b says approved R$ 1,00, but the processor declined it.
+
+    """
+  expect text.contains(expected)
+}
+
+expect written([]) == "0 checkouts\nKnown to be charged R$ 0,00, with R$ 0,00 of it to refund.\n"
