@@ -50,6 +50,11 @@ pub fn Checkout.kept(self) -> Centavos { @charges.sum(charge => charge.kept()) }
 
 pub fn Checkout.to_refund(self) -> Centavos { @refunds.sum(refund => refund.amount) }
 
+// Whether any of its events names this id.
+pub fn Checkout.mentions(self, id: Str) -> Bool {
+  @group.attempts.any(attempt => attempt.events.any(event => event.mentions(id)))
+}
+
 // Attempts for one order can name different bills, as when Pix earns a discount. Taking the largest
 // errs toward not calling a payment a duplicate. A bill that nothing was paid toward gives way.
 fn bill_of(tried: [Attempt], charged: [Charge]) -> Amount? {

@@ -44,6 +44,16 @@ pub Detail is Json { tag = :member("type") }
 
 pub data Event { at: Moment, attempt: Id, detail: Detail }
 
+pub fn Event.mentions(self, id: Str) -> Bool {
+  if @attempt == id { return true }
+  match @detail {
+    :attempt(start) => start.merchant == id or start.terminal == id or start.order == id
+    :approval(approval) => approval.charge == id
+    :refund(refund) => refund.charge == id or refund.refund == id
+    :timeout | :decline | :reversal | :receipt(_) => false
+  }
+}
+
 data Line { at: Moment, attempt: Id, detail: format.Flat<Detail> }
 Line is Json
 

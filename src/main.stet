@@ -16,10 +16,11 @@ const exit_output_lost: u8 = 3
 // Tells whether each checkout left its customer charged once, twice or never.
 data Options {
   files: List<cli.FileOrDash>,  // events as JSON lines (default: standard input)
-  window: Duration = 5m,        // the longest gap between attempts that are grouped by timing
+  find: Text?,  // show only the checkouts that name this id, such as an order's or a charge's
+  window: Duration = 5m,  // the longest gap between attempts that are grouped by timing
 }
 
-Options is cli.Cli { files as "FILE" }
+Options is cli.Cli { files as "FILE", find as "--find ID" }
 
 // Reports each line that isn't an event, and returns how many there were.
 fn read_events(take reader: io.Reader, name: Str, edit known: Journal) -> Int {
@@ -59,7 +60,8 @@ fn main() -> u8 {
     return io.report(exit_bad_events, "paid-twice: {system.unquoted_line(problem)}")
   }
 
-  reviewed = checkouts.review_all(known.timeline(), options.window)
+  var reviewed = checkouts.review_all(known.timeline(), options.window)
+  if options.find is some(id) { reviewed.retain(checkout => checkout.mentions(id)) }
   io.with_stdout(add => report.write(reviewed, known, add)) catch e {
     return io.report(exit_output_lost, "paid-twice: the report is incomplete: {e}")
   }

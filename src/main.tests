@@ -54,3 +54,16 @@ test "a file that can't be read exits with 2" with scenarios {
       == CommandResult { exit_code: 2, stderr: "paid-twice: \"x\": no such file or folder\n" }
   })
 }
+
+test "--find shows the whole of each checkout that names the id" with scenarios {
+  with_tool(() => {
+    for id in ["1042", "A2", "N501"] {
+      found = run_command("--find {id} terminals processor").stdout
+      expect found.starts_with("1 checkout\n  1 charged twice\nKnown to be charged R$ 179,80")
+    }
+
+    expect run_command("--find padaria terminals processor").stdout.starts_with("2 checkouts")
+    expect run_command("--find T7 terminals processor").stdout.starts_with("1 checkout\n")
+    expect run_command("--find 104 terminals processor").stdout.starts_with("0 checkouts")
+  })
+}
