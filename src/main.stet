@@ -6,6 +6,7 @@ import io
 import system
 import ./checkouts
 import ./events
+import ./export
 import ./journal { Journal }
 import ./report
 
@@ -17,6 +18,7 @@ const exit_output_lost: u8 = 3
 data Options {
   files: List<cli.FileOrDash>,  // events as JSON lines (default: standard input)
   find: Text?,  // show only the checkouts that name this id, such as an order's or a charge's
+  json: Bool,  // print one JSON object for each checkout
   window: Duration = 5m,  // the longest gap between attempts that are grouped by timing
 }
 
@@ -62,7 +64,13 @@ fn main() -> u8 {
 
   var reviewed = checkouts.review_all(known.timeline(), options.window)
   if options.find is some(id) { reviewed.retain(checkout => checkout.mentions(id)) }
-  io.with_stdout(add => report.write(reviewed, known, add)) catch e {
+  io.with_stdout(add => {
+    if options.json {
+      for checkout in reviewed { add(export.line(checkout, known)) }
+    } else {
+      report.write(reviewed, known, add)
+    }
+  }) catch e {
     return io.report(exit_output_lost, "paid-twice: the report is incomplete: {e}")
   }
 

@@ -6,6 +6,7 @@ const timeout = `{"type":"timeout","attempt":"a","at":"2027-01-05T12:00:30-03:00
 const terminals: Str = embed "../sample/terminals.jsonl"
 const processor: Str = embed "../sample/processor.jsonl"
 const sample_report: Str = embed "../sample/report.txt"
+const sample_json: Str = embed "../sample/report.jsonl"
 
 fn with_tool(scene: fn()) {
   files = [("timeout.jsonl", timeout), ("terminals", terminals), ("processor", processor)]
@@ -65,5 +66,15 @@ test "--find shows the whole of each checkout that names the id" with scenarios 
     expect run_command("--find padaria terminals processor").stdout.starts_with("2 checkouts")
     expect run_command("--find T7 terminals processor").stdout.starts_with("1 checkout\n")
     expect run_command("--find 104 terminals processor").stdout.starts_with("0 checkouts")
+  })
+}
+
+test "--json prints a line for each checkout, with null for what isn't known" with scenarios {
+  with_tool(() => {
+    expect run_command("--json terminals processor") == CommandResult { stdout: sample_json }
+    expect run_command("--json", input: "") == CommandResult {}
+    expect run_command("--json timeout.jsonl").stdout.starts_with(
+      `{"checkout":"a","merchant":null,"order":null,"verdict":"unresolved","bill":null,`
+    )
   })
 }

@@ -1,0 +1,78 @@
+// The report for other programs: one JSON object for each checkout, with amounts in centavos.
+import format
+import json { Json }
+import ./charges { Charge }
+import ./checkouts { Checkout }
+import ./events { Detail, Promise }
+import ./journal { Journal }
+import ./questions { Question }
+import ./receipts { Finding }
+import ./verdicts { Verdict }
+
+data CheckoutRow {
+  checkout: Text,
+  merchant: Text?,
+  order: Text?,
+  verdict: Verdict,
+  bill: Int?,
+  charged: Int,
+  grouped_by_timing: Bool,
+  charges: List<Charge>,
+  refunds: List<RefundRow>,
+  receipts: List<ReceiptRow>,
+  questions: List<Question>,
+  events: List<EventRow>,
+}
+
+CheckoutRow is Json { writes_null = true }
+
+data RefundRow { charge: Text, attempt: Text, amount: Int }
+data ReceiptRow { attempt: Text, at: Moment, says: Promise, amount: Int, problem: Text }
+data EventRow { at: Moment, attempt: Text, detail: format.Flat<Detail>, repeats: Int }
+
+table problem_name(problem: receipts.Problem) -> Str {
+  :unconfirmed     => "unconfirmed"
+  :was_declined    => "was_declined"
+  :was_reversed    => "was_reversed"
+  :other_amount(_) => "other_amount"
+  :was_charged(_)  => "was_charged"
+  :not_returned(_) => "not_returned"
+}
+
+fn receipt_row(finding: Finding) -> ReceiptRow {
+  ReceiptRow {
+    attempt: finding.attempt,
+    at: finding.at,
+    says: finding.receipt.says,
+    amount: finding.receipt.amount,
+    problem: problem_name(finding.problem),
+  }
+}
+
+pub fn line(checkout: Checkout, known: Journal) -> Text {
+  row = CheckoutRow {
+    checkout: checkout.id(),
+    merchant: checkout.merchant(),
+    order: checkout.group.order,
+    verdict: checkout.verdict,
+    bill: checkout.bill,
+    charged: checkout.kept(),
+    grouped_by_timing: checkout.group.is_by_timing,
+    charges: checkout.charges,
+    refunds: checkout.refunds.map(proposal => RefundRow {
+      charge: proposal.charge.id,
+      attempt: proposal.charge.attempt,
+      amount: proposal.amount,
+    }),
+    receipts: checkout.receipts.map(receipt_row),
+    questions: checkout.questions,
+    events: checkout.timeline().map(event => EventRow {
+      at: event.at,
+      attempt: event.attempt,
+      detail: format.Flat(event.detail),
+      repeats: known.repeats_of(event),
+    }),
+  }
+
+  "{json.encode(row)}\n"
+}
