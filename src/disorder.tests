@@ -1,0 +1,115 @@
+// Tries the rules on events that make no particular sense. They draw on so few ids, amounts and
+// times that they often tie, repeat and contradict each other.
+import random
+import ./checkouts { Checkout }
+import ./events { Event, Id, Promise }
+import ./export
+import ./journal
+import ./samples { approval, decline, journal_of, receipt, refund, reversal, start, timeout }
+
+fn any_event(edit rng: random.Rng) -> Event {
+  second = [0, 0, 30, 60, 400][rng.below(5)]
+  attempt: Id = "a{rng.below(4)}"
+  amount = [50, 100, 100, 100][rng.below(4)]
+  charge: Id = if rng.below(6) == 0 { "shared" } else { "c{attempt}" }
+  match rng.below(12) {
+    0..=2 => {
+      order: Id? = if rng.below(2) == 0 { "order {rng.below(2)}" } else { none }
+      start(second, attempt, amount, 100, order)
+    }
+    3 => timeout(second, attempt)
+    4..=6 => approval(second, attempt, amount, charge)
+    7 => decline(second, attempt)
+    8 => reversal(second, attempt)
+    9 => refund(second, attempt, amount, "r{rng.below(2)}", charge)
+    else => receipt(second, attempt, Promise.all[rng.below(3)], amount)
+  }
+}
+
+// Half of the runs start from a real retry, so that not every checkout ends up in doubt.
+fn any_events(edit rng: random.Rng) -> List<Event> {
+  var reported = List<Event>()
+  if rng.below(2) == 0 {
+    reported = [start(0, "a0"), timeout(30, "a0"), start(60, "a1"), approval(60, "a1")]
+  }
+
+  for _ in 0..rng.below(12) { reported.push(any_event(edit rng)) }
+  reported
+}
+
+fn reviewed(reported: [Event]) -> List<Checkout> {
+  checkouts.review_all(journal_of(reported).timeline(), 5m)
+}
+
+// Everything that was decided, without the counts of repeats.
+fn decided(reported: [Event]) -> List<Text> {
+  reviewed(reported).map(checkout => export.line(checkout, journal.Journal.new()))
+}
+
+test "neither the order of arrival nor a repeat changes anything" (seed: u32) {
+  var rng = random.new(seed)
+  for _ in 0..10 {
+    reported = any_events(edit rng)
+    var delivered = copy reported
+    for event in reported {
+      for _ in 0..rng.below(3) {
+        delivered.push(Event { ..event, at: event.at + 1m * rng.below(9) })
+      }
+    }
+
+    rng.shuffle(edit delivered)
+    expect decided(delivered) == decided(reported)
+  }
+}
+
+test "a processor's notice changes no total, whatever time it's repeated with" (seed: u32) {
+  var rng = random.new(seed)
+  for _ in 0..10 {
+    reported = any_events(edit rng)
+    notices =
+      reported.filter(event => event.detail is :approval(_) | :decline | :reversal | :refund(_))
+    repeats = notices.map(event => Event { ..event, at: event.at - 1s * rng.below(500) })
+    expect totals(reported + repeats) == totals(reported)
+  }
+}
+
+fn totals(reported: [Event]) -> Set<Text> {
+  Set.of(
+    reviewed(reported)
+      .map(found => "{found.id()} {found.verdict} {found.kept()} {found.to_refund()}")
+  )
+}
+
+test "nothing is lost or counted twice, and only an answered attempt is settled" (seed: u32) {
+  var rng = random.new(seed)
+  for _ in 0..10 {
+    reported = any_events(edit rng)
+    found = reviewed(reported)
+    placed = found.flat_map(checkout => checkout.group.attempts.map(attempt => attempt.id))
+    expect placed.sorted() == Set.of(reported.map(event => event.attempt)).keys().sorted()
+    expect found.sum(checkout => checkout.timeline().size)
+      == Set.of(reported.map(journal.fact_of)).size
+
+    counted = found.flat_map(checkout => checkout.charges.map(charge => charge.id))
+    expect Set.of(counted).size == counted.size
+    questioned = found.flat_map(checkout => checkout.questions.map(question => question.id))
+    for event in reported {
+      if event.detail is :approval(approved) {
+        expect counted.has(approved.charge) != questioned.has(approved.charge)
+      }
+    }
+
+    for checkout in found {
+      refunded = checkout.refunds.map(proposal => proposal.charge.id)
+      expect Set.of(refunded).size == refunded.size
+      if checkout.verdict == :unresolved { expect not checkout.questions.is_empty() }
+      for attempt in checkout.group.attempts {
+        is_answered = reported.any(event => {
+          event.attempt == attempt.id and event.detail is :approval(_) | :decline | :reversal
+        })
+
+        expect is_answered or questioned.has(attempt.id)
+      }
+    }
+  }
+}

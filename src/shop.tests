@@ -1,0 +1,124 @@
+// Plays out a queue of customers at one terminal, keeping track of what really happens to their
+// money. Every bill is the same, which makes them as hard as possible to tell apart. The program
+// then has to recover the truth from the events alone.
+import random
+import ./checkouts
+import ./events { Event, Id }
+import ./samples { approval, decline, journal_of, receipt, reversal, start, timeout }
+import ./verdicts { Verdict }
+
+const bill = 100
+
+table Plan | parts: List<Int> {
+  whole    | [100]
+  halves   | [50, 50]
+  uneven   | [33, 33, 34]
+}
+
+// The ways that an attempt can look failed. All but a decline begin with a timeout.
+type Mishap = declined | declined_late | approved_late | approved_and_reversed | never_answered
+
+data Try { mishap: Mishap, part: u8, prints_receipt: Bool }
+
+data Customer { plan: Plan, tries: List<Try>, names_order: Bool, gives_up: Bool }
+  where tries.size <= 5
+
+data Truth {
+  attempts: List<Id> = [],
+  charges: List<Int> = [],
+  is_waiting: Bool = false,
+  wrong_receipts: Int = 0,
+}
+
+type Shop { now: Int = 0, reported: List<Event> = [] }
+
+fn Shop.begin(edit self, edit truth: Truth, amount: Int, order: Id?) -> Id {
+  @now += 60
+  id: Id = "A{@now}"
+  truth.attempts.push(id)
+  @reported.push(start(@now, id, amount, bill, order))
+  id
+}
+
+fn Shop.go_wrong(edit self, edit truth: Truth, id: Id, amount: Int, tried: Try) {
+  late = @now + 5000
+  @reported.push(
+    if tried.mishap == :declined { decline(@now + 2, id) } else { timeout(@now + 30, id) }
+  )
+  if tried.prints_receipt { @reported.push(receipt(@now + 31, id, :declined, amount)) }
+  match tried.mishap {
+    :declined => {}
+    :declined_late => @reported.push(decline(late, id))
+    :approved_late => {
+      @reported.push(approval(late, id, amount))
+      truth.charges.push(amount)
+      if tried.prints_receipt { truth.wrong_receipts += 1 }
+    }
+    :approved_and_reversed =>
+      @reported.extend([reversal(@now + 35, id), approval(late, id, amount)])
+    :never_answered => truth.is_waiting = true
+  }
+}
+
+fn Shop.serve(edit self, customer: Customer) -> Truth {
+  var truth = Truth {}
+  order: Id? = if customer.names_order { "order {@now}" } else { none }
+  parts = customer.plan.parts
+  for index, amount in parts {
+    for tried in customer.tries {
+      if Int(tried.part) % parts.size != index { continue }
+      id = @begin(edit truth, amount, order)
+      @go_wrong(edit truth, id, amount, tried)
+    }
+
+    // Nothing could tell a retry from a customer who came straight after one who gave up.
+    if customer.gives_up and index == parts.size - 1 and not truth.attempts.is_empty() {
+      @now += 300
+      break
+    }
+
+    id = @begin(edit truth, amount, order)
+    @reported.extend([approval(@now + 2, id, amount), receipt(@now + 3, id, :approved, amount)])
+    truth.charges.push(amount)
+  }
+
+  truth
+}
+
+fn verdict_for(truth: Truth) -> Verdict {
+  paid = truth.charges.sum()
+  if paid > bill {
+    return if truth.charges.any(charge => paid - charge >= bill) { :twice } else { :overpaid }
+  }
+
+  if truth.is_waiting { return :unresolved }
+  if paid == 0 { return :never_charged }
+  if paid < bill { return :short }
+  if truth.charges.size == 1 { :once } else { :split }
+}
+
+test "each customer's checkout is recovered from late and repeated events" (
+  customers: List<Customer>,
+  seed: u32,
+) {
+  var shop = Shop {}, truths = List<Truth>()
+  for customer in customers { truths.push(shop.serve(customer)) }
+
+  var rng = random.new(seed), delivered = copy shop.reported
+  for event in shop.reported {
+    if rng.below(2) == 0 { delivered.push(Event { ..event, at: event.at + 1h }) }
+  }
+
+  rng.shuffle(edit delivered)
+  found = checkouts.review_all(journal_of(delivered).timeline(), 5m)
+  expect found.map(checkout => checkout.group.attempts.map(attempt => attempt.id))
+    == truths.map(truth => truth.attempts)
+  for index, truth in truths {
+    checkout = found[index]
+    expect checkout.verdict == verdict_for(truth)
+    expect checkout.kept() == truth.charges.sum()
+    expect checkout.to_refund() == max(truth.charges.sum() - bill, 0)
+    expect checkout.receipts.count(finding => finding.problem != :unconfirmed)
+      == truth.wrong_receipts
+  }
+}
