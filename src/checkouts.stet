@@ -37,8 +37,6 @@ pub type Checkout {
 // A checkout goes by the id of its first attempt.
 pub fn Checkout.id(self) -> Str { @group.attempts[0].id }
 
-pub fn Checkout.merchant(self) -> Id? { @group.attempts[0].start()?.merchant }
-
 // The events of all its attempts, from first to last.
 pub fn Checkout.timeline(self) -> List<Event> {
   var timeline = @group.attempts.flat_map(attempt => attempt.events)

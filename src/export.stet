@@ -52,7 +52,7 @@ fn receipt_row(finding: Finding) -> ReceiptRow {
 pub fn line(checkout: Checkout, known: Journal) -> Text {
   row = CheckoutRow {
     checkout: checkout.id(),
-    merchant: checkout.merchant(),
+    merchant: checkout.group.merchant,
     order: checkout.group.order,
     verdict: checkout.verdict,
     bill: checkout.bill,

@@ -7,10 +7,15 @@ import ./events { Event, Id, Receipt, Start }
 import ./money { Amount }
 
 // `is_by_timing` says that some attempt was joined to the others without an order to confirm it.
-pub data Group { order: Id? = none, attempts: List<Attempt> = [], is_by_timing: Bool = false }
+pub data Group {
+  merchant: Id? = none,
+  order: Id? = none,
+  attempts: List<Attempt> = [],
+  is_by_timing: Bool = false,
+}
 
 // A group that may still grow. `looks_paid` is the sum of its attempts' `View.looks_paid`.
-data Draft { group: Group = Group {}, looks_paid: Int = 0 }
+data Draft { group: Group, looks_paid: Int = 0 }
 
 // How much an attempt seems to have paid so far, and its draft once it has started.
 data View { attempt: Attempt, looks_paid: Int, draft: Size? = none }
@@ -82,7 +87,7 @@ fn Grouper.draft_for(edit self, start: Start, at: Moment) -> Size {
     return last.draft
   }
 
-  @drafts.push(Draft {})
+  @drafts.push(Draft { group: Group { merchant: start.merchant } })
   @drafts.size - 1
 }
 

@@ -12,7 +12,7 @@ pub fn local_time(at: Moment) -> Text { brasilia.format("%F %T", at) }
 
 // Names a checkout, as in "A1 (padaria, order 1042)".
 pub fn name(checkout: Checkout) -> Text {
-  merchant = checkout.merchant() else return checkout.id()
+  merchant = checkout.group.merchant else return checkout.id()
   order = checkout.group.order else return "{checkout.id()} ({merchant})"
   "{checkout.id()} ({merchant}, order {order})"
 }
@@ -20,7 +20,7 @@ pub fn name(checkout: Checkout) -> Text {
 // Mentions the bill, the merchant and the order only where they aren't the checkout's.
 fn describe_start(start: Start, checkout: Checkout) -> Text {
   var text = "{start.method} attempt for {reais(start.amount)} at terminal {start.terminal}"
-  if checkout.merchant() != start.merchant { text += " of {start.merchant}" }
+  if checkout.group.merchant != start.merchant { text += " of {start.merchant}" }
   if checkout.bill != start.bill { text += ", on a bill of {reais(start.bill)}" }
   if start.order != checkout.group.order {
     text += if start.order is some(order) { ", for order {order}" } else { ", with no order" }
