@@ -20,9 +20,14 @@ pub type Checkout {
   pub readonly receipts: List<Finding>,
 }
   // Nobody is told that they paid once, or never, while an attempt could still charge them.
-  claim if @group.attempts.any(attempt => not attempt.is_answered()) {
-    @verdict is :unresolved | :twice | :overpaid
+  claim @verdict is :unresolved | :twice | :overpaid or every attempt in @group.attempts {
+    any event in attempt.events { event.detail is :approval(_) | :decline | :reversal }
   }
+  // What they're told agrees with the money.
+  claim if @verdict is :once | :split { @bill == @charges.sum(charge => charge.kept()) }
+  claim if @verdict is :never_charged { @charges.sum(charge => charge.kept()) == 0 }
+  // A checkout is only left unresolved with a reason, or with no bill to judge it by.
+  claim if @verdict is :unresolved { @bill is none or not @questions.is_empty() }
   // Payments that add up to the bill, or to less, are never flagged.
   claim if @verdict is :twice | :overpaid {
     @bill is some(bill) and @charges.sum(charge => charge.kept()) > bill
