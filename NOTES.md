@@ -4,8 +4,9 @@
 SPEC.md is a short brief. These are the answers that the program uses until the owner gives others.
 
 - **What does the input look like?** No format is given, so there's one of our own: a JSON object on each line.
-- **What ties attempts together when they name no order?** The terminal, the bill and the time. That can mistake the next customer for a retry, so a refund that rests on it says so.
-- **What if notices contradict each other?** The program doesn't choose between them. The checkout is unresolved, and no refund is proposed for it.
+- **What ties attempts together when they name no order?** The terminal, the bill and the time. That can mistake the next customer for a retry, so a refund that rests on it says so. It can also miss a retry that comes after the window, or whose timeout was never reported.
+- **What if notices contradict each other?** The program doesn't choose between them. The checkout is unresolved, and no refund is proposed for it, until the input is corrected or the missing notice arrives.
+- **Is a tip part of the bill?** Only if `bill` includes it. Otherwise it shows as paid over the bill.
 
 ## Rules that must always hold
 1. A notice that arrives again never changes a total.
@@ -15,3 +16,32 @@ SPEC.md is a short brief. These are the answers that the program uses until the 
 5. Refunds return exactly what was paid over the bill, to the centavo, and never more than a charge still holds.
 6. Every attempt is in exactly one checkout, and no charge is counted twice.
 7. A receipt that promised something that didn't happen is always listed.
+
+## Other rules
+Repeats and contradictions:
+- An event is a repeat if it differs from another only in its time. The earliest time is kept. So two receipts for one attempt with the same words and amount are one receipt.
+- Only a terminal's times affect grouping. A processor's times only order the story.
+- A charge that's approved for two attempts of one checkout counts once, and reversing either attempt undoes it.
+- A charge is in doubt, and left out of every total, if it's approved for different amounts, named in two checkouts, refunded with no approval or for more than was approved, has a refund with two amounts, or still holds money although its attempt was declined.
+- An attempt that no terminal has reported is an unresolved checkout of its own. One with terminal records that differ is grouped by the earliest.
+
+Grouping and bills:
+- An attempt looks unpaid if it timed out, has a receipt that says declined, or was declined or reversed with no approval. Otherwise it looks paid. From the moment that a receipt is printed, the receipt decides.
+- Timing can join an attempt that names an order to ones that name none, but never joins two orders.
+- If a checkout's attempts name different bills, the bill is the largest that any money is held toward, or with no money held, the largest of all.
+- A checkout goes by the id of its first attempt, so late evidence can rename it.
+
+Refunds:
+- A charge that equals the excess is refunded if there is one. Otherwise whole charges are, as far as they fit, and then a part of one.
+- A charge for the whole bill is refunded before a part of a split. Next comes one that looked failed at the terminal, and then the latest.
+- A charge that looked failed but isn't over the bill gets no refund. The story asks staff to check that the sale went ahead.
+
+Receipts:
+- "Approved" is wrong if the attempt was declined, was approved for another amount, or was reversed with no later receipt to say so. A later refund doesn't make it wrong.
+- "Declined" is wrong for as long as the attempt holds any money.
+- "Reversed" is wrong if the attempt was charged, and less has gone back than its receipts promised in all.
+- A receipt for an attempt with no answer, or with a charge in doubt, is listed as not confirmed.
+
+Input and output:
+- Input is refused if its distinct events' amounts add up to more than 2^63 - 1 centavos.
+- Stories are in Brasília time (UTC-3), and JSON is in UTC. With `--find`, the totals cover only the checkouts shown.
