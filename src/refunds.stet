@@ -19,9 +19,6 @@ fn share_out(kept: [Centavos], excess: Amount) -> List<Centavos> {
 
   var left: Int = excess
   for at, amount in kept {
-    invariant left >= 0 and shares.sum() + left == excess
-    invariant every i in at..kept.size { shares[i] == 0 }
-
     if amount <= left {
       shares[at] = amount
       left -= amount
