@@ -5,11 +5,12 @@ SPEC.md is a short brief. These are the answers that the program uses until the 
 
 - **What does the input look like?** No format is given, so there's one of our own: a JSON object on each line.
 - **What ties attempts together when they name no order?** The terminal, the bill and the time. That can mistake the next customer for a retry, so a refund that rests on it says so. It can also miss a retry that comes after the window, or whose timeout was never reported.
+- **Which time is right when a terminal reports one event with two?** The earliest. So a copy of an attempt's record or of a receipt that's dated earlier can regroup attempts, and with that change verdicts and totals. SPEC.md promises that repeated notices never change a total, which we take to be about the processor's. It can't hold for these copies too, unless the report depends on which came first, or nothing is grouped by timing.
 - **What if notices contradict each other?** The program doesn't choose between them. The checkout is unresolved, and no refund is proposed for it, until the input is corrected or the missing notice arrives.
 - **Is a tip part of the bill?** Only if `bill` includes it. Otherwise it shows as paid over the bill.
 
 ## Rules that must always hold
-1. A notice that arrives again never changes a total.
+1. A processor's notice or a timeout that arrives again never changes a verdict or a total, whatever its time. Nor does an attempt's record or a receipt that arrives again with the same or a later time. With an earlier time, it gives the checkouts that it would have given as the only copy.
 2. The order in which notices arrive never changes the report.
 3. A timeout stays unresolved until the processor says what became of it. Until then, nobody is told that they paid once, or never.
 4. Partial payments that add up to the bill are never flagged as duplicates.
@@ -20,7 +21,7 @@ SPEC.md is a short brief. These are the answers that the program uses until the 
 ## Other rules
 Repeats and contradictions:
 - An event is a repeat if it differs from another only in its time. The earliest time is kept. So two receipts for one attempt with the same words and amount are one receipt.
-- Only a terminal's times affect grouping. A processor's times only order the story.
+- Only the times of attempts' records and of receipts affect grouping. A processor's times order the report, and say which of one attempt's charges is the latest.
 - A charge that's approved for two attempts of one checkout counts once, and reversing either attempt undoes it.
 - A charge is in doubt, and left out of every total, if it's approved for different amounts, named in two checkouts, refunded with no approval or for more than was approved, has a refund with two amounts, or still holds money although its attempt was declined.
 - An attempt that no terminal has reported is an unresolved checkout of its own. One with terminal records that differ is grouped by the earliest.

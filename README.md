@@ -44,6 +44,8 @@ Every event has a `type`, the id of its `attempt`, and a time `at` in RFC 3339 f
 
 Ids are strings. Those of attempts and charges have to be unique across all the files, and those of orders within their merchant, so put the terminal or the date in front of a counter that starts over. For cash, the till reports the `approval` itself.
 
+An event that differs from another only in its time is a repeat, and the earliest time is kept. A repeat changes no verdict or total, with one exception: an attempt's record or a receipt that comes again with an *earlier* time. That moves it, which can change what's grouped by timing.
+
 ## How it decides
 Attempts for the same order are one checkout. Where there's no order to go by, an attempt joins the latest checkout with the same merchant, terminal and bill, if it starts within the window of the attempt before it, and its amount fits what still *looked* unpaid at the terminal. So a retry after a timeout joins, and so does the next part of a split bill, but the next customer to buy the same coffee doesn't.
 
@@ -67,6 +69,6 @@ Proved, for every input:
 - Charges that add up to the bill, or to less, are never flagged, and get no refund.
 - A flagged checkout's refunds leave exactly the bill paid, and none is for more than its charge still holds.
 
-Those proofs take a checkout's attempts, bill and charges as given. Finding them is only tested, and so are the choice of which charge to refund, the list of wrong receipts, the report's text, and that neither repeats nor the order of arrival change a verdict or a total. The tests include a simulated shop whose true story has to be recovered, random events that contradict each other, and a million events through the built program.
+Those proofs take a checkout's attempts, bill and charges as given. Finding them is only tested, and so are the choice of which charge to refund, the list of wrong receipts, the report's text, and what repeats and the order of arrival do to a verdict or a total. The tests include a simulated shop whose true story has to be recovered, random events that contradict each other, and a million events through the built program.
 
 That the amounts are small enough to add up exactly is checked as they're read.

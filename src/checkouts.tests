@@ -1,4 +1,4 @@
-import ./samples { approval, decline, journal_of, refund, reversal, start, timeout }
+import ./samples { approval, decline, journal_of, receipt, refund, reversal, start, timeout }
 
 fn reviewed(reported: [Event]) -> List<Checkout> { review_all(journal_of(reported).timeline(), 5m) }
 
@@ -19,6 +19,27 @@ test "a retry after a timeout is unresolved until the processor answers" {
   expect verdicts_of(retried() + [approval(900, "a", charge: "cb")]) == [:once]
   expect verdicts_of(retried() + [approval(900, "a"), refund(999, "a")]) == [:once]
   expect verdicts_of(retried() + [reversal(900, "a"), reversal(900, "b")]) == [:never_charged]
+}
+
+test "a record that's repeated with an earlier time can turn an attempt into a retry" {
+  apart: List<Event> = [
+    start(0, "a"),
+    timeout(30, "a"),
+    start(400, "b"),
+    approval(402, "b"),
+    approval(900, "a"),
+  ]
+  expect verdicts_of(apart + [start(each(400, 600), "b")]) == [:once, :once]
+  expect verdicts_of(apart + [each(approval(200, "b"), timeout(1, "a"))]) == [:once, :once]
+
+  [joined] = reviewed(apart + [start(200, "b")]) else panic("there's one checkout")
+  expect (joined.verdict, joined.to_refund()) == (:twice, 100)
+}
+
+test "a receipt that's repeated with an earlier time can turn a retry into another customer" {
+  twice = retried() + [approval(900, "a"), receipt(50, "a", :approved)]
+  expect verdicts_of(twice + [receipt(each(50, 60), "a", :approved)]) == [:twice]
+  expect verdicts_of(twice + [receipt(35, "a", :approved)]) == [:once, :once]
 }
 
 test "a split bill isn't a second payment, even if its parts are equal and one timed out" {

@@ -62,12 +62,20 @@ test "neither the order of arrival nor a repeat changes anything" (seed: u32) {
   }
 }
 
-test "a processor's notice changes no total, whatever time it's repeated with" (seed: u32) {
+test "a repeat with an earlier time counts as if it were the only copy" (seed: u32) {
   var rng = random.new(seed)
   for _ in 0..10 {
     reported = any_events(edit rng)
-    notices =
-      reported.filter(event => event.detail is :approval(_) | :decline | :reversal | :refund(_))
+    earlier = reported.map(event => Event { ..event, at: event.at - 1s * rng.below(500) })
+    expect decided(reported + earlier) == decided(earlier)
+  }
+}
+
+test "a notice or a timeout changes no total, whatever time it's repeated with" (seed: u32) {
+  var rng = random.new(seed)
+  for _ in 0..10 {
+    reported = any_events(edit rng)
+    notices = reported.filter(event => event.detail is not :attempt(_) | :receipt(_))
     repeats = notices.map(event => Event { ..event, at: event.at - 1s * rng.below(500) })
     expect totals(reported + repeats) == totals(reported)
   }
