@@ -24,20 +24,38 @@ pub type Checkout {
     any event in attempt.events { event.detail is :approval(_) | :decline | :reversal }
   }
   // What they're told agrees with the money.
-  claim if @verdict is :once | :split { @bill == @charges.sum(charge => charge.kept()) }
-  claim if @verdict is :never_charged { @charges.sum(charge => charge.kept()) == 0 }
+  claim if @verdict is :once | :split { @bill == held(@charges) }
+  claim if @verdict is :short { @bill is some(bill) and 0 < held(@charges) < bill }
+  claim if @verdict is :never_charged { held(@charges) == 0 }
+  // It's "once" if a single charge holds money, and "split" if several do.
+  claim if @verdict is :once { @charges.count(charge => charge.kept() > 0) == 1 }
+  claim if @verdict is :split { @charges.count(charge => charge.kept() > 0) > 1 }
   // A checkout is only left unresolved with a reason, or with no bill to judge it by.
   claim if @verdict is :unresolved { @bill is none or not @questions.is_empty() }
-  // Payments that add up to the bill, or to less, are never flagged.
-  claim if @verdict is :twice | :overpaid {
-    @bill is some(bill) and @charges.sum(charge => charge.kept()) > bill
+  // No verdict is given while the money is in doubt.
+  claim if is_in_doubt(@questions) { @verdict is :unresolved }
+  // Otherwise one that's over its bill is always flagged. Payments that add up to the bill, or to
+  // less, never are.
+  claim (@verdict is :twice | :overpaid)
+    == (@bill is some(bill) and held(@charges) > bill and not is_in_doubt(@questions))
+  // It's "twice" if the bill would be covered without one of the charges.
+  claim if @verdict is :twice | :overpaid and @bill is some(bill) {
+    (@verdict is :twice)
+      == any charge in @charges { charge.kept() > 0 and held(@charges) - charge.kept() >= bill }
   }
   // The refunds leave exactly the bill paid, and no other checkout has any.
   claim if @verdict is :twice | :overpaid {
-    @bill == @charges.sum(charge => charge.kept()) - @refunds.sum(refund => refund.amount)
+    @bill == held(@charges) - @refunds.sum(refund => refund.amount)
   } else {
     @refunds.is_empty()
   }
+
+spec fn held(charged: [Charge]) -> Int { charged.sum(charge => charge.kept()) }
+
+// Whether anything is wrong, other than that an answer hasn't come yet.
+spec fn is_in_doubt(asked: [Question]) -> Bool {
+  any question in asked { question.reason is not :timed_out | :unanswered }
+}
 
 // A checkout goes by the id of its first attempt.
 pub fn Checkout.id(self) -> Str { @group.attempts[0].id }

@@ -17,6 +17,8 @@ pub fn decide(bill: Amount, kept: [Centavos], is_waiting: Bool) -> Verdict {
   claim (result == :unresolved) == (is_waiting and kept.sum() <= bill)
   claim (result == :never_charged) == (not is_waiting and kept.sum() == 0)
   claim (result is :once | :split) == (not is_waiting and kept.sum() == bill)
+  claim (result == :twice) == any amount in kept { amount > 0 and kept.sum() - amount >= bill }
+  claim if result is :once | :split { (result == :once) == kept.has(bill) }
 
   total = kept.sum()
   if total > bill {
