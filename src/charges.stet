@@ -99,6 +99,8 @@ fn settle(id: Id, evidence: Evidence) -> Charge {
 }
 
 pub fn ledger_of(tried: [Attempt], contested: Set<Id>) -> Ledger {
+  claim every id, charge in result.charges { charge.id == id }
+
   var by_charge = Map<Id, Evidence>()
   for attempt in tried { add_evidence(edit by_charge, attempt) }
 

@@ -49,6 +49,12 @@ pub type Checkout {
   } else {
     @refunds.is_empty()
   }
+  // No charge is counted twice or named in two refunds, and none gives back more than it holds.
+  claim @charges.all_distinct(charge => charge.id)
+  claim @refunds.all_distinct(refund => refund.charge.id)
+  claim every refund in @refunds {
+    @charges.has(refund.charge) and refund.amount <= refund.charge.kept()
+  }
 
 spec fn held(charged: [Charge]) -> Int { charged.sum(charge => charge.kept()) }
 

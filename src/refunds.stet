@@ -42,6 +42,8 @@ fn share_out(kept: [Centavos], excess: Amount) -> List<Centavos> {
 // so that a split bill is left whole. Next comes one that looked failed, since the customer holds
 // no receipt for it, and then the latest.
 fn by_preference(charged: [Charge], bill: Amount) -> List<Charge> {
+  claim is_permutation(result, charged)
+
   charged.reversed().sorted_by(charge => (charge.kept() < bill, not charge.looked_failed))
 }
 
@@ -49,12 +51,24 @@ pub fn propose(charged: [Charge], bill: Amount) -> List<Proposal> {
   claim result.sum(proposal => proposal.amount)
     == max(charged.sum(charge => charge.kept()) - bill, 0)
   claim every proposal in result { charged.has(proposal.charge) }
+  claim if charged.all_distinct(charge => charge.id) {
+    result.all_distinct(proposal => proposal.charge.id)
+  }
 
   excess = Amount.of(charged.sum(charge => charge.kept()) - bill) else return []
   preferred = by_preference(charged, bill)
+  proof permutation_distinct(preferred, charged, charge => charge.id)
   shares = share_out(preferred.map(charge => charge.kept()), excess)
   var proposals = List<Proposal>()
   for at, share in shares {
+    invariant every proposal in proposals {
+      any i in 0..at { proposal.charge == preferred[i] }
+    }
+
+    invariant if preferred.all_distinct(charge => charge.id) {
+      proposals.all_distinct(proposal => proposal.charge.id)
+    }
+
     if share > 0 {
       proposals.push(Proposal { charge: preferred[at], amount: share })
     }
