@@ -1,8 +1,11 @@
 // Works out what the processor took in a checkout, and how much of it went back.
+part proofs/charges
+
 import ./attempts { Attempt }
-import ./events { Detail, Id }
+import ./events { Detail, Event, Id, Refund }
 import ./grouping { Group }
 import ./money { Amount, Centavos }
+import ./notices
 import ./questions { Question, Reason }
 
 // A processor may answer a retry with the charge that it had already made. That's still one charge.
@@ -25,8 +28,7 @@ pub data Ledger { charges: Map<Id, Charge> = Map(), questions: List<Question> = 
 data Evidence {
   attempt: Id? = none,
   amounts: Set<Amount> = Set(),
-  refunds: Map<Id, Amount> = Map(),
-  do_refunds_differ: Bool = false,
+  refunds: Set<Refund> = Set(),
   is_reversed: Bool = false,
   is_declined: Bool = false,
   looked_failed: Bool = true,
@@ -56,10 +58,28 @@ pub fn find_contested(groups: [Group]) -> Set<Id> {
 }
 
 fn add_evidence(edit by_charge: Map<Id, Evidence>, attempt: Attempt) {
+  claim every id: Id {
+    by_charge.has(id) == ((old by_charge).has(id) or notices.names(attempt.events, id))
+  }
+
+  claim every id: Id {
+    adds(evidence_for(old by_charge, id), evidence_for(by_charge, id), attempt, attempt.events, id)
+  }
+
   is_reversed = attempt.has(:reversal)
   is_declined = attempt.has(:decline)
   looked_failed = attempt.looked_failed()
-  for event in attempt.events {
+  for at, event in attempt.events {
+    spec heard = attempt.events[..at]
+
+    invariant every id: Id {
+      by_charge.has(id) == ((old by_charge).has(id) or notices.names(heard, id))
+    }
+
+    invariant every id: Id {
+      adds(evidence_for(old by_charge, id), evidence_for(by_charge, id), attempt, heard, id)
+    }
+
     if event.detail is :approval(approval) {
       edit evidence = by_charge.get_or_insert(approval.charge, Evidence {})
       if evidence.attempt is none { evidence.attempt = attempt.id }
@@ -68,19 +88,53 @@ fn add_evidence(edit by_charge: Map<Id, Evidence>, attempt: Attempt) {
       if is_declined { evidence.is_declined = true }
       if not looked_failed { evidence.looked_failed = false }
     } else if event.detail is :refund(refund) {
-      edit evidence = by_charge.get_or_insert(refund.charge, Evidence {})
-      if evidence.refunds.get_or_insert(refund.refund, refund.amount) != refund.amount {
-        evidence.do_refunds_differ = true
-      }
+      by_charge.get_or_insert(refund.charge, Evidence {}).refunds.add(refund)
     }
   }
 }
 
+fn gather(tried: [Attempt]) -> Map<Id, Evidence> {
+  claim every id: Id { result.has(id) == notices.is_named(tried, id) }
+  claim every id: Id { sums_up(evidence_for(result, id), tried, id) }
+
+  var by_charge = Map<Id, Evidence>()
+  for at, attempt in tried {
+    invariant every id: Id { by_charge.has(id) == notices.is_named(tried[..at], id) }
+    invariant every id: Id { sums_up(evidence_for(by_charge, id), tried[..at], id) }
+
+    add_evidence(edit by_charge, attempt)
+  }
+
+  by_charge
+}
+
 fn settle(id: Id, evidence: Evidence) -> Charge {
+  claim if succeeds { result.id == id }
+  claim every tried: List<Attempt> {
+    if sums_up(evidence, tried, id) {
+      (if succeeds { notices.bear_out(tried, result) })
+        and (if fails reason { notices.conflict(tried, id, reason) })
+    }
+  }
+
   attempt = evidence.attempt else fail Reason.never_approved
-  [amount] = evidence.amounts.keys() else fail Reason.approvals_differ
-  if evidence.do_refunds_differ { fail Reason.refunds_differ }
-  refunded = evidence.refunds.values().sum()
+  amounts = evidence.amounts.keys()
+  prove every tried: List<Attempt> {
+    if sums_up(evidence, tried, id) { amounts.size > 0 }
+  } by {
+    approved_has_amount(evidence, tried, id)
+  }
+
+  prove if amounts.size > 1 {
+    amounts[0] != amounts[1]
+      and evidence.amounts.has(amounts[0])
+      and evidence.amounts.has(amounts[1])
+  }
+
+  [amount] = amounts else fail Reason.approvals_differ
+  given = evidence.refunds.keys()
+  if Set.of(given.map(refund => refund.refund)).size < given.size { fail Reason.refunds_differ }
+  refunded = given.sum(refund => refund.amount)
   if refunded > amount { fail Reason.refunded_too_much }
 
   // A reversal gives back whatever the refunds haven't.
@@ -99,13 +153,36 @@ fn settle(id: Id, evidence: Evidence) -> Charge {
 }
 
 pub fn ledger_of(tried: [Attempt], contested: Set<Id>) -> Ledger {
-  claim every id, charge in result.charges { charge.id == id }
+  // What a charge holds follows from its notices, and it's only questioned for a true reason.
+  claim every id, charge in result.charges {
+    charge.id == id and not contested.has(id) and notices.bear_out(tried, charge)
+  }
 
-  var by_charge = Map<Id, Evidence>()
-  for attempt in tried { add_evidence(edit by_charge, attempt) }
+  claim every question in result.questions {
+    if contested.has(question.id) {
+      question.reason == :in_two_checkouts
+    } else {
+      notices.conflict(tried, question.id, question.reason)
+    }
+  }
+
+  // Each charge that a notice names is either counted or questioned.
+  claim every id: Id {
+    notices.is_named(tried, id)
+      == (result.charges.has(id) or any question in result.questions { question.id == id })
+  }
+
+  claim every question in result.questions { not result.charges.has(question.id) }
 
   var ledger = Ledger {}
+  by_charge = gather(tried)
   for id, evidence in by_charge {
+    invariant every question in ledger.questions {
+      not _rest.has(question.id) and not ledger.charges.has(question.id)
+    }
+
+    invariant every counted, _ in ledger.charges { not _rest.has(counted) }
+
     if contested.has(id) {
       ledger.questions.push(Question { reason: :in_two_checkouts, id })
       continue
