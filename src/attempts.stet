@@ -5,7 +5,20 @@ import ./events { Detail, Event, Id, Start }
 // record of the attempt, so there may be no start among them.
 pub data Attempt { id: Id, events: List<Event> }
 
+// Whether the attempt has all the timeline's events that name it, and no others.
+pub spec fn is_from(timeline: [Event], attempt: Attempt) -> Bool {
+  attempt.events.size > 0
+    and attempt.events == timeline.filter(event => event.attempt == attempt.id)
+}
+
 pub fn of_timeline(timeline: [Event]) -> List<Attempt> {
+  claim result.all_distinct(attempt => attempt.id)
+  claim every event in timeline {
+    any attempt in result { attempt.id == event.attempt }
+  }
+
+  claim every attempt in result { is_from(timeline, attempt) }
+
   timeline.group_by(event => event.attempt).map((id, events) => Attempt { id, events })
 }
 

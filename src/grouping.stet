@@ -14,6 +14,11 @@ pub data Group {
   is_by_timing: Bool = false,
 }
 
+// How many times the groups have an attempt with this id.
+pub spec fn places(groups: [Group], id: Id) -> Int {
+  groups.sum(group => group.attempts.count(attempt => attempt.id == id))
+}
+
 // A group that may still grow. `looks_paid` is the sum of its attempts' `View.looks_paid`.
 data Draft { group: Group, looks_paid: Int = 0 }
 
@@ -31,6 +36,20 @@ type Grouper {
   by_order: Map<(Id, Id), Size> = Map(),  // by merchant and order
   last_visits: Map<Spot, Visit> = Map(),
 }
+  claim every id, view in @views { view.attempt.id == id }
+  // An attempt is in one draft once it has started, and in none until then.
+  claim every id: Id {
+    @drafts.sum(draft => draft.group.attempts.count(attempt => attempt.id == id))
+      == if @views.get(id) is some(view) and view.draft is not none { 1 } else { 0 }
+  }
+  claim every draft in @drafts {
+    every attempt in draft.group.attempts {
+      @views.get(attempt.id) is some(view) and view.attempt == attempt
+    }
+  }
+  claim every method {
+    every id: Id { @views.get(id)?.attempt == (old @views).get(id)?.attempt }
+  }
 
 // What an attempt seems to have paid until a receipt says otherwise. With no sign of trouble it
 // seems to have worked, so that two customers who pay the same price aren't taken for one.
@@ -108,10 +127,56 @@ fn Grouper.see_start(edit self, id: Id, start: Start, at: Moment) {
   }
 }
 
+fn Grouper.finish(take self) -> List<Group> {
+  claim every id: Id {
+    places(result, id) == if (old @views).has(id) { 1 } else { 0 }
+  }
+
+  claim every found in result {
+    every attempt in found.attempts { (old @views).get(attempt.id)?.attempt == attempt }
+  }
+
+  Grouper { drafts, views, .. } = take self
+  spec started = drafts
+  var groups = List<Group>()
+  for at, draft in take drafts {
+    invariant every id: Id {
+      places(groups, id)
+        == started[..at].sum(done => done.group.attempts.count(attempt => attempt.id == id))
+    }
+
+    groups.push(draft.group)
+  }
+
+  for _, view in views {
+    invariant every id: Id {
+      places(groups, id)
+        == if views.get(id) is some(seen) and (seen.draft is not none or not _rest.has(id)) {
+          1
+        } else {
+          0
+        }
+    }
+
+    if view.draft is none { groups.push(Group { attempts: [view.attempt] }) }
+  }
+
+  groups
+}
+
 // Returns the groups in the order that they began. After them comes a group for each attempt that
 // its terminal hasn't reported yet. `window` is the longest gap between the starts of two attempts
 // that are joined by timing.
 pub fn group(timeline: [Event], window: Duration) -> List<Group> {
+  // Every attempt is in exactly one group, with all of its events.
+  claim every id: Id {
+    places(result, id) == if timeline.any(event => event.attempt == id) { 1 } else { 0 }
+  }
+
+  claim every found in result {
+    every attempt in found.attempts { attempts.is_from(timeline, attempt) }
+  }
+
   views = Map.of(attempts.of_timeline(timeline), attempt => {
     (attempt.id, View { attempt, looks_paid: first_impression(attempt) })
   })
@@ -128,11 +193,5 @@ pub fn group(timeline: [Event], window: Duration) -> List<Group> {
     }
   }
 
-  var groups = List<Group>()
-  for draft in take grouper.drafts { groups.push(draft.group) }
-  for _, view in grouper.views {
-    if view.draft is none { groups.push(Group { attempts: [view.attempt] }) }
-  }
-
-  groups
+  grouper.finish()
 }
