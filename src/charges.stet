@@ -42,16 +42,53 @@ pub fn charge_named_by(detail: Detail) -> Id? {
   }
 }
 
+fn named_in(tried: [Attempt]) -> Set<Id> {
+  claim every id: Id { result.has(id) == notices.is_named(tried, id) }
+
+  var named = Set<Id>()
+  for index, attempt in tried {
+    invariant every id: Id { named.has(id) == notices.is_named(tried[..index], id) }
+
+    for at, event in attempt.events {
+      invariant every id: Id {
+        named.has(id)
+          == (notices.is_named(tried[..index], id) or notices.names(attempt.events[..at], id))
+      }
+
+      if charge_named_by(event.detail) is some(id) { named.add(id) }
+    }
+  }
+
+  named
+}
+
 // The charges that more than one checkout names.
 pub fn find_contested(groups: [Group]) -> Set<Id> {
-  var owners = Map<Id, Int>(), contested = Set<Id>()
-  for index, group in groups {
-    for attempt in group.attempts {
-      for event in attempt.events {
-        id = charge_named_by(event.detail) else continue
-        if owners.get_or_insert(id, index) != index { contested.add(id) }
+  claim every id: Id {
+    result.has(id) == any j in 0..groups.size {
+      any i in 0..j {
+        notices.is_named(groups[i].attempts, id) and notices.is_named(groups[j].attempts, id)
       }
     }
+  }
+
+  var seen = Set<Id>(), contested = Set<Id>()
+  for at, group in groups {
+    invariant every id: Id {
+      seen.has(id) == any i in 0..at { notices.is_named(groups[i].attempts, id) }
+    }
+
+    invariant every id: Id {
+      contested.has(id) == any j in 0..at {
+        any i in 0..j {
+          notices.is_named(groups[i].attempts, id) and notices.is_named(groups[j].attempts, id)
+        }
+      }
+    }
+
+    named = named_in(group.attempts)
+    contested.add_all(named.intersection(seen))
+    seen.add_all(named)
   }
 
   contested

@@ -5,6 +5,7 @@ import ./events { Event, Id }
 import ./grouping { Group }
 import ./journal
 import ./money { Amount, Centavos }
+import ./notices
 import ./questions { Question }
 import ./receipts { Finding }
 import ./refunds { Proposal }
@@ -49,6 +50,14 @@ pub type Checkout {
   } else {
     @refunds.is_empty()
   }
+  // What a charge holds follows from the notices, and every charge that they name is either counted
+  // or questioned.
+  claim every charge in @charges { notices.bear_out(@group.attempts, charge) }
+  claim every id: Id {
+    notices.is_named(@group.attempts, id)
+      == (@charges.any(charge => charge.id == id) or is_questioned(@questions, id))
+  }
+  claim every charge in @charges { not is_questioned(@questions, charge.id) }
   // No charge is counted twice or named in two refunds, and none gives back more than it holds.
   claim @charges.all_distinct(charge => charge.id)
   claim @refunds.all_distinct(refund => refund.charge.id)
@@ -61,6 +70,12 @@ spec fn held(charged: [Charge]) -> Int { charged.sum(charge => charge.kept()) }
 // Whether anything is wrong, other than that an answer hasn't come yet.
 spec fn is_in_doubt(asked: [Question]) -> Bool {
   any question in asked { question.reason is not :timed_out | :unanswered }
+}
+
+spec fn is_questioned(asked: [Question], charge: Id) -> Bool {
+  any question in asked {
+    question.id == charge and not questions.is_about_attempt(question.reason)
+  }
 }
 
 // A checkout goes by the id of its first attempt.
@@ -92,6 +107,12 @@ fn bill_of(tried: [Attempt], charged: [Charge]) -> Amount? {
 }
 
 fn review(take group: Group, contested: Set<Id>) -> Checkout {
+  claim result.group == old group
+  claim every charge in result.charges { not contested.has(charge.id) }
+  claim every question in result.questions {
+    if question.reason == :in_two_checkouts { contested.has(question.id) }
+  }
+
   ledger = charges.ledger_of(group.attempts, contested)
   charged = ledger.charges.values()
   asked = group.attempts.flat_map(questions.about_attempt) + ledger.questions
@@ -117,6 +138,38 @@ fn review(take group: Group, contested: Set<Id>) -> Checkout {
 }
 
 pub fn review_all(timeline: [Event], window: Duration) -> List<Checkout> {
+  // Every attempt is in exactly one checkout, with all of its events.
+  claim every id: Id {
+    grouping.places(result.map(checkout => checkout.group), id)
+      == if timeline.any(event => event.attempt == id) { 1 } else { 0 }
+  }
+
+  claim every checkout in result {
+    every attempt in checkout.group.attempts { attempts.is_from(timeline, attempt) }
+  }
+
+  // A charge that's counted in one checkout is neither counted nor named in another.
+  claim every i, checkout in result {
+    every charge in checkout.charges {
+      every j, other in result {
+        i == j
+          or not (notices.is_named(other.group.attempts, charge.id)
+            or other.charges.any(each => each.id == charge.id))
+      }
+    }
+  }
+
+  // And it's only left out for that reason if another checkout does name it.
+  claim every i, checkout in result {
+    every question in checkout.questions {
+      if question.reason == :in_two_checkouts {
+        any j, other in result {
+          i != j and notices.is_named(other.group.attempts, question.id)
+        }
+      }
+    }
+  }
+
   groups = grouping.group(timeline, window)
   contested = charges.find_contested(groups)
   var reviewed = List<Checkout>()

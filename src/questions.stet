@@ -22,7 +22,13 @@ pub data Question { reason: Reason, id: Id }
 
 pub fn Question.text(self) -> Text { "{@reason.subject} {@id} {@reason.problem}" }
 
+pub spec fn is_about_attempt(reason: Reason) -> Bool {
+  reason is :timed_out | :unanswered | :no_record | :records_differ
+}
+
 pub fn about_attempt(attempt: Attempt) -> List<Question> {
+  claim every question in result { is_about_attempt(question.reason) }
+
   var reasons = List<Reason>()
   records = attempt.events.count(event => event.detail is :attempt(_))
   if records == 0 { reasons.push(:no_record) }
