@@ -24,6 +24,12 @@ pub fn of_timeline(timeline: [Event]) -> List<Attempt> {
 
 // The terminal's record of the attempt. If it sent several that differ, this is the earliest.
 pub fn Attempt.start(self) -> read Start? {
+  claim if @events.first_where(event => event.detail is :attempt(_)) is some(first) {
+    first.detail is :attempt(start) and result == start
+  } else {
+    result is none
+  }
+
   for event in @events {
     if event.detail is :attempt(start) { return start }
   }

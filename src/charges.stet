@@ -19,7 +19,11 @@ pub data Charge {
   is_reversed: Bool = false,
 } where returned <= amount
 
-pub fn Charge.kept(self) -> Centavos { @amount - @returned }
+pub fn Charge.kept(self) -> Centavos {
+  claim result + @returned == @amount
+
+  @amount - @returned
+}
 
 // A charge that's in doubt has a question instead of an entry, so it's in no total.
 pub data Ledger { charges: Map<Id, Charge> = Map(), questions: List<Question> = [] }

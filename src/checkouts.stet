@@ -6,7 +6,7 @@ import ./grouping { Group }
 import ./journal
 import ./money { Amount, Centavos }
 import ./notices
-import ./questions { Question }
+import ./questions { Question, Reason }
 import ./receipts { Finding }
 import ./refunds { Proposal }
 import ./verdicts { Verdict }
@@ -24,6 +24,8 @@ pub type Checkout {
   claim @verdict is :unresolved | :twice | :overpaid or every attempt in @group.attempts {
     any event in attempt.events { event.detail is :approval(_) | :decline | :reversal }
   }
+  // The bill is the largest that any money is held toward, or with none held, the largest of all.
+  claim is_bill(@bill, @group.attempts, @charges)
   // What they're told agrees with the money.
   claim if @verdict is :once | :split { @bill == held(@charges) }
   claim if @verdict is :short { @bill is some(bill) and 0 < held(@charges) < bill }
@@ -31,8 +33,23 @@ pub type Checkout {
   // It's "once" if a single charge holds money, and "split" if several do.
   claim if @verdict is :once { @charges.count(charge => charge.kept() > 0) == 1 }
   claim if @verdict is :split { @charges.count(charge => charge.kept() > 0) > 1 }
-  // A checkout is only left unresolved with a reason, or with no bill to judge it by.
-  claim if @verdict is :unresolved { @bill is none or not @questions.is_empty() }
+  // A checkout is only left unresolved with a reason.
+  claim if @verdict is :unresolved { @group.attempts.is_empty() or not @questions.is_empty() }
+  // Every question is true, and whatever is missing from an attempt is asked about.
+  claim every question in @questions {
+    question.reason == :in_two_checkouts
+      or notices.conflict(@group.attempts, question.id, question.reason)
+      or any attempt in @group.attempts {
+        attempt.id == question.id and questions.applies(question.reason, attempt)
+      }
+  }
+  claim every attempt in @group.attempts {
+    every reason: Reason {
+      if questions.applies(reason, attempt) {
+        any question in @questions { question.id == attempt.id and question.reason == reason }
+      }
+    }
+  }
   // No verdict is given while the money is in doubt.
   claim if is_in_doubt(@questions) { @verdict is :unresolved }
   // Otherwise one that's over its bill is always flagged. Payments that add up to the bill, or to
@@ -78,6 +95,25 @@ spec fn is_questioned(asked: [Question], charge: Id) -> Bool {
   }
 }
 
+spec fn is_paying(attempt: Attempt, charged: [Charge]) -> Bool {
+  attempt.start() is not none
+    and any charge in charged { charge.attempt == attempt.id and charge.kept() > 0 }
+}
+
+spec fn is_bill(bill: Amount?, tried: [Attempt], charged: [Charge]) -> Bool {
+  opaque
+  amount = bill else return every attempt in tried { attempt.start() is none }
+  is_unpaid = not any attempt in tried { is_paying(attempt, charged) }
+  (any attempt in tried {
+    (is_unpaid or is_paying(attempt, charged)) and attempt.start()?.bill == amount
+  })
+    and every attempt in tried {
+      if (is_unpaid or is_paying(attempt, charged)) and attempt.start() is some(start) {
+        start.bill <= amount
+      }
+    }
+}
+
 // A checkout goes by the id of its first attempt.
 pub fn Checkout.id(self) -> Str { @group.attempts[0].id }
 
@@ -88,9 +124,17 @@ pub fn Checkout.timeline(self) -> List<Event> {
   timeline
 }
 
-pub fn Checkout.kept(self) -> Centavos { @charges.sum(charge => charge.kept()) }
+pub fn Checkout.kept(self) -> Centavos {
+  claim result == held(@charges)
 
-pub fn Checkout.to_refund(self) -> Centavos { @refunds.sum(refund => refund.amount) }
+  @charges.sum(charge => charge.kept())
+}
+
+pub fn Checkout.to_refund(self) -> Centavos {
+  claim if @verdict is :twice | :overpaid { @bill == held(@charges) - result } else { result == 0 }
+
+  @refunds.sum(refund => refund.amount)
+}
 
 // Whether any of its events names this id.
 pub fn Checkout.mentions(self, id: Str) -> Bool {
@@ -100,9 +144,25 @@ pub fn Checkout.mentions(self, id: Str) -> Bool {
 // Attempts for one order can name different bills, as when Pix earns a discount. Taking the largest
 // errs toward not calling a payment a duplicate. A bill that nothing was paid toward gives way.
 fn bill_of(tried: [Attempt], charged: [Charge]) -> Amount? {
+  claim is_bill(result, tried, charged)
+
   paying = Set.of(charged.filter(charge => charge.kept() > 0).map(charge => charge.attempt))
+  prove every attempt in tried {
+    is_paying(attempt, charged) == (paying.has(attempt.id) and attempt.start() is not none)
+  }
+
   paid_bills =
     tried.filter_map(attempt => if paying.has(attempt.id) { attempt.start()?.bill } else { none })
+  prove every bill in paid_bills {
+    any attempt in tried {
+      is_paying(attempt, charged) and attempt.start()?.bill == bill
+    }
+  }
+
+  prove every attempt in tried {
+    if is_paying(attempt, charged) and attempt.start() is some(start) { paid_bills.has(start.bill) }
+  }
+
   paid_bills.max() else tried.filter_map(attempt => attempt.start()?.bill).max()
 }
 
@@ -115,6 +175,7 @@ fn review(take group: Group, contested: Set<Id>) -> Checkout {
 
   ledger = charges.ledger_of(group.attempts, contested)
   charged = ledger.charges.values()
+  prove charged.all_distinct(charge => charge.id)
   asked = group.attempts.flat_map(questions.about_attempt) + ledger.questions
   bill = bill_of(group.attempts, charged)
   is_waiting = group.attempts.any(attempt => not attempt.is_answered())

@@ -1,5 +1,5 @@
-// What the processor's notices say about a charge, in the terms that claims use. None of this is
-// built, and it shares no code with what it judges.
+// What the processor's notices say about an attempt or a charge, in the terms that claims use.
+// None of this is built, and it shares no code with what it judges.
 import ./attempts { Attempt }
 import ./charges { Charge }
 import ./events { Detail, Event, Id, Refund }
@@ -8,6 +8,10 @@ import ./questions { Reason }
 
 pub spec fn says(heard: [Event], detail: Detail) -> Bool {
   any event in heard { event.detail == detail }
+}
+
+pub spec fn is_answered(attempt: Attempt) -> Bool {
+  any event in attempt.events { event.detail is :approval(_) | :decline | :reversal }
 }
 
 pub spec fn approves(heard: [Event], id: Id) -> Bool {
@@ -40,6 +44,12 @@ pub spec fn is_refund_of(tried: [Attempt], id: Id, refund: Refund) -> Bool {
   refund.charge == id and any attempt in tried { says(attempt.events, :refund(refund)) }
 }
 
+// The first of the attempts that the charge was approved for.
+pub spec fn first_approved(tried: [Attempt], id: Id) -> Id? {
+  at = tried.find_where(attempt => approves(attempt.events, id)) else return none
+  tried[at].id
+}
+
 // Whether an attempt that the charge was approved for also has this answer.
 pub spec fn is_also(tried: [Attempt], id: Id, answer: Detail) -> Bool {
   any attempt in tried {
@@ -58,9 +68,8 @@ pub spec fn total(given: [Refund]) -> Int { given.sum(refund => refund.amount) }
 // A charge is for the one amount that was approved. A reversal returns all of it, and otherwise
 // its refunds say how much went back. If its attempt was also declined, it holds nothing.
 pub spec fn bear_out(tried: [Attempt], charge: Charge) -> Bool {
-  (any attempt in tried {
-    attempt.id == charge.attempt and approves(attempt.events, charge.id)
-  })
+  opaque
+  first_approved(tried, charge.id) == charge.attempt
     and (every amount: Amount {
       is_approved_for(tried, charge.id, amount) == (amount == charge.amount)
     })
@@ -75,6 +84,10 @@ pub spec fn bear_out(tried: [Attempt], charge: Charge) -> Bool {
 
 // Whether the notices about a charge really do conflict in the way that `reason` says.
 pub spec fn conflict(tried: [Attempt], id: Id, reason: Reason) -> Bool {
+  opaque
+
+  claim if result { not questions.is_about_attempt(reason) }
+
   match reason {
     :never_approved => not any attempt in tried { approves(attempt.events, id) }
     :approvals_differ => any a: Amount {

@@ -1,6 +1,7 @@
 // What keeps a checkout from being settled.
 import ./attempts { Attempt }
 import ./events { Id }
+import ./notices
 
 // A missing answer can only add money, so what's already paid over the bill can still be refunded.
 // Any other question puts the money itself in doubt.
@@ -26,8 +27,28 @@ pub spec fn is_about_attempt(reason: Reason) -> Bool {
   reason is :timed_out | :unanswered | :no_record | :records_differ
 }
 
+// Whether `reason` is true of the attempt.
+pub spec fn applies(reason: Reason, attempt: Attempt) -> Bool {
+  records = attempt.events.count(event => event.detail is :attempt(_))
+  match reason {
+    :timed_out => not notices.is_answered(attempt) and notices.says(attempt.events, :timeout)
+    :unanswered => not notices.is_answered(attempt) and not notices.says(attempt.events, :timeout)
+    :no_record => records == 0
+    :records_differ => records > 1
+    else => false
+  }
+}
+
 pub fn about_attempt(attempt: Attempt) -> List<Question> {
-  claim every question in result { is_about_attempt(question.reason) }
+  claim every question in result {
+    question.id == attempt.id and applies(question.reason, attempt)
+  }
+
+  claim every reason: Reason {
+    if applies(reason, attempt) {
+      any question in result { question.reason == reason }
+    }
+  }
 
   var reasons = List<Reason>()
   records = attempt.events.count(event => event.detail is :attempt(_))

@@ -19,6 +19,8 @@ pub fn decide(bill: Amount, kept: [Centavos], is_waiting: Bool) -> Verdict {
   claim (result is :once | :split) == (not is_waiting and kept.sum() == bill)
   claim (result == :twice) == any amount in kept { amount > 0 and kept.sum() - amount >= bill }
   claim if result is :once | :split { (result == :once) == kept.has(bill) }
+  claim if result == :once { kept.count(amount => amount > 0) == 1 }
+  claim if result == :split { kept.count(amount => amount > 0) > 1 }
 
   total = kept.sum()
   if total > bill {

@@ -26,11 +26,7 @@ spec fn adds(was: Evidence, now: Evidence, attempt: Attempt, heard: [Event], id:
 
 // Whether `evidence` has all that the attempts' notices say about the charge, and nothing else.
 spec fn sums_up(evidence: Evidence, tried: [Attempt], id: Id) -> Bool {
-  (if evidence.attempt is some(first) {
-    any attempt in tried { attempt.id == first and notices.approves(attempt.events, id) }
-  } else {
-    not any attempt in tried { notices.approves(attempt.events, id) }
-  })
+  evidence.attempt == notices.first_approved(tried, id)
     and evidence.is_reversed == notices.is_also(tried, id, :reversal)
     and evidence.is_declined == notices.is_also(tried, id, :decline)
     and (every amount: Amount {
