@@ -15,21 +15,36 @@ pub type Problem =
 pub data Finding { attempt: Id, at: Moment, receipt: Receipt, problem: Problem }
 
 // What the processor did with an attempt. `amounts` has the amount of each of its charges.
-data Outcome { amounts: Set<Int>, charged: Centavos, returned: Centavos, is_reversed: Bool }
-  where returned <= charged
+data Outcome {
+  amounts: Set<Int>,
+  charged: Centavos,
+  returned: Centavos,
+  is_reversed: Bool,
+  is_declined: Bool,
+} where returned <= charged and (charged > 0 or is_reversed or is_declined)
+
+// The charges that were approved for the attempt, or none if it names one that's in doubt. A refund
+// can be reported under any attempt in the checkout, so that doesn't make the charge its own.
+fn charges_of(attempt: Attempt, settled: Map<Id, Charge>) -> List<Charge>? {
+  var own = Map<Id, Charge>()
+  for event in attempt.events {
+    id = charges.charge_named_by(event.detail) else continue
+    charge = try settled.get(id)
+    if event.detail is :approval(_) { own[id] = charge }
+  }
+
+  own.values()
+}
 
 fn outcome_of(attempt: Attempt, settled: Map<Id, Charge>) -> Outcome? {
   if not attempt.is_answered() { return none }
-  var own = List<Charge>()
-  for id in Set.of(attempt.events.filter_map(event => charges.charge_named_by(event.detail))) {
-    own.push(try settled.get(id))
-  }
-
+  own = try charges_of(attempt, settled)
   Outcome {
     amounts: Set.of(own.map(charge => Int(charge.amount))),
     charged: own.sum(charge => charge.amount),
     returned: own.sum(charge => charge.returned),
     is_reversed: attempt.has(:reversal) or own.any(charge => charge.is_reversed),
+    is_declined: attempt.has(:decline),
   }
 }
 
@@ -41,11 +56,11 @@ fn check_approved(amount: Int, is_canceled: Bool, outcome: Outcome) -> Problem? 
   }
 
   if outcome.is_reversed and not is_canceled { return :was_reversed }
-  if outcome.charged == 0 {
-    return if outcome.is_reversed { none } else { :was_declined }
+  if outcome.charged > 0 and not outcome.amounts.has(amount) {
+    return :other_amount(outcome.charged)
   }
 
-  if outcome.amounts.has(amount) { none } else { :other_amount(outcome.charged) }
+  if outcome.is_declined { :was_declined } else { none }
 }
 
 fn check_declined(outcome: Outcome) -> Problem? {

@@ -19,6 +19,18 @@ test "a receipt that says approved needs a charge of that amount" {
     == [:was_reversed]
 }
 
+test "a refund of another attempt's charge doesn't make that charge its own" {
+  other: List<Event> = [decline(1, "a"), approval(2, "b"), refund(9, "a", 30, charge: "cb")]
+  expect problems(other + [receipt(5, "a", :approved)]) == [:was_declined]
+  expect problems(other + [receipt(5, "a", :declined)]).is_empty()
+}
+
+test "a receipt that says approved is wrong after a decline, even if no money is held" {
+  declined: List<Event> = [decline(1, "a"), receipt(5, "a", :approved)]
+  expect problems(declined + [approval(2, "a"), refund(9, "a")]) == [:was_declined]
+  expect problems(declined + [reversal(8, "a"), receipt(9, "a", :reversed)]) == [:was_declined]
+}
+
 test "a reversal is no surprise if a later receipt told of it" {
   undone: List<Event> = [approval(1, "a"), receipt(5, "a", :approved), reversal(900, "a")]
   expect problems(undone + [receipt(60, "a", :reversed)]).is_empty()
