@@ -28,6 +28,10 @@ pub fn Charge.kept(self) -> Centavos {
 // A charge that's in doubt has a question instead of an entry, so it's in no total.
 pub data Ledger { charges: Map<Id, Charge> = Map(), questions: List<Question> = [] }
 
+pub spec fn is_by_id(settled: Map<Id, Charge>) -> Bool {
+  every id, charge in settled { charge.id == id }
+}
+
 // All that a checkout's events say about one charge.
 data Evidence {
   attempt: Id? = none,

@@ -1,11 +1,12 @@
 // Puts together what was decided about each checkout.
 import ./attempts { Attempt }
 import ./charges { Charge }
-import ./events { Event, Id }
+import ./events { Event, Id, Receipt }
 import ./grouping { Group }
 import ./journal
 import ./money { Amount, Centavos }
 import ./notices
+import ./promises
 import ./questions { Question, Reason }
 import ./receipts { Finding }
 import ./refunds { Proposal }
@@ -80,6 +81,11 @@ pub type Checkout {
   claim @refunds.all_distinct(refund => refund.charge.id)
   claim every refund in @refunds {
     @charges.has(refund.charge) and refund.amount <= refund.charge.kept()
+  }
+  // The receipts that are listed are just those that are wrong or can't be confirmed.
+  claim every attempt in @group.attempts { promises.are_listed(attempt, @charges, @receipts) }
+  claim every finding in @receipts {
+    any attempt in @group.attempts { promises.is_due(finding, attempt, @charges) }
   }
 
 spec fn held(charged: [Charge]) -> Int { charged.sum(charge => charge.kept()) }
@@ -176,7 +182,7 @@ fn review(take group: Group, contested: Set<Id>) -> Checkout {
   ledger = charges.ledger_of(group.attempts, contested)
   charged = ledger.charges.values()
   prove charged.all_distinct(charge => charge.id)
-  asked = group.attempts.flat_map(questions.about_attempt) + ledger.questions
+  asked = questions.about_all(group.attempts) + ledger.questions
   bill = bill_of(group.attempts, charged)
   is_waiting = group.attempts.any(attempt => not attempt.is_answered())
 
@@ -186,7 +192,7 @@ fn review(take group: Group, contested: Set<Id>) -> Checkout {
     proposals = refunds.propose(charged, owed)
   }
 
-  findings = group.attempts.flat_map(attempt => receipts.check_attempt(attempt, ledger.charges))
+  findings = receipts.check_all(group.attempts, ledger.charges)
   Checkout {
     group,
     bill,
@@ -236,4 +242,53 @@ pub fn review_all(timeline: [Event], window: Duration) -> List<Checkout> {
   var reviewed = List<Checkout>()
   for group in take groups { reviewed.push(review(group, contested)) }
   reviewed
+}
+
+// A customer can rely on a receipt that isn't listed. If it says approved, and no later one takes
+// that back, the processor approved just that amount, and neither declined nor reversed it. If it
+// says declined, nothing that was approved for the attempt is still held.
+pub proof fn unlisted_receipt_is_true(
+  checkout: Checkout,
+  attempt: Attempt,
+  at: Int,
+  receipt: Receipt,
+) {
+  require checkout.group.attempts.has(attempt), 0 <= at < attempt.events.size
+  require attempt.events[at].detail == :receipt(receipt)
+  require not any finding in checkout.receipts {
+    finding.attempt == attempt.id and finding.receipt == receipt
+  }
+
+  claim if receipt.says == :approved and not promises.is_canceled(attempt, at) {
+    (any id: Id { notices.approves_for(attempt.events, id, receipt.amount) })
+      and not (notices.says(attempt.events, :decline) or notices.says(attempt.events, :reversal))
+  }
+
+  claim if receipt.says == :declined {
+    every id: Id {
+      if notices.approves(attempt.events, id) {
+        any charge in checkout.charges { charge.id == id and charge.kept() == 0 }
+      }
+    }
+  }
+
+  prove not promises.needs_listing(attempt, at, checkout.charges)
+  prove not promises.is_wrong(receipt, attempt, at, checkout.charges)
+  prove every event in attempt.events {
+    if event.detail is :approval(approval) {
+      any charge in promises.own(attempt, checkout.charges) { charge.id == approval.charge }
+    }
+  }
+
+  prove every charge in promises.own(attempt, checkout.charges) {
+    notices.approves_for(attempt.events, charge.id, charge.amount)
+  } by {
+    prove notices.bear_out(checkout.group.attempts, charge)
+    prove every event in attempt.events {
+      if event.detail is :approval(approval) and approval.charge == charge.id {
+        notices.is_approved_for(checkout.group.attempts, charge.id, approval.amount)
+          and approval.amount == charge.amount
+      }
+    }
+  }
 }

@@ -60,3 +60,21 @@ pub fn about_attempt(attempt: Attempt) -> List<Question> {
 
   reasons.map(reason => Question { reason, id: attempt.id })
 }
+
+pub fn about_all(tried: [Attempt]) -> List<Question> {
+  claim every question in result {
+    any attempt in tried {
+      attempt.id == question.id and applies(question.reason, attempt)
+    }
+  }
+
+  claim every attempt in tried {
+    every reason: Reason {
+      if applies(reason, attempt) {
+        any question in result { question.id == attempt.id and question.reason == reason }
+      }
+    }
+  }
+
+  tried.flat_map(about_attempt)
+}

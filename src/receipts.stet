@@ -1,8 +1,12 @@
 // Compares what each printed receipt promised with what the processor did.
+part proofs/receipts
+
 import ./attempts { Attempt }
 import ./charges { Charge }
 import ./events { Id, Promise, Receipt }
 import ./money { Centavos }
+import ./notices
+import ./promises
 
 pub type Problem =
   | unconfirmed  // The attempt has no answer yet, or its charge is in doubt.
@@ -26,19 +30,46 @@ data Outcome {
 // The charges that were approved for the attempt, or none if it names one that's in doubt. A refund
 // can be reported under any attempt in the checkout, so that doesn't make the charge its own.
 fn charges_of(attempt: Attempt, settled: Map<Id, Charge>) -> List<Charge>? {
+  proved require charges.is_by_id(settled)
+  claim (result is not none) == every id: Id {
+    if notices.names(attempt.events, id) { settled.has(id) }
+  }
+
+  claim if result is some(found) {
+    is_permutation(found, promises.own(attempt, settled.values()))
+  }
+
   var own = Map<Id, Charge>()
-  for event in attempt.events {
+  for at, event in attempt.events {
+    spec heard = attempt.events[..at]
+
+    invariant every id: Id {
+      if notices.names(heard, id) { settled.has(id) }
+    }
+
+    invariant every id: Id {
+      own.get(id) == if notices.approves(heard, id) { settled.get(id) } else { none }
+    }
+
     id = charges.charge_named_by(event.detail) else continue
     charge = try settled.get(id)
     if event.detail is :approval(_) { own[id] = charge }
   }
 
+  proof same_charges(own.values(), promises.own(attempt, settled.values()))
   own.values()
 }
 
 fn outcome_of(attempt: Attempt, settled: Map<Id, Charge>) -> Outcome? {
+  proved require charges.is_by_id(settled)
+  claim (result is not none) == promises.is_confirmed(attempt, settled.values())
+  claim if result is some(outcome) {
+    sums_up(outcome, attempt, promises.own(attempt, settled.values()))
+  }
+
   if not attempt.is_answered() { return none }
   own = try charges_of(attempt, settled)
+  proof something_is_kept(own)
   Outcome {
     amounts: Set.of(own.map(charge => Int(charge.amount))),
     charged: own.sum(charge => charge.amount),
@@ -77,6 +108,11 @@ fn check_reversed(promised: Int, outcome: Outcome) -> Problem? {
 
 // Returns the attempt's receipts that are wrong or can't be confirmed, in the order of printing.
 pub fn check_attempt(attempt: Attempt, settled: Map<Id, Charge>) -> List<Finding> {
+  proved require charges.is_by_id(settled)
+  spec charged = settled.values()
+  claim promises.are_listed(attempt, charged, result)
+  claim every finding in result { promises.is_due(finding, attempt, charged) }
+
   known = outcome_of(attempt, settled)
   last_cancellation = attempt.events.find_last_where(event => {
     event.detail is :receipt(receipt) and receipt.says == :reversed
@@ -84,9 +120,25 @@ pub fn check_attempt(attempt: Attempt, settled: Map<Id, Charge>) -> List<Finding
 
   var findings = List<Finding>(), promised_back = 0
   for index, event in attempt.events {
+    invariant promised_back == promises.promised_back(attempt.events[..index])
+    invariant every at in 0..index {
+      if promises.needs_listing(attempt, at, charged) {
+        any finding in findings { promises.is_about(finding, attempt, at, charged) }
+      }
+    }
+
+    invariant every finding in findings {
+      any at in 0..index {
+        promises.needs_listing(attempt, at, charged)
+          and promises.is_about(finding, attempt, at, charged)
+      }
+    }
+
     :receipt(receipt) = event.detail else continue
     if receipt.says == :reversed { promised_back += receipt.amount }
     is_canceled = last_cancellation is some(last) and index < last
+    prove is_canceled == promises.is_canceled(attempt, index)
+    prove promised_back == promises.promised_back(attempt.events.first_items(index + 1))
     found: Problem? = if known is some(outcome) {
       match receipt.says {
         :approved => check_approved(receipt.amount, is_canceled, outcome)
@@ -97,10 +149,21 @@ pub fn check_attempt(attempt: Attempt, settled: Map<Id, Charge>) -> List<Finding
       :unconfirmed
     }
 
+    prove (found is not none) == promises.needs_listing(attempt, index, charged)
     if found is some(problem) {
       findings.push(Finding { attempt: attempt.id, at: event.at, receipt, problem })
     }
   }
 
   findings
+}
+
+pub fn check_all(tried: [Attempt], settled: Map<Id, Charge>) -> List<Finding> {
+  proved require charges.is_by_id(settled)
+  claim every attempt in tried { promises.are_listed(attempt, settled.values(), result) }
+  claim every finding in result {
+    any attempt in tried { promises.is_due(finding, attempt, settled.values()) }
+  }
+
+  tried.flat_map(attempt => check_attempt(attempt, settled))
 }

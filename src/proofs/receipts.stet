@@ -1,0 +1,36 @@
+// Ties an attempt's outcome to the charges that were approved for it.
+part of receipts
+
+spec fn sums_up(outcome: Outcome, attempt: Attempt, own: [Charge]) -> Bool {
+  (every amount: Int {
+    outcome.amounts.has(amount) == any charge in own { charge.amount == amount }
+  })
+    and (outcome.charged > 0) == (own.size > 0)
+    and (outcome.charged > outcome.returned) == (any charge in own { charge.kept() > 0 })
+    and outcome.returned == own.sum(charge => charge.returned)
+    and outcome.is_reversed
+      == (notices.says(attempt.events, :reversal) or any charge in own { charge.is_reversed })
+    and outcome.is_declined == notices.says(attempt.events, :decline)
+}
+
+proof fn same_charges(a: [Charge], b: [Charge]) {
+  require a.all_distinct(charge => charge.id), b.all_distinct(charge => charge.id)
+  require (every charge in a { b.has(charge) }), every charge in b { a.has(charge) }
+  claim is_permutation(a, b)
+
+  prove every charge in a + b { a.count_of(charge) == b.count_of(charge) } by {
+    counted_once(a, charge)
+    counted_once(b, charge)
+  }
+}
+
+proof fn counted_once(charged: [Charge], charge: Charge) {
+  require charged.all_distinct(each => each.id)
+  claim charged.count_of(charge) == if charged.has(charge) { 1 } else { 0 }
+}
+
+proof fn something_is_kept(own: [Charge]) {
+  claim own.sum(charge => charge.amount) >= own.sum(charge => charge.returned)
+  claim (own.sum(charge => charge.amount) > own.sum(charge => charge.returned))
+    == any charge in own { charge.kept() > 0 }
+}
