@@ -49,8 +49,19 @@ fn receipt_row(finding: Finding) -> ReceiptRow {
   }
 }
 
-pub fn line(checkout: Checkout, known: Journal) -> Text {
-  row = CheckoutRow {
+fn checkout_row(checkout: Checkout, known: Journal) -> CheckoutRow {
+  // The row has just the checkout's refunds, and just the receipts that it lists.
+  claim result.refunds.size == checkout.refunds.size and every at, row in result.refunds {
+    row.charge == checkout.refunds[at].charge.id and row.amount == checkout.refunds[at].amount
+  }
+
+  claim result.receipts.size == checkout.receipts.size and every at, row in result.receipts {
+    row.attempt == checkout.receipts[at].attempt
+      and row.says == checkout.receipts[at].receipt.says
+      and row.amount == checkout.receipts[at].receipt.amount
+  }
+
+  CheckoutRow {
     checkout: checkout.id(),
     merchant: checkout.group.merchant,
     order: checkout.group.order,
@@ -73,6 +84,8 @@ pub fn line(checkout: Checkout, known: Journal) -> Text {
       repeats: known.repeats_of(event),
     }),
   }
+}
 
-  "{json.encode(row)}\n"
+pub fn line(checkout: Checkout, known: Journal) -> Text {
+  "{json.encode(checkout_row(checkout, known))}\n"
 }

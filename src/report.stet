@@ -47,22 +47,93 @@ fn describe_receipt(finding: Finding) -> Text {
   "the receipt for attempt {finding.attempt} says {promise}, {describe_problem(finding.problem)}."
 }
 
+// One line of a list, about one checkout.
+fn entry(checkout: Checkout, point: Str) -> Text { "  {story.name(checkout)}: {point}\n" }
+
+fn refund_entry(checkout: Checkout, proposal: Proposal) -> Text {
+  entry(checkout, describe_refund(checkout, proposal))
+}
+
+fn receipt_entry(checkout: Checkout, finding: Finding) -> Text {
+  entry(checkout, describe_receipt(finding))
+}
+
+fn refunds_due(checkout: Checkout) -> List<Text> {
+  claim every proposal in checkout.refunds { result.has(refund_entry(checkout, proposal)) }
+
+  checkout.refunds.map(proposal => refund_entry(checkout, proposal))
+}
+
 fn wrong_receipts(checkout: Checkout) -> List<Text> {
-  checkout.receipts.filter(finding => finding.problem != :unconfirmed).map(describe_receipt)
+  claim every finding in checkout.receipts {
+    finding.problem == :unconfirmed or result.has(receipt_entry(checkout, finding))
+  }
+
+  checkout.receipts
+    .filter(finding => finding.problem != :unconfirmed)
+    .map(finding => receipt_entry(checkout, finding))
 }
 
 fn open_points(checkout: Checkout) -> List<Text> {
-  checkout.questions.map(question => "{question.text()}.")
-    + checkout.receipts.filter(finding => finding.problem == :unconfirmed).map(describe_receipt)
-}
-
-fn section(title: Str, reviewed: [Checkout], points_of: fn(Checkout) -> List<Text>) -> Text {
-  var lines = ""
-  for checkout in reviewed {
-    for point in points_of(checkout) { lines += "  {story.name(checkout)}: {point}\n" }
+  claim every finding in checkout.receipts {
+    finding.problem != :unconfirmed or result.has(receipt_entry(checkout, finding))
   }
 
-  "\n{title}\n" + if lines.is_empty() { "  None.\n" } else { lines }
+  checkout.questions.map(question => entry(checkout, "{question.text()}."))
+    + checkout.receipts
+      .filter(finding => finding.problem == :unconfirmed)
+      .map(finding => receipt_entry(checkout, finding))
+}
+
+fn section(title: Str, entries: [Text]) -> Text {
+  claim every line in entries { result.contains(line) }
+
+  var text = "\n{title}\n"
+  if entries.is_empty() { text += "  None.\n" }
+  for at, line in entries {
+    invariant every done in entries[..at] { text.contains(done) }
+
+    proof joining_keeps_parts(text, line)
+    text += line
+  }
+
+  text
+}
+
+proof fn joining_keeps_parts(a: [u8], b: [u8]) {
+  claim every part: Text {
+    if a.contains(part) { (a + b).contains(part) }
+  }
+
+  claim (a + b).contains(b)
+}
+
+fn refunds_section(reviewed: [Checkout]) -> Text {
+  claim every checkout in reviewed {
+    every proposal in checkout.refunds { result.contains(refund_entry(checkout, proposal)) }
+  }
+
+  section("REFUNDS TO REVIEW", reviewed.flat_map(refunds_due))
+}
+
+fn receipts_section(reviewed: [Checkout]) -> Text {
+  claim every checkout in reviewed {
+    every finding in checkout.receipts {
+      finding.problem == :unconfirmed or result.contains(receipt_entry(checkout, finding))
+    }
+  }
+
+  section("RECEIPTS THAT WERE WRONG", reviewed.flat_map(wrong_receipts))
+}
+
+fn waiting_section(reviewed: [Checkout]) -> Text {
+  claim every checkout in reviewed {
+    every finding in checkout.receipts {
+      finding.problem != :unconfirmed or result.contains(receipt_entry(checkout, finding))
+    }
+  }
+
+  section("WAITING FOR EVIDENCE", reviewed.flat_map(open_points))
 }
 
 // Passes the report to `add` a piece at a time.
@@ -70,15 +141,9 @@ pub fn write<E>(reviewed: [Checkout], known: Journal, add: fn([u8]) fails E) {
   add(summary(reviewed))
   if reviewed.is_empty() { return }
 
-  add(
-    section(
-      "REFUNDS TO REVIEW",
-      reviewed,
-      checkout => checkout.refunds.map(proposal => describe_refund(checkout, proposal)),
-    )
-  )
-  add(section("RECEIPTS THAT WERE WRONG", reviewed, wrong_receipts))
-  add(section("WAITING FOR EVIDENCE", reviewed, open_points))
+  add(refunds_section(reviewed))
+  add(receipts_section(reviewed))
+  add(waiting_section(reviewed))
   add("\nSTORIES, IN BRASÍLIA TIME\n")
   for checkout in reviewed { add("\n{story.tell(checkout, known)}") }
 }
