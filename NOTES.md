@@ -21,6 +21,7 @@ SPEC.md is a short brief. These are the answers that the program uses until the 
 ## Other rules
 Repeats and contradictions:
 - An event is a repeat if it differs from another only in its time. The earliest time is kept. So two receipts for one attempt with the same words and amount are one receipt.
+- Events with the same time are ordered by attempt, then as they'd usually happen, and then by their ids and amounts.
 - Only the times of attempts' records and of receipts affect grouping. A processor's times order the report, and say which of one attempt's charges is the latest.
 - A charge that's approved for two attempts of one checkout counts once, toward the first one's bill, and reversing either attempt undoes it.
 - A charge is in doubt, and left out of every total, if it's approved for different amounts, named in two checkouts, refunded with no approval or for more than was approved, has a refund with two amounts, or still holds money although its attempt was declined.

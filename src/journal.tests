@@ -17,6 +17,7 @@ test "events at the same time have one order, whichever came first" {
     start(0, "a"),
     approval(0, "a", 1),
     approval(0, "a", 2),
+    approval(0, "a", 10),
     receipt(0, "a", :approved),
     start(0, "b"),
   ]
