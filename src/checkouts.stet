@@ -3,7 +3,7 @@ import ./attempts { Attempt }
 import ./charges { Charge }
 import ./events { Event, Id, Receipt }
 import ./grouping { Group }
-import ./journal
+import ./journal { Journal }
 import ./money { Amount, Centavos }
 import ./notices
 import ./promises
@@ -291,4 +291,13 @@ pub proof fn unlisted_receipt_is_true(
       }
     }
   }
+}
+
+// Events can arrive in any order, and again with the same or a later time, and every checkout stays
+// the same: its verdict, its charges, its refunds and its receipts.
+pub proof fn repeats_and_order_change_nothing(a: Journal, b: Journal, window: Duration) {
+  require journal.differ_in_repeats(a.heard, b.heard)
+  claim identical(review_all(a.timeline(), window), review_all(b.timeline(), window))
+
+  journal.repeats_leave_the_timeline(a, b)
 }

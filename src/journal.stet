@@ -154,3 +154,33 @@ proof fn is_an_order(timeline: [Event]) { claim is_strict_weak_order(timeline, i
 pub proof fn nothing_ties(a: Event, b: Event) {
   claim a == b or is_earlier(a, b) or is_earlier(b, a)
 }
+
+// Whether `a` and `b` have the same events, apart from their order and from copies that aren't
+// dated earlier.
+pub spec fn differ_in_repeats(a: [Event], b: [Event]) -> Bool {
+  (every event in a {
+    any other in b { is_copy(other, event) and other.at <= event.at }
+  })
+    and every event in b {
+      any other in a { is_copy(other, event) and other.at <= event.at }
+    }
+}
+
+pub proof fn repeats_leave_the_timeline(a: Journal, b: Journal) {
+  require differ_in_repeats(a.heard, b.heard)
+  claim identical(a.timeline(), b.timeline())
+
+  prove every event: Event { is_earliest(event, a.heard) == is_earliest(event, b.heard) }
+
+  same_members_sorted(a.timeline(), b.timeline(), is_earlier)
+}
+
+// These two methods are all that other modules can read of a journal.
+pub proof fn arrival_order_is_hidden(a: Journal, b: Journal) {
+  require is_permutation(a.heard, b.heard)
+  claim identical(a.timeline(), b.timeline())
+  claim every event: Event { a.repeats_of(event) == b.repeats_of(event) }
+
+  permutation_has_same_items(a.heard, b.heard)
+  repeats_leave_the_timeline(a, b)
+}
