@@ -1,21 +1,30 @@
 // Tries the rules on events that make no particular sense. They draw on so few ids, amounts and
 // times that they often tie, repeat and contradict each other.
+import json
 import random
 import ./checkouts { Checkout }
 import ./events { Event, Id, Promise }
 import ./export
 import ./journal
+import ./money { reais }
+import ./report
 import ./samples { approval, decline, journal_of, receipt, refund, reversal, start, timeout }
+import ./verdicts { Verdict }
 
 fn any_event(edit rng: random.Rng) -> Event {
   second = [0, 0, 30, 60, 400][rng.below(5)]
   attempt: Id = "a{rng.below(4)}"
-  amount = [50, 100, 100, 100][rng.below(4)]
-  charge: Id = if rng.below(6) == 0 { "shared" } else { "c{attempt}" }
+  amount = [30, 50, 100, 100, 100][rng.below(5)]
+  charge: Id = match rng.below(8) {
+    0 => "shared"
+    1 => "ca{rng.below(4)}"
+    else => "c{attempt}"
+  }
+
   match rng.below(12) {
     0..=2 => {
       order: Id? = if rng.below(2) == 0 { "order {rng.below(2)}" } else { none }
-      start(second, attempt, amount, 100, order)
+      start(second, attempt, amount, if rng.below(6) == 0 { 50 } else { 100 }, order)
     }
     3 => timeout(second, attempt)
     4..=6 => approval(second, attempt, amount, charge)
@@ -59,6 +68,60 @@ test "neither the order of arrival nor a repeat changes anything" (seed: u32) {
 
     rng.shuffle(edit delivered)
     expect decided(delivered) == decided(reported)
+  }
+}
+
+fn printed(reported: [Event]) -> Text {
+  var text = List<u8>()
+  report.write(reviewed(reported), journal_of(reported), piece => text.extend(piece))
+  text.into_text() else panic("a report is text")
+}
+
+fn exported(reported: [Event]) -> List<Text> {
+  known = journal_of(reported)
+  reviewed(reported).map(checkout => export.line(checkout, known))
+}
+
+test "the order of arrival changes nothing that's printed, even a count of repeats" (seed: u32) {
+  var rng = random.new(seed)
+  for _ in 0..5 {
+    reported = any_events(edit rng) + any_events(edit rng)
+    var delivered = copy reported
+    rng.shuffle(edit delivered)
+    expect printed(delivered) == printed(reported)
+    expect exported(delivered) == exported(reported)
+  }
+}
+
+data Figures { verdict: Verdict, bill: Int?, charged: Int }
+Figures is json.Json
+
+test "the report and the JSON show each checkout's own figures, and nothing more" (seed: u32) {
+  var rng = random.new(seed)
+  for _ in 0..10 {
+    reported = any_events(edit rng)
+    found = reviewed(reported)
+    expect exported(reported).map(line => json.decode<Figures>(line))
+      == found.map(checkout => Figures {
+        verdict: checkout.verdict,
+        bill: checkout.bill,
+        charged: checkout.kept(),
+      })
+
+    text = printed(reported)
+    kept = found.sum(checkout => checkout.kept())
+    proposals = found.flat_map(checkout => checkout.refunds)
+    to_refund = proposals.sum(proposal => proposal.amount)
+    expect text.contains(
+      "\nKnown to be charged {reais(kept)}, with {reais(to_refund)} of it to refund.\n"
+    )
+    for verdict in Verdict.all {
+      count = found.count(checkout => checkout.verdict == verdict)
+      expect text.contains("\n  {count} {verdict.title}\n") == (count > 0)
+    }
+
+    expect text.count("): refund ") == proposals.size
+    expect text.count(": the receipt for ") == found.sum(checkout => checkout.receipts.size)
   }
 }
 

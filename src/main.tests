@@ -49,6 +49,31 @@ test "every bad line is named, and there's no report" with scenarios {
   })
 }
 
+test "amounts that can't be added up give no report" with scenarios {
+  with_tool(() => {
+    huge = timeout.replace(`"timeout"`, `"approval","charge":"c","amount":9223372036854775807`)
+    expect run_command("", input: "{huge}\n{huge}").stdout.contains("R$ 92.233.720.368.547.758,07,")
+    stderr = """
+      paid-twice: -:2: the amounts so far add up to more than can be counted
+      paid-twice: no report, because of 1 bad line
+
+      """
+    expect run_command("", input: "{huge}\n{huge.replace(`"c"`, `"d"`)}")
+      == CommandResult { exit_code: 1, stderr }
+  })
+}
+
+test "files that are read twice change nothing but the counts of repeats" with scenarios {
+  with_tool(() => {
+    expect without_counts(run_command("processor terminals terminals processor").stdout)
+      == without_counts(sample_report)
+  })
+}
+
+fn without_counts(text: Str) -> List<Text> {
+  text.lines().map(line => "{line.cut_text(" (reported ").0}")
+}
+
 test "a file that can't be read exits with 2" with scenarios {
   with_tool(() => {
     expect run_command("timeout.jsonl x")
@@ -66,6 +91,12 @@ test "--find shows the whole of each checkout that names the id" with scenarios 
     expect run_command("--find padaria terminals processor").stdout.starts_with("2 checkouts")
     expect run_command("--find T7 terminals processor").stdout.starts_with("1 checkout\n")
     expect run_command("--find 104 terminals processor").stdout.starts_with("0 checkouts")
+
+    refund = timeout.replace(`"timeout"`, `"refund","charge":"N9","refund":"R9","amount":1`)
+    for id in ["N9", "R9"] {
+      expect run_command("--find {id} terminals -", input: refund).stdout
+        .starts_with("1 checkout\n")
+    }
   })
 }
 

@@ -37,6 +37,11 @@ test "a story has each event once, in the order that it happened" {
   ]
 }
 
+test "a story says which attempt named no order" {
+  expect told([start(0, "a", order: "7"), timeout(30, "a"), start(40, "b")])
+    .has("  2027-01-05 12:00:40  b  credit attempt for R$ 1,00 at terminal T1, with no order")
+}
+
 test "a story shows how records differ, and what's still unknown" {
   reported = [
     start(0, "a"),
