@@ -22,6 +22,12 @@ test "a charge counts once, even when a retry is answered with it" {
   expect held(retried + [reversal(20, each("a", "b"))]) == "ca=0"
 }
 
+test "a charge looked failed only if every attempt that it was approved for did" {
+  retried: List<Event> = [approval(1, "a"), approval(9, "b", charge: "ca"), timeout(30, "b")]
+  expect not ledger_for(retried).charges["ca"].looked_failed
+  expect ledger_for(retried + [timeout(30, "a")]).charges["ca"].looked_failed
+}
+
 test "refunds add up by their ids, and a reversal returns the rest" {
   refunded: List<Event> = [approval(0, "a"), refund(5, "a", 30), refund(6, "a", 30)]
   expect held(refunded) == "ca=70"

@@ -1,4 +1,4 @@
-import ./samples { approval, journal_of, receipt, start, timeout }
+import ./samples { approval, journal_of, receipt, refund, start, timeout }
 
 test "a notice that's sent again is kept once, at its earliest time" {
   known = journal_of([approval(90, "a"), approval(5, "a"), timeout(30, "a"), approval(900, "a")])
@@ -28,5 +28,7 @@ test "events at the same time have one order, whichever came first" {
 test "amounts that can't be added up are refused, but a repeat adds nothing" {
   var known = journal_of([approval(0, "a", Int.max_value())])
   expect known.record(approval(1, "a", Int.max_value())) succeeds
-  expect known.record(approval(2, "b", 1)) fails TooMuchMoney {}
+  expect known.record(
+    each(approval(2, "b", 1), start(2, "b", 1), refund(2, "a", 1), receipt(2, "a", :reversed, 1))
+  ) fails TooMuchMoney {}
 }

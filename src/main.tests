@@ -45,7 +45,9 @@ test "every bad line is named, and there's no report" with scenarios {
       paid-twice: no report, because of 2 bad lines
 
       """
-    expect run_command("timeout.jsonl -", input: input) == CommandResult { exit_code: 1, stderr }
+    for files in ["timeout.jsonl -", "- timeout.jsonl"] {
+      expect run_command(files, input: input) == CommandResult { exit_code: 1, stderr }
+    }
   })
 }
 

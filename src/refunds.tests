@@ -33,10 +33,24 @@ test refunded {
   "30? 20? 100"     => "30 20 0"
   "60? 60"          => "20 0"
   "110"             => "10"
+  "110 60?"         => "10 60"
+  "110 95?"         => "10 95"
+  "120 110?"        => "20 110"
+  "110? 100 100"    => "110 0 100"
 }
 
 test "what was already returned isn't refunded again" {
   first = Charge { id: "1", attempt: "a", looked_failed: true, amount: 100, returned: 30 }
   second = Charge { id: "2", attempt: "b", looked_failed: false, amount: 100, returned: 0 }
   expect propose([first, second], 100) == [Proposal { charge: first, amount: 70 }]
+}
+
+test "a charge that's partly refunded counts as a part of the bill" {
+  part = Charge { id: "1", attempt: "a", looked_failed: true, amount: 100, returned: 40 }
+  rest = Charge { id: "2", attempt: "b", looked_failed: false, amount: 40, returned: 0 }
+  whole = Charge { id: "3", attempt: "c", looked_failed: false, amount: 100, returned: 0 }
+  last = Charge { ..rest, id: "4", amount: 10 }
+  expect propose([part, rest, whole, last], 100)
+      .map(proposal => "{proposal.charge.id} {proposal.amount}")
+    == ["3 100", "4 10"]
 }

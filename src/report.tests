@@ -1,5 +1,5 @@
 import ./events { Event }
-import ./samples { approval, decline, journal_of, receipt, start, timeout }
+import ./samples { approval, decline, journal_of, receipt, refund, start, timeout }
 
 fn written(reported: [Event]) -> Text {
   known = journal_of(reported)
@@ -19,6 +19,17 @@ test "a refund says when it rests on timing, and when it's only part of a charge
   expect written(reported).contains(
     "  a (shop): refund R$ 0,20 of R$ 0,60 on charge ca, from attempt a. Grouped by timing: check that it's one customer.\n"
   )
+}
+
+test "a refund of what's left of a charge names the amount that was approved" {
+  reported = [
+    start(0, "a", order: "7"),
+    approval(1, "a"),
+    refund(2, "a", 30),
+    start(9, "b", order: "7"),
+    approval(10, "b"),
+  ]
+  expect written(reported).contains("refund R$ 0,70 of R$ 1,00 on charge ca, from attempt a.\n")
 }
 
 test "each kind of wrong receipt is explained" {

@@ -37,6 +37,13 @@ test "a story has each event once, in the order that it happened" {
   ]
 }
 
+test "staff are asked to check a sale only while a charge that looked failed holds money" {
+  late: List<Event> = [start(0, "a"), timeout(30, "a"), approval(900, "a")]
+  remark = "  Charge ca looked failed at the terminal. Check that the sale went ahead."
+  expect told(late).has(remark)
+  expect not told(late + [reversal(901, "a"), start(40, "b"), approval(41, "b")]).has(remark)
+}
+
 test "a story says which attempt named no order" {
   expect told([start(0, "a", order: "7"), timeout(30, "a"), start(40, "b")])
     .has("  2027-01-05 12:00:40  b  credit attempt for R$ 1,00 at terminal T1, with no order")
