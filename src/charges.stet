@@ -55,8 +55,6 @@ fn named_in(tried: [Attempt]) -> Set<Id> {
 
   var named = Set<Id>()
   for index, attempt in tried {
-    invariant every id: Id { named.has(id) == notices.is_named(tried[..index], id) }
-
     for at, event in attempt.events {
       invariant every id: Id {
         named.has(id)

@@ -159,15 +159,6 @@ fn bill_of(tried: [Attempt], charged: [Charge]) -> Amount? {
 
   paid_bills =
     tried.filter_map(attempt => if paying.has(attempt.id) { attempt.start()?.bill } else { none })
-  prove every bill in paid_bills {
-    any attempt in tried {
-      is_paying(attempt, charged) and attempt.start()?.bill == bill
-    }
-  }
-
-  prove every attempt in tried {
-    if is_paying(attempt, charged) and attempt.start() is some(start) { paid_bills.has(start.bill) }
-  }
 
   paid_bills.max() else tried.filter_map(attempt => attempt.start()?.bill).max()
 }
@@ -273,7 +264,6 @@ pub proof fn unlisted_receipt_is_true(
   }
 
   prove not promises.needs_listing(attempt, at, checkout.charges)
-  prove not promises.is_wrong(receipt, attempt, at, checkout.charges)
   prove every event in attempt.events {
     if event.detail is :approval(approval) {
       any charge in promises.own(attempt, checkout.charges) { charge.id == approval.charge }

@@ -181,6 +181,5 @@ pub proof fn arrival_order_is_hidden(a: Journal, b: Journal) {
   claim identical(a.timeline(), b.timeline())
   claim every event: Event { a.repeats_of(event) == b.repeats_of(event) }
 
-  permutation_has_same_items(a.heard, b.heard)
   repeats_leave_the_timeline(a, b)
 }

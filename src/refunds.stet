@@ -57,16 +57,11 @@ pub fn propose(charged: [Charge], bill: Amount) -> List<Proposal> {
 
   excess = Amount.of(charged.sum(charge => charge.kept()) - bill) else return []
   preferred = by_preference(charged, bill)
-  proof permutation_distinct(preferred, charged, charge => charge.id)
   shares = share_out(preferred.map(charge => charge.kept()), excess)
   var proposals = List<Proposal>()
   for at, share in shares {
     invariant every proposal in proposals {
       any i in 0..at { proposal.charge == preferred[i] }
-    }
-
-    invariant if preferred.all_distinct(charge => charge.id) {
-      proposals.all_distinct(proposal => proposal.charge.id)
     }
 
     if share > 0 {

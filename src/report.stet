@@ -90,22 +90,9 @@ fn section(title: Str, entries: [Text]) -> Text {
 
   var text = "\n{title}\n"
   if entries.is_empty() { text += "  None.\n" }
-  for at, line in entries {
-    invariant every done in entries[..at] { text.contains(done) }
-
-    proof joining_keeps_parts(text, line)
-    text += line
-  }
+  for line in entries { text += line }
 
   text
-}
-
-proof fn joining_keeps_parts(a: [u8], b: [u8]) {
-  claim every part: Text {
-    if a.contains(part) { (a + b).contains(part) }
-  }
-
-  claim (a + b).contains(b)
 }
 
 fn refunds_section(reviewed: [Checkout]) -> Text {

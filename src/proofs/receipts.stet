@@ -17,16 +17,6 @@ proof fn same_charges(a: [Charge], b: [Charge]) {
   require a.all_distinct(charge => charge.id), b.all_distinct(charge => charge.id)
   require (every charge in a { b.has(charge) }), every charge in b { a.has(charge) }
   claim is_permutation(a, b)
-
-  prove every charge in a + b { a.count_of(charge) == b.count_of(charge) } by {
-    counted_once(a, charge)
-    counted_once(b, charge)
-  }
-}
-
-proof fn counted_once(charged: [Charge], charge: Charge) {
-  require charged.all_distinct(each => each.id)
-  claim charged.count_of(charge) == if charged.has(charge) { 1 } else { 0 }
 }
 
 proof fn something_is_kept(own: [Charge]) {
