@@ -21,6 +21,7 @@ pub type Checkout {
   pub readonly refunds: List<Proposal>,
   pub readonly receipts: List<Finding>,
 }
+  claim not @group.attempts.is_empty()
   // Nobody is told that they paid once, or never, while an attempt could still charge them.
   claim @verdict is :unresolved | :twice | :overpaid or every attempt in @group.attempts {
     any event in attempt.events { event.detail is :approval(_) | :decline | :reversal }
@@ -35,7 +36,7 @@ pub type Checkout {
   claim if @verdict is :once { @charges.count(charge => charge.kept() > 0) == 1 }
   claim if @verdict is :split { @charges.count(charge => charge.kept() > 0) > 1 }
   // A checkout is only left unresolved with a reason.
-  claim if @verdict is :unresolved { @group.attempts.is_empty() or not @questions.is_empty() }
+  claim if @verdict is :unresolved { not @questions.is_empty() }
   // Every question is true, and whatever is missing from an attempt is asked about.
   claim every question in @questions {
     question.reason == :in_two_checkouts
@@ -164,6 +165,7 @@ fn bill_of(tried: [Attempt], charged: [Charge]) -> Amount? {
 }
 
 fn review(take group: Group, contested: Set<Id>) -> Checkout {
+  proved require not group.attempts.is_empty()
   claim result.group == old group
   claim every charge in result.charges { not contested.has(charge.id) }
   claim every question in result.questions {

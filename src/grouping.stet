@@ -110,7 +110,13 @@ fn Grouper.draft_for(edit self, start: Start, at: Moment) -> Size {
   @drafts.size - 1
 }
 
+spec fn Grouper.has_no_empty_draft(self) -> Bool {
+  every draft in @drafts { draft.group.attempts.size > 0 }
+}
+
 fn Grouper.see_start(edit self, id: Id, start: Start, at: Moment) {
+  claim if (old self).has_no_empty_draft() { @has_no_empty_draft() }
+
   // A second record that differs is a contradiction to report, and not another attempt.
   if @views[id].draft is not none { return }
 
@@ -128,6 +134,10 @@ fn Grouper.see_start(edit self, id: Id, start: Start, at: Moment) {
 }
 
 fn Grouper.finish(take self) -> List<Group> {
+  claim if (old self).has_no_empty_draft() {
+    every found in result { found.attempts.size > 0 }
+  }
+
   claim every id: Id {
     places(result, id) == if (old @views).has(id) { 1 } else { 0 }
   }
@@ -168,6 +178,8 @@ fn Grouper.finish(take self) -> List<Group> {
 // its terminal hasn't reported yet. `window` is the longest gap between the starts of two attempts
 // that are joined by timing.
 pub fn group(timeline: [Event], window: Duration) -> List<Group> {
+  claim every found in result { found.attempts.size > 0 }
+
   // Every attempt is in exactly one group, with all of its events.
   claim every id: Id {
     places(result, id) == if timeline.any(event => event.attempt == id) { 1 } else { 0 }
@@ -183,6 +195,8 @@ pub fn group(timeline: [Event], window: Duration) -> List<Group> {
 
   var grouper = Grouper { window, views }
   for instant in timeline.chunks_by(event => event.at) {
+    invariant grouper.has_no_empty_draft()
+
     // Clocks often count whole seconds, so a receipt can tie with the start that follows it.
     for event in instant {
       if event.detail is :receipt(receipt) { grouper.see_receipt(event.attempt, receipt) }

@@ -134,6 +134,7 @@ pub fn Journal.timeline(self) -> List<Event> {
   claim every event: Event { result.has(event) == is_earliest(event, @heard) }
   claim result.all_distinct(fact_of)
   claim result.strictly_sorted(is_earlier)
+  claim every i in 1..result.size { result[i - 1].at <= result[i].at }
 
   var timeline =
     @first_seen.map((fact, at) => Event { at, attempt: fact.attempt, detail: fact.detail })
