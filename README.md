@@ -62,13 +62,22 @@ Attempts for the same order are one checkout. Where there's no order to go by, a
 A checkout that's already paid over its bill is flagged even while another of its attempts has no answer, and that attempt is listed as waiting. [NOTES.md](NOTES.md) has the finer rules.
 
 ## What's proved, and what's tested
-Proved, for every input:
-- Reading an event again adds nothing to what's known, and can only move that event's time earlier.
-- A checkout is called charged once, split, short or never charged only if the processor has approved, declined or reversed every attempt in it.
-- "Once" and "split" mean that its charges hold exactly the bill, and "never" that they hold nothing.
-- Charges that add up to the bill, or to less, are never flagged, and get no refund.
-- A flagged checkout's refunds leave exactly the bill paid, and none is for more than its charge still holds.
+Proved, from the events as they were parsed:
+- **Repeats and order.** Events can arrive in any order, and again with the same or a later time, and every checkout keeps its verdict, charges, refunds and receipts. A repeat with an earlier time gives the checkouts that it would have given as the only copy.
+- **Nothing lost or doubled.** Every attempt is in exactly one checkout, with all of its events. Every charge that a notice names is either counted once or questioned.
+- **What a charge holds.** It's the amount that was approved, less each of its refunds once, or nothing after a reversal. A charge is counted only if its notices agree, and questioned only if they really conflict or another checkout names it.
+- **Timeouts.** A checkout is called charged once, split, short or never charged only if the processor has approved, declined or reversed every attempt in it. An unresolved one has an open question that's true.
+- **Verdicts.** With nothing in doubt, a checkout is flagged exactly when its charges hold more than the bill, so parts that add up to the bill never are. Each verdict means what the table above says, and the bill is chosen as NOTES.md says.
+- **Refunds.** A flagged checkout's refunds leave exactly the bill paid, and no other has any. No charge is named in two refunds, or gives back more than it holds.
+- **Receipts.** A checkout lists just the receipts that are unconfirmed, or wrong by the rules in NOTES.md, whether they say approved, declined or reversed.
+- **The lists.** Each refund and each listed receipt has a line in the text of its section of the report, and an entry in its checkout's row for the JSON.
 
-Those proofs take a checkout's attempts, bill and charges as given. Finding them is only tested, and so are the choice of which charge to refund, the list of wrong receipts, the report's text, and what repeats and the order of arrival do to a verdict or a total. The tests include a simulated shop whose true story has to be recovered, random events that contradict each other, and a million events through the built program.
+The proofs cover runs that finish, and don't rule out a crash or running out of memory. These are only tested:
+- Which attempts belong together. The proofs hold for any grouping, so a wrong one could still flag two customers as one. It's compared with a slow model, and with a simulated shop whose true story has to be recovered.
+- That a processor's notice or a timeout changes no verdict or total when it's repeated with an *earlier* time.
+- Which charge is chosen for a refund, and which reason is given for a wrong receipt.
+- Reading and parsing the lines, `--find`, the summary, the stories, each line's wording, and writing out the report and the JSON. That includes printing the same bytes for any order of arrival.
 
-That the amounts are small enough to add up exactly is checked as they're read.
+The tests also use random events that contradict each other, and run a million events through the built program. That the amounts are small enough to add up exactly is checked as they're read.
+
+The main claims are on `Checkout` and `review_all` in [src/checkouts.stet](src/checkouts.stet). Their terms are defined in [src/notices.stet](src/notices.stet) and [src/promises.stet](src/promises.stet).
