@@ -21,6 +21,20 @@ test "a retry after a timeout is unresolved until the processor answers" {
   expect verdicts_of(retried() + [reversal(900, "a"), reversal(900, "b")]) == [:never_charged]
 }
 
+test "a retry is caught when a tip takes its amount over the bill" {
+  first = each(100, 110)
+  waiting: List<Event> = [
+    start(0, "a", first),
+    timeout(30, "a"),
+    start(40, "b", 110),
+    approval(42, "b", 110),
+  ]
+  expect reviewed(waiting).size == 1
+  expect reviewed(waiting + [approval(900, "a", first)])
+      .map(checkout => (checkout.verdict, checkout.to_refund()))
+    == [(:twice, first + 10)]
+}
+
 test "a record that's repeated with an earlier time can turn an attempt into a retry" {
   apart: List<Event> = [
     start(0, "a"),
