@@ -85,6 +85,9 @@ fn continues(draft: Draft, start: Start, gap: Duration, window: Duration) -> Boo
   claim if draft.group.order is not none and start.order is not none { not result }
   claim if draft.looks_paid >= start.bill { not result }
 
+  // While nothing looks paid, a retry is never missed because of its amount.
+  claim if draft.looks_paid == 0 and start.order is none and gap <= window { result }
+
   (draft.group.order is none or start.order is none)
     and gap <= window
     and start.amount <= start.bill - draft.looks_paid

@@ -13,6 +13,7 @@ table Plan | parts: List<Int> {
   whole    | [100]
   halves   | [50, 50]
   uneven   | [33, 33, 34]
+  with_tip | [110]
 }
 
 // The ways that an attempt can look failed. All but a decline begin with a timeout.
