@@ -47,7 +47,7 @@ Ids are strings. Those of attempts and charges have to be unique across all the 
 An event that differs from another only in its time is a repeat, and the earliest time is kept. A repeat changes no verdict or total, with one exception: an attempt's record or a receipt that comes again with an *earlier* time. That moves it, which can change what's grouped by timing.
 
 ## How it decides
-Attempts for the same order are one checkout. Where there's no order to go by, an attempt joins the latest checkout with the same merchant, terminal and bill, if it starts within the window of the attempt before it, and its amount fits what still *looked* unpaid at the terminal. So a retry after a timeout joins, and so does the next part of a split bill, but the next customer to buy the same coffee doesn't.
+Attempts for the same order are one checkout. Where there's no order to go by, an attempt joins the latest checkout with the same merchant, terminal and bill, if it starts within the window of the attempt before it, and its amount fits what still *looked* unpaid at the terminal. While nothing looks paid, any amount fits. So a retry after a timeout joins, and so does the next part of a split bill, but the next customer to buy the same coffee doesn't.
 
 | Verdict | In JSON | When |
 |-|-|-|

@@ -90,7 +90,7 @@ fn continues(draft: Draft, start: Start, gap: Duration, window: Duration) -> Boo
 
   (draft.group.order is none or start.order is none)
     and gap <= window
-    and start.amount <= start.bill - draft.looks_paid
+    and min(start.amount, start.bill) <= start.bill - draft.looks_paid  // The rest is a tip.
 }
 
 fn spot_of(start: Start) -> Spot {

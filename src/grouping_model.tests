@@ -58,7 +58,7 @@ fn by_timing(
   }
 
   unpaid = next.start.bill - members.sum(other => looked_paid(timeline, other, next.at))
-  if next.start.amount <= unpaid { index } else { none }
+  if unpaid == next.start.bill or next.start.amount <= unpaid { index } else { none }
 }
 
 fn model(timeline: [Event], window: Duration) -> List<Outline> {
