@@ -69,6 +69,43 @@ test "a split bill isn't a second payment, even if its parts are equal and one t
   expect verdicts_of(parts) == [:split]
 }
 
+// A part of a split bill that went through without trouble.
+fn paid_part(second: Int, id: Id, amount: Amount) -> List<Event> {
+  [
+    start(second, id, amount),
+    approval(second + 2, id, amount),
+    receipt(second + 3, id, :approved, amount),
+  ]
+}
+
+// A part that timed out, and was approved long after.
+fn late_part(second: Int, id: Id, amount: Amount) -> List<Event> {
+  [start(second, id, amount), timeout(second + 30, id), approval(second + 900, id, amount)]
+}
+
+fn refunds_of(reported: [Event]) -> List<Text> {
+  reviewed(reported)
+    .flat_map(checkout => checkout.refunds.map(refund => "{refund.charge.id} {refund.amount}"))
+    .sorted()
+}
+
+test "two friends who each paid twice are refunded, and not a third whose part equals the excess" {
+  ana = late_part(0, "a", 25) + paid_part(40, "b", 25)
+  bia = late_part(80, "c", 25) + paid_part(120, "d", 25)
+  expect refunds_of(ana + bia + paid_part(160, "e", 50)) == ["ca 25", "cc 25"]
+}
+
+test "a friend who was charged twice for one attempt is refunded, and not the next to pay" {
+  ana = paid_part(0, "a", 50) + [approval(4, "a", 50, "again")]
+  expect refunds_of(ana + paid_part(60, "b", 50)) == ["again 50"]
+}
+
+test "a friend who retried is refunded, and not one whose receipt came just after a timeout" {
+  ana = late_part(0, "a", 50) + paid_part(40, "b", 50)
+  bia = late_part(80, "c", 50) + [receipt(113, "c", :approved, 50)]
+  expect refunds_of(ana + bia) == ["ca 50"]
+}
+
 test "an order that's paid in full twice needs no timeout to be caught" {
   reported = [
     start(0, "a", order: "7"),
