@@ -9,10 +9,12 @@ import ./verdicts { Verdict }
 
 const bill = 100
 
+// Each part is paid by a different person.
 table Plan | parts: List<Int> {
   whole    | [100]
   halves   | [50, 50]
   uneven   | [33, 33, 34]
+  quarters | [25, 25, 50]
   with_tip | [110]
 }
 
@@ -21,22 +23,34 @@ type Mishap = declined | declined_late | approved_late | approved_and_reversed |
 
 data Try { mishap: Mishap, part: u8, prints_receipt: Bool }
 
-data Customer { plan: Plan, tries: List<Try>, names_order: Bool, gives_up: Bool }
-  where tries.size <= 5
+// The ways that an attempt can end with a receipt that says approved.
+type Ending = smooth | approved_after_timeout | charged_twice
+
+// `endings` has one for each part.
+data Customer {
+  plan: Plan,
+  tries: List<Try>,
+  endings: [Ending; 3],
+  names_order: Bool,
+  gives_up: Bool,
+} where tries.size <= 5
 
 data Truth {
   attempts: List<Id> = [],
+  payers: Map<Id, Int> = Map(),  // which part each attempt was for
   charges: List<Int> = [],
+  gave_up: Bool = false,
   is_waiting: Bool = false,
   wrong_receipts: Int = 0,
 }
 
 type Shop { now: Int = 0, reported: List<Event> = [] }
 
-fn Shop.begin(edit self, edit truth: Truth, amount: Int, order: Id?) -> Id {
+fn Shop.begin(edit self, edit truth: Truth, payer: Int, amount: Int, order: Id?) -> Id {
   @now += 60
   id: Id = "A{@now}"
   truth.attempts.push(id)
+  truth.payers[id] = payer
   @reported.push(start(@now, id, amount, bill, order))
   id
 }
@@ -61,6 +75,20 @@ fn Shop.go_wrong(edit self, edit truth: Truth, id: Id, amount: Int, tried: Try) 
   }
 }
 
+fn Shop.go_through(edit self, edit truth: Truth, id: Id, amount: Int, ending: Ending) {
+  answered = if ending == :approved_after_timeout { @now + 32 } else { @now + 2 }
+  @reported.extend([approval(answered, id, amount), receipt(answered + 1, id, :approved, amount)])
+  truth.charges.push(amount)
+  match ending {
+    :smooth => {}
+    :approved_after_timeout => @reported.push(timeout(@now + 30, id))
+    :charged_twice => {
+      @reported.push(approval(@now + 5000, id, amount, "c{id} again"))
+      truth.charges.push(amount)
+    }
+  }
+}
+
 fn Shop.serve(edit self, customer: Customer) -> Truth {
   var truth = Truth {}
   order: Id? = if customer.names_order { "order {@now}" } else { none }
@@ -68,19 +96,19 @@ fn Shop.serve(edit self, customer: Customer) -> Truth {
   for index, amount in parts {
     for tried in customer.tries {
       if Int(tried.part) % parts.size != index { continue }
-      id = @begin(edit truth, amount, order)
+      id = @begin(edit truth, index, amount, order)
       @go_wrong(edit truth, id, amount, tried)
     }
 
     // Nothing could tell a retry from a customer who came straight after one who gave up.
     if customer.gives_up and index == parts.size - 1 and not truth.attempts.is_empty() {
       @now += 300
+      truth.gave_up = true
       break
     }
 
-    id = @begin(edit truth, amount, order)
-    @reported.extend([approval(@now + 2, id, amount), receipt(@now + 3, id, :approved, amount)])
-    truth.charges.push(amount)
+    id = @begin(edit truth, index, amount, order)
+    @go_through(edit truth, id, amount, customer.endings[index])
   }
 
   truth
@@ -96,6 +124,13 @@ fn verdict_for(truth: Truth) -> Verdict {
   if paid == 0 { return :never_charged }
   if paid < bill { return :short }
   if truth.charges.size == 1 { :once } else { :split }
+}
+
+// What one person is left paying once the refunds are made.
+fn left_paying(checkout: checkouts.Checkout, truth: Truth, payer: Int) -> Int {
+  charged = checkout.charges.filter(charge => truth.payers[charge.attempt] == payer)
+  refunds = checkout.refunds.filter(refund => truth.payers[refund.charge.attempt] == payer)
+  charged.sum(charge => charge.kept()) - refunds.sum(refund => refund.amount)
 }
 
 test "each customer's checkout is recovered from late and repeated events" (
@@ -121,5 +156,11 @@ test "each customer's checkout is recovered from late and repeated events" (
     expect checkout.to_refund() == max(truth.charges.sum() - bill, 0)
     expect checkout.receipts.count(finding => finding.problem != :unconfirmed)
       == truth.wrong_receipts
+
+    // Events don't name the payer. If the last one gives up, their tries could be anyone's.
+    if truth.gave_up { continue }
+    for payer, part in customers[index].plan.parts {
+      expect left_paying(checkout, truth, payer) == min(part, bill)
+    }
   }
 }
