@@ -34,8 +34,10 @@ Grouping and bills:
 - A checkout goes by the id of its first attempt, so late evidence can rename it.
 
 Refunds:
-- A charge that equals the excess is refunded if there is one. Otherwise whole charges are, as far as they fit, and then a part of one.
+- If the parts of a split that went through at the terminal add up to the bill, they're kept, and every other charge is refunded. Where one attempt was charged the same amount twice, only the first is such a part.
+- Failing that, a charge that equals the excess is refunded if there is one. Otherwise whole charges are, as far as they fit, and then a part of one.
 - A charge for the whole bill is refunded before a part of a split. Next comes one that looked failed at the terminal, and then the latest.
+- A charge looked failed if its attempt timed out or has a receipt that says declined, unless a receipt then said approved before the checkout's next attempt began.
 - A charge that looked failed but isn't over the bill gets no refund. The story asks staff to check that the sale went ahead.
 
 Receipts:

@@ -1,5 +1,5 @@
 // Everything that's known about one try at taking a payment.
-import ./events { Detail, Event, Id, Start }
+import ./events { Detail, Event, Id, Promise, Start }
 
 // `events` are in order of time. The processor's notices can arrive before the terminal's own
 // record of the attempt, so there may be no start among them.
@@ -51,4 +51,20 @@ pub fn Attempt.looked_failed(self) -> Bool {
     :receipt(receipt) => receipt.says == :declined
     else => false
   })
+}
+
+pub fn Attempt.started_at(self) -> Moment? {
+  @events.first_where(event => event.detail is :attempt(_))?.at
+}
+
+// Whether it looked failed, and no receipt had put that right by the time that the checkout's
+// `next` attempt began.
+pub fn Attempt.was_left_failed(self, next: Moment?) -> Bool {
+  answers = @events.filter_map(event => {
+    :receipt(receipt) = event.detail else return none
+    is_in_time = event.at <= (next else event.at)
+    if is_in_time and receipt.says != :reversed { receipt.says } else { none }
+  })
+
+  @looked_failed() and answers.last() != Promise.approved
 }

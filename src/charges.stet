@@ -9,7 +9,8 @@ import ./notices
 import ./questions { Question, Reason }
 
 // A processor may answer a retry with the charge that it had already made. That's still one charge.
-// `attempt` is the first that it was approved for, and `looked_failed` says that they all did.
+// `attempt` is the first that it was approved for, and `looked_failed` says that they all were
+// left looking failed.
 pub data Charge {
   id: Id,
   attempt: Id,
@@ -100,7 +101,7 @@ pub fn find_contested(groups: [Group]) -> Set<Id> {
   contested
 }
 
-fn add_evidence(edit by_charge: Map<Id, Evidence>, attempt: Attempt) {
+fn add_evidence(edit by_charge: Map<Id, Evidence>, attempt: Attempt, looked_failed: Bool) {
   claim every id: Id {
     by_charge.has(id) == ((old by_charge).has(id) or notices.names(attempt.events, id))
   }
@@ -111,7 +112,6 @@ fn add_evidence(edit by_charge: Map<Id, Evidence>, attempt: Attempt) {
 
   is_reversed = attempt.has(:reversal)
   is_declined = attempt.has(:decline)
-  looked_failed = attempt.looked_failed()
   for at, event in attempt.events {
     spec heard = attempt.events[..at]
 
@@ -145,7 +145,8 @@ fn gather(tried: [Attempt]) -> Map<Id, Evidence> {
     invariant every id: Id { by_charge.has(id) == notices.is_named(tried[..at], id) }
     invariant every id: Id { sums_up(evidence_for(by_charge, id), tried[..at], id) }
 
-    add_evidence(edit by_charge, attempt)
+    next = tried.get(at + 1)?.started_at()
+    add_evidence(edit by_charge, attempt, attempt.was_left_failed(next))
   }
 
   by_charge

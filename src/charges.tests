@@ -1,5 +1,5 @@
 import ./events { Event }
-import ./samples { approval, decline, journal_of, refund, reversal, start, timeout }
+import ./samples { approval, decline, journal_of, receipt, refund, reversal, start, timeout }
 
 fn ledger_for(reported: [Event]) -> Ledger {
   ledger_of(attempts.of_timeline(journal_of(reported).timeline()), Set())
@@ -26,6 +26,20 @@ test "a charge looked failed only if every attempt that it was approved for did"
   retried: List<Event> = [approval(1, "a"), approval(9, "b", charge: "ca"), timeout(30, "b")]
   expect not ledger_for(retried).charges["ca"].looked_failed
   expect ledger_for(retried + [timeout(30, "a")]).charges["ca"].looked_failed
+}
+
+fn looked_failed(reported: [Event]) -> Bool { ledger_for(reported).charges["ca"].looked_failed }
+
+test "a receipt that says approved makes up for a timeout, unless a retry had already begun" {
+  slow: List<Event> = [
+    start(0, "a"),
+    timeout(30, "a"),
+    approval(32, "a"),
+    receipt(33, "a", :approved),
+  ]
+  expect not looked_failed(slow)
+  expect not looked_failed(slow + [each(start(33, "b"), receipt(40, "a", :reversed, 20))])
+  expect looked_failed(slow + [each(start(32, "b"), receipt(40, "a", :declined))])
 }
 
 test "refunds add up by their ids, and a reversal returns the rest" {

@@ -1,5 +1,6 @@
 // Proposes which charges to refund when a customer paid more than the bill.
 import ./charges { Charge }
+import ./events { Id }
 import ./money { Amount, Centavos }
 
 pub data Proposal { charge: Charge, amount: Amount } where amount <= charge.kept()
@@ -47,6 +48,18 @@ fn by_preference(charged: [Charge], bill: Amount) -> List<Charge> {
   charged.reversed().sorted_by(charge => (charge.kept() < bill, not charge.looked_failed))
 }
 
+// The parts of a split bill that went through at the terminal. If one attempt was charged the same
+// amount again, only the first of those was meant.
+fn deliberate_parts(charged: [Charge], bill: Amount) -> Set<Id> {
+  var parts = Set<Id>(), seen = Set<(Id, Centavos)>()
+  for charge in charged {
+    if charge.kept() >= bill or charge.looked_failed { continue }
+    if seen.add((charge.attempt, charge.kept())) { parts.add(charge.id) }
+  }
+
+  parts
+}
+
 pub fn propose(charged: [Charge], bill: Amount) -> List<Proposal> {
   claim result.sum(proposal => proposal.amount)
     == max(charged.sum(charge => charge.kept()) - bill, 0)
@@ -56,7 +69,12 @@ pub fn propose(charged: [Charge], bill: Amount) -> List<Proposal> {
   }
 
   excess = Amount.of(charged.sum(charge => charge.kept()) - bill) else return []
-  preferred = by_preference(charged, bill)
+
+  // The parts may be different people's, so if they pay the bill, everything else goes back.
+  parts = deliberate_parts(charged, bill)
+  others = charged.filter(charge => not parts.has(charge.id))
+  is_split = others.sum(charge => charge.kept()) == excess
+  preferred = by_preference(if is_split { others } else { charged }, bill)
   shares = share_out(preferred.map(charge => charge.kept()), excess)
   var proposals = List<Proposal>()
   for at, share in shares {
