@@ -38,6 +38,19 @@ test "a reversal is no surprise if a later receipt told of it" {
   expect problems(undone + [receipt(2, "a", :reversed)]) == [:was_reversed]
 }
 
+test "a receipt for giving back a part doesn't tell of a reversal of the rest" {
+  undone: List<Event> = [
+    approval(1, "a"),
+    receipt(5, "a", :approved),
+    receipt(60, "a", :reversed, 20),
+    refund(61, "a", 20),
+    reversal(900, "a"),
+  ]
+  expect problems(undone) == [:was_reversed]
+  expect problems(undone + [receipt(899, "a", :reversed, 79)]) == [:was_reversed]
+  expect problems(undone + [receipt(899, "a", :reversed, 80)]).is_empty()
+}
+
 test "a receipt that says declined is wrong while any money is kept" {
   printed = receipt(31, "a", :declined)
   expect problems([printed, each(decline(1, "a"), reversal(1, "a"))]).is_empty()
