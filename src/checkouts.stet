@@ -238,8 +238,9 @@ pub fn review_all(timeline: [Event], window: Duration) -> List<Checkout> {
 }
 
 // A customer can rely on a receipt that isn't listed. If it says approved, and no later one takes
-// that back, the processor approved just that amount, and neither declined nor reversed it. If it
-// says declined, nothing that was approved for the attempt is still held.
+// that back, the processor approved just that amount, and neither declined nor reversed it. After a
+// reversal, the attempt's receipts never leave any of it looking paid. If it says declined, nothing
+// that was approved for the attempt is still held.
 pub proof fn unlisted_receipt_is_true(
   checkout: Checkout,
   attempt: Attempt,
@@ -255,6 +256,10 @@ pub proof fn unlisted_receipt_is_true(
   claim if receipt.says == :approved and not promises.is_canceled(attempt, at) {
     (any id: Id { notices.approves_for(attempt.events, id, receipt.amount) })
       and not (notices.says(attempt.events, :decline) or notices.says(attempt.events, :reversal))
+  }
+
+  claim if receipt.says == :approved and notices.says(attempt.events, :reversal) {
+    promises.promised_back(attempt.events) >= receipt.amount
   }
 
   claim if receipt.says == :declined {
