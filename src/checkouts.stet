@@ -237,10 +237,10 @@ pub fn review_all(timeline: [Event], window: Duration) -> List<Checkout> {
   reviewed
 }
 
-// A customer can rely on a receipt that isn't listed. If it says approved, and no later one takes
-// that back, the processor approved just that amount, and neither declined nor reversed it. After a
-// reversal, the attempt's receipts never leave any of it looking paid. If it says declined, nothing
-// that was approved for the attempt is still held.
+// A customer can rely on a receipt that isn't listed. If it says approved, and later ones don't
+// take all that back, the processor approved just that amount, and neither declined nor reversed
+// it. After a reversal, the attempt's receipts never leave any of it looking paid. If it says
+// declined, nothing that was approved for the attempt is still held.
 pub proof fn unlisted_receipt_is_true(
   checkout: Checkout,
   attempt: Attempt,
@@ -253,7 +253,7 @@ pub proof fn unlisted_receipt_is_true(
     finding.attempt == attempt.id and finding.receipt == receipt
   }
 
-  claim if receipt.says == :approved and not promises.is_canceled(attempt, at) {
+  claim if receipt.says == :approved and not promises.is_canceled(receipt, attempt, at) {
     (any id: Id { notices.approves_for(attempt.events, id, receipt.amount) })
       and not (notices.says(attempt.events, :decline) or notices.says(attempt.events, :reversal))
   }

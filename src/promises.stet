@@ -28,11 +28,10 @@ pub spec fn promised_back(heard: [Event]) -> Int {
   })
 }
 
-// Whether a later receipt told the customer of a reversal.
-pub spec fn is_canceled(attempt: Attempt, at: Int) -> Bool {
-  any later, event in attempt.events {
-    later > at and event.detail is :receipt(receipt) and receipt.says == :reversed
-  }
+// Whether later receipts told the customer that all of the receipt's amount was reversed.
+pub spec fn is_canceled(receipt: Receipt, attempt: Attempt, at: Int) -> Bool {
+  promised_back(attempt.events) - promised_back(attempt.events.first_items(at + 1))
+    >= receipt.amount
 }
 
 pub spec fn is_wrong(receipt: Receipt, attempt: Attempt, at: Int, charged: [Charge]) -> Bool {
@@ -43,7 +42,7 @@ pub spec fn is_wrong(receipt: Receipt, attempt: Attempt, at: Int, charged: [Char
   match receipt.says {
     :approved => notices.says(attempt.events, :decline)
       or (taken.size > 0 and every charge in taken { charge.amount != receipt.amount })
-      or (is_reversed and not is_canceled(attempt, at))
+      or (is_reversed and not is_canceled(receipt, attempt, at))
     :declined => any charge in taken { charge.kept() > 0 }
     :reversed => taken.size > 0
       and taken.sum(charge => charge.returned) < promised_back(attempt.events.first_items(at + 1))

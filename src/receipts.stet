@@ -79,7 +79,7 @@ fn outcome_of(attempt: Attempt, settled: Map<Id, Charge>) -> Outcome? {
   }
 }
 
-// `is_canceled` says that a later receipt told the customer of a reversal.
+// `is_canceled` says that later receipts told the customer that all of `amount` was reversed.
 fn check_approved(amount: Int, is_canceled: Bool, outcome: Outcome) -> Problem? {
   // A receipt that still stands as proof of payment has a charge of that amount behind it.
   claim if result is none and not is_canceled {
@@ -114,8 +114,9 @@ pub fn check_attempt(attempt: Attempt, settled: Map<Id, Charge>) -> List<Finding
   claim every finding in result { promises.is_due(finding, attempt, charged) }
 
   known = outcome_of(attempt, settled)
-  last_cancellation = attempt.events.find_last_where(event => {
-    event.detail is :receipt(receipt) and receipt.says == :reversed
+  promised_in_all = attempt.events.sum(event => match event.detail {
+    :receipt(Receipt { says: :reversed, amount }) => Int(amount)
+    else => 0
   })
 
   var findings = List<Finding>(), promised_back = 0
@@ -136,9 +137,9 @@ pub fn check_attempt(attempt: Attempt, settled: Map<Id, Charge>) -> List<Finding
 
     :receipt(receipt) = event.detail else continue
     if receipt.says == :reversed { promised_back += receipt.amount }
-    is_canceled = last_cancellation is some(last) and index < last
-    prove is_canceled == promises.is_canceled(attempt, index)
+    is_canceled = promised_in_all - promised_back >= receipt.amount
     prove promised_back == promises.promised_back(attempt.events.first_items(index + 1))
+    prove is_canceled == promises.is_canceled(receipt, attempt, index)
     found: Problem? = if known is some(outcome) {
       match receipt.says {
         :approved => check_approved(receipt.amount, is_canceled, outcome)
