@@ -54,4 +54,9 @@ test "each kind of wrong receipt is explained" {
   expect text.contains(expected)
 }
 
+test "an attempt's charges aren't passed off as one approval" {
+  text = written([approval(0, "a", 60), approval(1, "a", 40, "c2"), receipt(2, "a", :approved)])
+  expect text.contains("says approved R$ 1,00, but the processor approved R$ 1,00 in 2 charges.\n")
+}
+
 expect written([]) == "0 checkouts\nKnown to be charged R$ 0,00, with R$ 0,00 of it to refund.\n"
