@@ -125,6 +125,29 @@ test "the report and the JSON show each checkout's own figures, and nothing more
   }
 }
 
+fn approved_in_words(reported: [Event], attempt: Str) -> Text {
+  var by_charge = Map<Id, Int>()
+  for event in reported.filter(event => event.attempt == attempt) {
+    if event.detail is :approval(approved) { by_charge[approved.charge] = approved.amount }
+  }
+
+  total = reais(by_charge.values().sum())
+  if by_charge.size == 1 { "{total}." } else { "{total} in {by_charge.size} charges." }
+}
+
+test "what the report says was approved for a receipt is what the notices say" (seed: u32) {
+  var rng = random.new(seed)
+  for _ in 0..10 {
+    var reported = any_events(edit rng) + [receipt(60, "a1", :approved, 70)]
+    for number in 0..rng.below(3) { reported.push(approval(60, "a1", 35, "extra {number}")) }
+    for line in printed(reported).lines() {
+      (_, some(finding)) = line.cut_text(": the receipt for attempt ") else continue
+      (_, some(approved)) = finding.cut_text(", but the processor approved ") else continue
+      expect approved == approved_in_words(reported, finding.cut(' ').0)
+    }
+  }
+}
+
 test "a repeat with an earlier time counts as if it were the only copy" (seed: u32) {
   var rng = random.new(seed)
   for _ in 0..10 {
