@@ -42,7 +42,7 @@ Refunds:
 
 Receipts:
 - An attempt's charges are the ones that were approved for it. A refund that's reported under it doesn't add to them.
-- "Approved" is wrong if the attempt was declined, was approved for another amount, or was reversed without later receipts that say so for its whole amount. A later refund doesn't make it wrong.
+- "Approved" is wrong if the attempt was declined, has charges but none for that amount, or was reversed without later receipts that say so for its whole amount. A later refund doesn't make it wrong.
 - "Declined" is wrong for as long as the attempt holds any money.
 - "Reversed" is wrong if the attempt was charged, and less has gone back than its receipts promised in all, up to and including this one.
 - A receipt for an attempt with no answer, or with a charge in doubt, is listed as not confirmed.

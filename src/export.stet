@@ -31,12 +31,12 @@ data ReceiptRow { attempt: Text, at: Moment, says: Promise, amount: Int, problem
 data EventRow { at: Moment, attempt: Text, detail: format.Flat<Detail>, repeats: Int }
 
 table problem_name(problem: receipts.Problem) -> Str {
-  :unconfirmed     => "unconfirmed"
-  :was_declined    => "was_declined"
-  :was_reversed    => "was_reversed"
-  :other_amount(_) => "other_amount"
-  :was_charged(_)  => "was_charged"
-  :not_returned(_) => "not_returned"
+  :unconfirmed        => "unconfirmed"
+  :was_declined       => "was_declined"
+  :was_reversed       => "was_reversed"
+  :other_amount(_, _) => "other_amount"
+  :was_charged(_)     => "was_charged"
+  :not_returned(_)    => "not_returned"
 }
 
 fn receipt_row(finding: Finding) -> ReceiptRow {

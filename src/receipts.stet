@@ -12,7 +12,7 @@ pub type Problem =
   | unconfirmed  // The attempt has no answer yet, or its charge is in doubt.
   | was_declined
   | was_reversed
-  | other_amount(charged: Centavos)
+  | other_amount(charged: Centavos, charges: Int)
   | was_charged(kept: Centavos)
   | not_returned(missing: Centavos)
 
@@ -21,6 +21,7 @@ pub data Finding { attempt: Id, at: Moment, receipt: Receipt, problem: Problem }
 // What the processor did with an attempt. `amounts` has the amount of each of its charges.
 data Outcome {
   amounts: Set<Int>,
+  charges: Int,
   charged: Centavos,
   returned: Centavos,
   is_reversed: Bool,
@@ -72,6 +73,7 @@ fn outcome_of(attempt: Attempt, settled: Map<Id, Charge>) -> Outcome? {
   proof something_is_kept(own)
   Outcome {
     amounts: Set.of(own.map(charge => Int(charge.amount))),
+    charges: own.size,
     charged: own.sum(charge => charge.amount),
     returned: own.sum(charge => charge.returned),
     is_reversed: attempt.has(:reversal) or own.any(charge => charge.is_reversed),
@@ -88,7 +90,7 @@ fn check_approved(amount: Int, is_canceled: Bool, outcome: Outcome) -> Problem? 
 
   if outcome.is_reversed and not is_canceled { return :was_reversed }
   if outcome.charged > 0 and not outcome.amounts.has(amount) {
-    return :other_amount(outcome.charged)
+    return :other_amount(outcome.charged, outcome.charges)
   }
 
   if outcome.is_declined { :was_declined } else { none }

@@ -11,8 +11,8 @@ test "a receipt that says approved needs a charge of that amount" {
   printed = receipt(5, "a", :approved)
   expect problems([printed, approval(1, "a")]).is_empty()
   expect problems([printed, approval(1, "a"), refund(900, "a")]).is_empty()
-  expect problems([printed, approval(1, "a", 110)]) == [:other_amount(110)]
-  expect problems([printed, approval(1, "a", 110), refund(9, "a", 10)]) == [:other_amount(110)]
+  expect problems([printed, approval(1, "a", 110)]) == [:other_amount(110, 1)]
+  expect problems([printed, approval(1, "a", 110), refund(9, "a", 10)]) == [:other_amount(110, 1)]
   expect problems([printed, decline(900, "a")]) == [:was_declined]
   expect problems([printed, reversal(900, "a")]) == [:was_reversed]
   expect problems([printed, approval(1, "a"), reversal(900, "a")]) == [:was_reversed]

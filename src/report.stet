@@ -36,7 +36,9 @@ fn describe_problem(problem: Problem) -> Text {
     :unconfirmed => "which isn't confirmed yet"
     :was_declined => "but the processor declined it"
     :was_reversed => "but the processor reversed it"
-    :other_amount(charged) => "but the processor approved {reais(charged)}"
+    :other_amount(charged, 1) => "but the processor approved {reais(charged)}"
+    :other_amount(charged, charges) =>
+      "but the processor approved {reais(charged)} in {charges} charges"
     :was_charged(kept) => "but the customer is charged {reais(kept)}"
     :not_returned(missing) => "but {reais(missing)} hasn't been returned"
   }
