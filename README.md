@@ -67,16 +67,17 @@ Proved, from the events as they were parsed:
 - **Nothing lost or doubled.** Every attempt is in exactly one checkout, with all of its events. Every charge that a notice names is either counted once or questioned.
 - **What a charge holds.** It's the amount that was approved, less each of its refunds once, or nothing after a reversal. A charge is counted only if its notices agree, and questioned only if they really conflict or another checkout names it.
 - **Timeouts.** A checkout is called charged once, split, short or never charged only if the processor has approved, declined or reversed every attempt in it. An unresolved one has an open question that's true.
-- **Verdicts.** With nothing in doubt, a checkout is flagged exactly when its charges hold more than the bill, so parts that add up to the bill never are. Each verdict means what the table above says, and the bill is chosen as NOTES.md says.
-- **Refunds.** A flagged checkout's refunds leave exactly the bill paid, and no other has any. No charge is named in two refunds, or gives back more than it holds.
+- **Verdicts.** Unless a record is missing or notices conflict, a checkout is flagged exactly when its charges hold more than the bill, so parts that add up to the bill never are. Each verdict means what the table above says, and the bill is chosen as NOTES.md says.
+- **Refunds.** A flagged checkout's refunds leave exactly the bill that it shows paid, and no other has any. If its attempts name different bills, making a refund can lower that bill for the next run. No charge is named in two refunds, or gives back more than it holds.
 - **Receipts.** A checkout lists just the receipts that are unconfirmed, or wrong by the rules in NOTES.md, whether they say approved, declined or reversed.
 - **The lists.** Each refund and each listed receipt has a line in the text of its section of the report, and an entry in its checkout's row for the JSON.
 
 The proofs cover runs that finish, and don't rule out a crash or running out of memory. These are only tested:
 - Which attempts belong together. The proofs hold for any grouping, so a wrong one could still flag two customers as one. It's compared with a slow model, and with a simulated shop whose true story has to be recovered.
 - That a processor's notice or a timeout changes no verdict or total when it's repeated with an *earlier* time.
-- Which charge is chosen for a refund, and which reason is given for a wrong receipt.
-- Reading and parsing the lines, `--find`, the summary, the stories, each line's wording, and writing out the report and the JSON. That includes printing the same bytes for any order of arrival.
+- Which charge is chosen for a refund, and so which of the people who split a bill gets it. In the simulated shop, each is left paying just their own part, unless the last of them gives up.
+- Which reason is given for a wrong receipt.
+- Reading and parsing the lines, `--find`, the summary, the stories, each line's wording and figures, and writing out the report and the JSON. That includes printing the same bytes for any order of arrival.
 
 The tests also use random events that contradict each other, and run a million events through the built program. That the amounts are small enough to add up exactly is checked as they're read.
 
