@@ -112,7 +112,16 @@ fn receipts_section(reviewed: [Checkout]) -> Text {
     }
   }
 
-  section("RECEIPTS THAT WERE WRONG", reviewed.flat_map(wrong_receipts))
+  entries = reviewed.flat_map(wrong_receipts)
+
+  // Without this step, the proof takes a long search.
+  prove every checkout in reviewed {
+    every finding in checkout.receipts {
+      finding.problem == :unconfirmed or entries.has(receipt_entry(checkout, finding))
+    }
+  }
+
+  section("RECEIPTS THAT WERE WRONG", entries)
 }
 
 fn waiting_section(reviewed: [Checkout]) -> Text {
