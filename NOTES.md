@@ -3,16 +3,9 @@
 ## Open questions
 SPEC.md is a short brief. These are the answers that the program uses until the owner gives others.
 
-- **What does the input look like?** No format is given, so there's one of our own: a JSON object on each line.
-- **What ties attempts together when they name no order?** The terminal, the bill and the time. That can mistake the next customer for a retry, so a refund that rests on it says so. It also misses a retry that comes after the window, at another terminal, with another bill (as with a Pix discount), or whose timeout was never reported. The customer is then shown as charged once in each of two checkouts. Should such near misses be listed for staff?
 - **Can the parts of a split go over the bill?** Not without an order. A part that's more than what looks unpaid starts another checkout, so three parts of R$ 33,34 on R$ 100,00 show as two that are short, and a retry that adds a tip to the last part is missed.
-- **Who paid each part of a split?** No event says. If the parts that went through don't add up to the bill, as when the last payer gives up after a timeout, the refund can go to the wrong person. A token for the card or the account would settle it.
-- **Which bill is owed when one order's attempts name several?** The largest that any money is held toward. So a customer who timed out on a card at R$ 100,00, and paid R$ 95,00 by Pix, has the Pix refunded and loses the discount. A refund that empties the charge toward the largest bill also lowers the bill, and the next run can then propose another. And if a terminal gives each part of a split as its own bill, against README.md, the parts can be flagged as duplicates.
-- **Are two receipts with the same words and amount one receipt?** For one attempt, yes, since receipts have no id. So if R$ 20,00 is promised back twice and returned once, nothing is listed. Receipts for two attempts that share a charge aren't added together either.
-- **Which time is right when a terminal reports one event with two?** The earliest. So a copy of an attempt's record or of a receipt that's dated earlier can regroup attempts, and with that change verdicts and totals. SPEC.md promises that repeated notices never change a total, which we take to be about the processor's. It can't hold for these copies too, unless the report depends on which came first, or nothing is grouped by timing.
+- **Which bill is owed when one order's attempts name several?** The largest that any money is held toward. So a customer who timed out on a card at R$ 100,00, and paid R$ 95,00 by Pix, has the Pix refunded and loses the discount. A refund that empties the charge toward the largest bill also lowers the bill, and the next run can then propose another.
 - **Can an order's id be used again?** No. An order holds its attempts together however far apart they are, so a counter that starts over each day gets different customers flagged as one, with no warning.
-- **What if notices contradict each other?** The program doesn't choose between them. The checkout is unresolved, and no refund is proposed for it, until the input is corrected or the missing notice arrives.
-- **Is a tip part of the bill?** Only if `bill` includes it. Otherwise it shows as paid over the bill, and is proposed as a refund.
 
 ## Rules that must always hold
 1. A processor's notice or a timeout that arrives again never changes a verdict or a total, whatever its time. Nor does an attempt's record or a receipt that arrives again with the same or a later time. With an earlier time, it gives the checkouts that it would have given as the only copy.
@@ -50,6 +43,7 @@ Receipts:
 - "Approved" is wrong if the attempt was declined, has charges but none for that amount, or was reversed without later receipts that say so for its whole amount. A later refund doesn't make it wrong.
 - "Declined" is wrong for as long as the attempt holds any money.
 - "Reversed" is wrong if the attempt was charged, and less has gone back than its receipts promised in all, up to and including this one.
+- Receipts for two attempts that share a charge aren't added together.
 - A receipt for an attempt with no answer, or with a charge in doubt, is listed as not confirmed.
 
 Input and output:

@@ -61,6 +61,16 @@ Attempts for the same order are one checkout. Where there's no order to go by, a
 
 A checkout that's already paid over its bill is flagged even while another of its attempts has no answer, and that attempt is listed as waiting. [NOTES.md](NOTES.md) has the finer rules.
 
+## Limits that staff need to know
+- **Timing can take the next customer for a retry.** A refund that rests on it says so. Check that it's one customer.
+- **With no order, a retry can be missed.** That happens if it comes after the window, at another terminal or with another bill (as with a Pix discount), or if the timeout was never reported. The customer then shows as charged once in each of two checkouts, and nothing points that out.
+- **Events don't say who paid.** If the parts of a split that went through don't add up to the bill, as when the last payer gives up after a timeout, the refund can go to the wrong person.
+- **A tip counts only if `bill` includes it.** Otherwise it shows as paid over the bill, and is proposed as a refund.
+- **A part that's sent as its own bill is wrong input.** It isn't refused, and the parts can then be flagged as duplicates.
+- **Notices that contradict each other hold up a refund.** The checkout is unresolved until the input is corrected or the missing notice arrives.
+- **An attempt's receipts with the same words and amount count as one.** So if R$ 20,00 is promised back twice and returned once, nothing is listed.
+- **Of a terminal's two times for one event, the earlier counts.** A copy that's dated earlier can regroup attempts, and so change verdicts and totals.
+
 ## What's proved, and what's tested
 Proved, from the events as they were parsed:
 - **Repeats and order.** Events can arrive in any order, and again with the same or a later time, and every checkout keeps its verdict, charges, refunds and receipts. A repeat with an earlier time gives the checkouts that it would have given as the only copy.
