@@ -1,0 +1,169 @@
+// The owner's cases, each with the whole report that it has to give.
+import ./checkouts
+import ./events { Event, Id, Method, Start }
+import ./money { Amount }
+import ./report
+import ./samples { approval, journal_of, noon_plus, receipt, timeout }
+
+data Try { second: Int, id: Id, start: Start }
+
+fn begin(
+  second: Int,
+  id: Id,
+  method: Method,
+  amount: Amount,
+  bill: Amount,
+  order: Id? = none,
+  terminal: Id = "T1",
+) -> Try {
+  Try { second, id, start: Start { merchant: "loja", terminal, order, method, amount, bill } }
+}
+
+fn Try.record(self) -> Event {
+  Event { at: noon_plus(@second), attempt: @id, detail: :attempt(@start) }
+}
+
+fn Try.approved_after(self, seconds: Int) -> Event {
+  approval(@second + seconds, @id, @start.amount, "N{@id}")
+}
+
+fn paid(tried: Try) -> List<Event> {
+  slip = receipt(tried.second + 4, tried.id, :approved, tried.start.amount)
+  [tried.record(), tried.approved_after(3), slip]
+}
+
+fn timed_out(tried: Try) -> List<Event> {
+  slip = receipt(tried.second + 31, tried.id, :declined, tried.start.amount)
+  [tried.record(), timeout(tried.second + 30, tried.id), slip]
+}
+
+fn charged_late(tried: Try) -> List<Event> { timed_out(tried) + [tried.approved_after(1800)] }
+
+fn printed(reported: [List<Event>]) -> Text {
+  known = journal_of(reported.join([]))
+  var text = List<u8>()
+  report.write(checkouts.review_all(known.timeline(), 5m), known, piece => text.extend(piece))
+  text.into_text() else panic("a report is text")
+}
+
+test "a card that timed out is refunded, and not the Pix that earned a discount" {
+  reported = [
+    charged_late(begin(0, "A1", :credit, 10000, 10000, "7")),
+    paid(begin(60, "A2", :pix, 9500, 9500, "7")),
+  ]
+
+  expect printed(reported) == """
+    1 checkout
+      1 charged twice
+    Known to be charged R$ 195,00, with R$ 100,00 of it to refund.
+
+    REFUNDS TO REVIEW
+      A1 (loja, order 7): refund R$ 100,00 on charge NA1, from attempt A1.
+
+    RECEIPTS THAT WERE WRONG
+      A1 (loja, order 7): the receipt for attempt A1 says declined R$ 100,00, but the customer is charged R$ 100,00.
+
+    WAITING FOR EVIDENCE
+      None.
+
+    STORIES, IN BRASÍLIA TIME
+
+    Checkout A1 (loja, order 7): charged twice
+      Bill R$ 95,00. Known to be charged R$ 195,00.
+      2027-01-05 12:00:00  A1  credit attempt for R$ 100,00 at terminal T1, on a bill of R$ 100,00
+      2027-01-05 12:00:30  A1  terminal timed out
+      2027-01-05 12:00:31  A1  receipt printed: declined, R$ 100,00
+      2027-01-05 12:01:00  A2  pix attempt for R$ 95,00 at terminal T1
+      2027-01-05 12:01:03  A2  processor approved R$ 95,00 as charge NA2
+      2027-01-05 12:01:04  A2  receipt printed: approved, R$ 95,00
+      2027-01-05 12:30:00  A1  processor approved R$ 100,00 as charge NA1
+
+    """
+}
+
+test "a split that settles a lower bill is kept" {
+  reported = [
+    charged_late(begin(0, "A1", :credit, 5500, 11000, "8")),
+    paid(begin(60, "A2", :pix, 5000, 10000, "8")),
+    paid(begin(120, "A3", :debit, 5000, 10000, "8")),
+  ]
+
+  expect printed(reported) == """
+    1 checkout
+      1 charged twice
+    Known to be charged R$ 155,00, with R$ 55,00 of it to refund.
+
+    REFUNDS TO REVIEW
+      A1 (loja, order 8): refund R$ 55,00 on charge NA1, from attempt A1.
+
+    RECEIPTS THAT WERE WRONG
+      A1 (loja, order 8): the receipt for attempt A1 says declined R$ 55,00, but the customer is charged R$ 55,00.
+
+    WAITING FOR EVIDENCE
+      None.
+
+    STORIES, IN BRASÍLIA TIME
+
+    Checkout A1 (loja, order 8): charged twice
+      Bill R$ 100,00. Known to be charged R$ 155,00.
+      2027-01-05 12:00:00  A1  credit attempt for R$ 55,00 at terminal T1, on a bill of R$ 110,00
+      2027-01-05 12:00:30  A1  terminal timed out
+      2027-01-05 12:00:31  A1  receipt printed: declined, R$ 55,00
+      2027-01-05 12:01:00  A2  pix attempt for R$ 50,00 at terminal T1
+      2027-01-05 12:01:03  A2  processor approved R$ 50,00 as charge NA2
+      2027-01-05 12:01:04  A2  receipt printed: approved, R$ 50,00
+      2027-01-05 12:02:00  A3  debit attempt for R$ 50,00 at terminal T1
+      2027-01-05 12:02:03  A3  processor approved R$ 50,00 as charge NA3
+      2027-01-05 12:02:04  A3  receipt printed: approved, R$ 50,00
+      2027-01-05 12:30:00  A1  processor approved R$ 55,00 as charge NA1
+
+    """
+}
+
+test "the larger bill stands if the charges add up to it, or one toward it went through" {
+  reported = [
+    charged_late(begin(0, "A1", :credit, 5000, 10000, "9")),
+    paid(begin(60, "A2", :pix, 5000, 5000, "9")),
+    paid(begin(600, "B1", :credit, 10000, 10000, "10")),
+    paid(begin(660, "B2", :pix, 9500, 9500, "10")),
+  ]
+
+  expect printed(reported) == """
+    2 checkouts
+      1 charged twice
+      1 charged once, as a split bill
+    Known to be charged R$ 295,00, with R$ 95,00 of it to refund.
+
+    REFUNDS TO REVIEW
+      B1 (loja, order 10): refund R$ 95,00 on charge NB2, from attempt B2.
+
+    RECEIPTS THAT WERE WRONG
+      A1 (loja, order 9): the receipt for attempt A1 says declined R$ 50,00, but the customer is charged R$ 50,00.
+
+    WAITING FOR EVIDENCE
+      None.
+
+    STORIES, IN BRASÍLIA TIME
+
+    Checkout A1 (loja, order 9): charged once, as a split bill
+      Bill R$ 100,00. Known to be charged R$ 100,00.
+      2027-01-05 12:00:00  A1  credit attempt for R$ 50,00 at terminal T1
+      2027-01-05 12:00:30  A1  terminal timed out
+      2027-01-05 12:00:31  A1  receipt printed: declined, R$ 50,00
+      2027-01-05 12:01:00  A2  pix attempt for R$ 50,00 at terminal T1, on a bill of R$ 50,00
+      2027-01-05 12:01:03  A2  processor approved R$ 50,00 as charge NA2
+      2027-01-05 12:01:04  A2  receipt printed: approved, R$ 50,00
+      2027-01-05 12:30:00  A1  processor approved R$ 50,00 as charge NA1
+      Charge NA1 looked failed at the terminal. Check that the sale went ahead.
+
+    Checkout B1 (loja, order 10): charged twice
+      Bill R$ 100,00. Known to be charged R$ 195,00.
+      2027-01-05 12:10:00  B1  credit attempt for R$ 100,00 at terminal T1
+      2027-01-05 12:10:03  B1  processor approved R$ 100,00 as charge NB1
+      2027-01-05 12:10:04  B1  receipt printed: approved, R$ 100,00
+      2027-01-05 12:11:00  B2  pix attempt for R$ 95,00 at terminal T1, on a bill of R$ 95,00
+      2027-01-05 12:11:03  B2  processor approved R$ 95,00 as charge NB2
+      2027-01-05 12:11:04  B2  receipt printed: approved, R$ 95,00
+
+    """
+}
