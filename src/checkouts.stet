@@ -69,6 +69,18 @@ pub type Checkout {
   } else {
     @refunds.is_empty()
   }
+  // Nobody loses a discount. If the payments that went through settle a lower bill, none of them is
+  // refunded, and every other charge gives back all that it holds.
+  claim if settles_lower_bill(@group.attempts, @charges) {
+    every refund in @refunds {
+      refund.charge.looked_failed and refund.amount == refund.charge.kept()
+    }
+  }
+  claim if settles_lower_bill(@group.attempts, @charges) and @verdict is :twice | :overpaid {
+    @refunds.sum(refund => refund.amount) == held(@charges) - gone_through(@charges)
+  }
+  // Once all the money that's held settles the bill that it's toward, nothing more is refunded.
+  claim if are_toward(held(@charges), @group.attempts, @charges) { @refunds.is_empty() }
   // What a charge holds follows from the notices, and every charge that they name is either counted
   // or questioned.
   claim every charge in @charges { notices.bear_out(@group.attempts, charge) }
@@ -105,6 +117,31 @@ spec fn is_questioned(asked: [Question], charge: Id) -> Bool {
 spec fn is_paying(attempt: Attempt, charged: [Charge]) -> Bool {
   attempt.start() is not none
     and any charge in charged { charge.attempt == attempt.id and charge.kept() > 0 }
+}
+
+// What's held by the charges that didn't look failed.
+spec fn gone_through(charged: [Charge]) -> Int {
+  held(charged.filter(charge => not charge.looked_failed))
+}
+
+// Whether each of the charges that holds money is toward this bill.
+spec fn are_toward(bill: Int, tried: [Attempt], charged: [Charge]) -> Bool {
+  every attempt in tried {
+    if any charge in charged { charge.attempt == attempt.id and charge.kept() > 0 } {
+      attempt.start() is some(start) and start.bill == bill
+    }
+  }
+}
+
+// Whether the charges that went through hold just the bill that they're all toward, while other
+// money is held toward a larger one.
+spec fn settles_lower_bill(tried: [Attempt], charged: [Charge]) -> Bool {
+  paid = gone_through(charged)
+  paid > 0
+    and are_toward(paid, tried, charged.filter(charge => not charge.looked_failed))
+    and any attempt in tried {
+      is_paying(attempt, charged) and attempt.start() is some(start) and start.bill > paid
+    }
 }
 
 spec fn is_bill(bill: Amount?, tried: [Attempt], charged: [Charge]) -> Bool {
