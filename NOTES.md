@@ -4,7 +4,6 @@
 SPEC.md is a short brief. These are the answers that the program uses until the owner gives others.
 
 - **Can the parts of a split go over the bill?** Not without an order. A part that's more than what looks unpaid starts another checkout, so three parts of R$ 33,34 on R$ 100,00 show as two that are short, and a retry that adds a tip to the last part is missed.
-- **Which bill is owed when one order's attempts name several?** The largest that any money is held toward. So a customer who timed out on a card at R$ 100,00, and paid R$ 95,00 by Pix, has the Pix refunded and loses the discount. A refund that empties the charge toward the largest bill also lowers the bill, and the next run can then propose another.
 - **Can an order's id be used again?** No. An order holds its attempts together however far apart they are, so a counter that starts over each day gets different customers flagged as one, with no warning.
 
 ## Rules that must always hold
@@ -15,6 +14,7 @@ SPEC.md is a short brief. These are the answers that the program uses until the 
 5. Refunds return exactly what was paid over the bill, to the centavo, and never more than a charge still holds.
 6. Every attempt is in exactly one checkout, and no charge is counted twice.
 7. A receipt that promised something that didn't happen is always listed.
+8. When the payments that went through settle a lower bill, none of them is proposed for a refund, and once the others are refunded, the next run proposes nothing more.
 
 ## Other rules
 Repeats and contradictions:
@@ -29,10 +29,12 @@ Grouping and bills:
 - An attempt looks unpaid if it timed out, has a receipt that says declined, or was declined or reversed with no approval. Otherwise it looks paid. From the moment that a receipt is printed, the receipt decides.
 - Timing can join an attempt that names an order to ones that name none, but never joins two orders.
 - If a checkout's attempts name different bills, the bill is the largest that any money is held toward, or with no money held, the largest of all.
+- A lower bill takes its place if the charges that hold money and didn't look failed are all toward that one, and hold exactly that much. It doesn't if all the checkout's charges together hold exactly the largest bill, since that's a split. It isn't enough that some of them do.
 - A checkout goes by the id of its first attempt, so late evidence can rename it.
 
 Refunds:
-- If the parts of a split that went through at the terminal add up to the bill, they're kept, and every other charge is refunded. Where one attempt was charged the same amount twice, only the first is such a part.
+- Where a lower bill was settled, every charge that looked failed is refunded all that it holds.
+- Otherwise, if the parts of a split that went through at the terminal add up to the bill, they're kept, and every other charge is refunded. Where one attempt was charged the same amount twice, only the first is such a part.
 - Failing that, a charge that equals the excess is refunded if there is one. Otherwise whole charges are, as far as they fit, and then a part of one.
 - A charge for the whole bill is refunded before a part of a split. Next comes one that looked failed at the terminal, and then the latest.
 - A charge looked failed if its attempt timed out or has a receipt that says declined, unless a receipt then said approved before the checkout's next attempt began.

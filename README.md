@@ -49,6 +49,8 @@ An event that differs from another only in its time is a repeat, and the earlies
 ## How it decides
 Attempts for the same order are one checkout. Where there's no order to go by, an attempt joins the latest checkout with the same merchant, terminal and bill, if it starts within the window of the attempt before it, and its amount fits what still *looked* unpaid at the terminal. While nothing looks paid, any amount fits. So a retry after a timeout joins, and so does the next part of a split bill, but the next customer to buy the same coffee doesn't.
 
+If an order's attempts name different bills, the largest that money is held toward counts, unless the payments that went through settle a lower one exactly. So when a card times out at R$ 100,00 but is charged, and the customer pays a bill of R$ 95,00 by Pix, the card is refunded. Charges that together hold exactly the larger bill are still a split.
+
 | Verdict | In JSON | When |
 |-|-|-|
 | charged once | `once` | One charge pays the bill exactly |
@@ -71,6 +73,13 @@ A checkout that's already paid over its bill is flagged even while another of it
 - **An attempt's receipts with the same words and amount count as one.** So if R$ 20,00 is promised back twice and returned once, nothing is listed.
 - **Of a terminal's two times for one event, the earlier counts.** A copy that's dated earlier can regroup attempts, and so change verdicts and totals.
 
+Making a refund can still lead to another, in these ways:
+- **It lowers the bill.** If an order's attempts name different bills and no lower one was settled, a refund can empty the last charge toward the largest. Say that a card for R$ 100,00 and two Pix payments of a R$ 95,00 bill all timed out and were charged. R$ 190,00 is proposed, and the next run proposes R$ 5,00 more.
+- **Only some of a checkout's refunds are made.** With different bills, the next run can then choose another bill and other refunds, or take what's left for a split. Make them all, in full, before you run it again.
+- **Its notice isn't in the files yet.** The same refund is then proposed again.
+- **It's made at the terminal within the window.** A receipt that says reversed can make the bill look unpaid, so that the next customer is grouped with it by timing.
+- **It settles a contradiction.** Once a charge that was both approved and declined has all gone back, any refund that it held up is proposed.
+
 ## What's proved, and what's tested
 Proved, from the events as they were parsed:
 - **Repeats and order.** Events can arrive in any order, and again with the same or a later time, and every checkout keeps its verdict, charges, refunds and receipts. A repeat with an earlier time gives the checkouts that it would have given as the only copy.
@@ -78,14 +87,16 @@ Proved, from the events as they were parsed:
 - **What a charge holds.** It's the amount that was approved, less each of its refunds once, or nothing after a reversal. A charge is counted only if its notices agree, and questioned only if they really conflict or another checkout names it.
 - **Timeouts.** A checkout is called charged once, split, short or never charged only if the processor has approved, declined or reversed every attempt in it. An unresolved one has an open question that's true.
 - **Verdicts.** Unless a record is missing or notices conflict, a checkout is flagged exactly when its charges hold more than the bill, so parts that add up to the bill never are. Each verdict means what the table above says, and the bill is chosen as NOTES.md says.
-- **Refunds.** A flagged checkout's refunds leave exactly the bill that it shows paid, and no other has any. If its attempts name different bills, making a refund can lower that bill for the next run. No charge is named in two refunds, or gives back more than it holds.
+- **Refunds.** A flagged checkout's refunds leave exactly the bill that it shows paid, and no other has any. No charge is named in two refunds, or gives back more than it holds.
+- **Discounts.** If the charges that didn't look failed settle a lower bill, none of them is refunded, and a flagged checkout refunds all the others in full. A checkout whose money is all toward one bill, and is exactly that much, has no refunds.
 - **Receipts.** A checkout lists just the receipts that are unconfirmed, or wrong by the rules in NOTES.md, whether they say approved, declined or reversed.
 - **The lists.** Each refund and each listed receipt has a line in the text of its section of the report, and an entry in its checkout's row for the JSON.
 
 The proofs cover runs that finish, and don't rule out a crash or running out of memory. These are only tested:
 - Which attempts belong together. The proofs hold for any grouping, so a wrong one could still flag two customers as one. It's compared with a slow model, and with a simulated shop whose true story has to be recovered.
 - That a processor's notice or a timeout changes no verdict or total when it's repeated with an *earlier* time.
-- Which charge is chosen for a refund, and so which of the people who split a bill gets it. In the simulated shop, each is left paying just their own part, unless the last of them gives up.
+- Which charges looked failed, and that a discounted checkout has nothing more to refund when it's run again with its refunds' notices.
+- Which charge is chosen for any other refund, and so which of the people who split a bill gets it. In the simulated shop, each is left paying just their own part, unless the last of them gives up.
 - Which reason is given for a wrong receipt.
 - Reading and parsing the lines, `--find`, the summary, the stories, each line's wording and figures, and writing out the report and the JSON. That includes printing the same bytes for any order of arrival.
 

@@ -26,8 +26,13 @@ pub type Checkout {
   claim @verdict is :unresolved | :twice | :overpaid or every attempt in @group.attempts {
     any event in attempt.events { event.detail is :approval(_) | :decline | :reversal }
   }
-  // The bill is the largest that any money is held toward, or with none held, the largest of all.
-  claim is_bill(@bill, @group.attempts, @charges)
+  // The bill is a lower one that the payments that went through have settled. Failing that, it's
+  // the largest that any money is held toward, or with none held, the largest of all.
+  claim if is_discounted(@group.attempts, @charges) {
+    @bill == gone_through(@charges)
+  } else {
+    is_largest_bill(@bill, @group.attempts, @charges)
+  }
   // What they're told agrees with the money.
   claim if @verdict is :once | :split { @bill == held(@charges) }
   claim if @verdict is :short { @bill is some(bill) and 0 < held(@charges) < bill }
@@ -144,7 +149,12 @@ spec fn settles_lower_bill(tried: [Attempt], charged: [Charge]) -> Bool {
     }
 }
 
-spec fn is_bill(bill: Amount?, tried: [Attempt], charged: [Charge]) -> Bool {
+// Charges that together hold just the largest bill are a split of it, and not a discount.
+spec fn is_discounted(tried: [Attempt], charged: [Charge]) -> Bool {
+  settles_lower_bill(tried, charged) and not is_largest_bill(held(charged), tried, charged)
+}
+
+spec fn is_largest_bill(bill: Int?, tried: [Attempt], charged: [Charge]) -> Bool {
   opaque
   amount = bill else return every attempt in tried { attempt.start() is none }
   is_unpaid = not any attempt in tried { is_paying(attempt, charged) }
@@ -185,12 +195,20 @@ pub fn Checkout.mentions(self, id: Str) -> Bool {
   @group.attempts.any(attempt => attempt.events.any(event => event.mentions(id)))
 }
 
+fn paying_attempts(charged: [Charge]) -> Set<Id> {
+  claim every id: Id {
+    result.has(id) == any charge in charged { charge.attempt == id and charge.kept() > 0 }
+  }
+
+  Set.of(charged.filter(charge => charge.kept() > 0).map(charge => charge.attempt))
+}
+
 // Attempts for one order can name different bills, as when Pix earns a discount. Taking the largest
 // errs toward not calling a payment a duplicate. A bill that nothing was paid toward gives way.
-fn bill_of(tried: [Attempt], charged: [Charge]) -> Amount? {
-  claim is_bill(result, tried, charged)
+fn largest_bill(tried: [Attempt], charged: [Charge]) -> Amount? {
+  claim is_largest_bill(result, tried, charged)
 
-  paying = Set.of(charged.filter(charge => charge.kept() > 0).map(charge => charge.attempt))
+  paying = paying_attempts(charged)
   prove every attempt in tried {
     is_paying(attempt, charged) == (paying.has(attempt.id) and attempt.start() is not none)
   }
@@ -199,6 +217,33 @@ fn bill_of(tried: [Attempt], charged: [Charge]) -> Amount? {
     tried.filter_map(attempt => if paying.has(attempt.id) { attempt.start()?.bill } else { none })
 
   paid_bills.max() else tried.filter_map(attempt => attempt.start()?.bill).max()
+}
+
+// The bill that the charges that went through have settled, if it's lower than `largest`.
+fn discounted_bill(tried: [Attempt], charged: [Charge], largest: Amount?) -> Amount? {
+  proved require is_largest_bill(largest, tried, charged)
+  proved require every charge in charged {
+    any attempt in tried { attempt.id == charge.attempt }
+  }
+
+  claim (result is not none) == is_discounted(tried, charged)
+  claim result is none or result == gone_through(charged)
+
+  full_price = try largest
+  meant = charged.filter(charge => not charge.looked_failed)
+  paid = try Amount.of(meant.sum(charge => charge.kept()))
+  is_split = charged.sum(charge => charge.kept()) == full_price
+  if paid >= full_price or is_split { return none }
+
+  paying = paying_attempts(meant)
+  is_settled = tried.all(attempt => not paying.has(attempt.id) or attempt.start()?.bill == paid)
+  prove is_settled == are_toward(paid, tried, meant)
+  prove any charge in meant { charge.kept() > 0 }
+  prove if is_settled {
+    any attempt in tried { is_paying(attempt, charged) }
+  }
+
+  if is_settled { paid } else { none }
 }
 
 fn review(take group: Group, contested: Set<Id>) -> Checkout {
@@ -213,13 +258,22 @@ fn review(take group: Group, contested: Set<Id>) -> Checkout {
   charged = ledger.charges.values()
   prove charged.all_distinct(charge => charge.id)
   asked = questions.about_all(group.attempts) + ledger.questions
-  bill = bill_of(group.attempts, charged)
+  largest = largest_bill(group.attempts, charged)
+  discounted = discounted_bill(group.attempts, charged, largest)
+  bill = discounted else largest
   is_waiting = group.attempts.any(attempt => not attempt.is_answered())
+
+  prove held(charged)
+    == gone_through(charged) + held(charged.filter(charge => charge.looked_failed))
 
   var verdict = Verdict.unresolved, proposals = List<Proposal>()
   if bill is some(owed) and not asked.any(question => question.reason.blocks_refunds) {
     verdict = verdicts.decide(owed, charged.map(charge => charge.kept()), is_waiting)
-    proposals = refunds.propose(charged, owed)
+    proposals = if discounted is none {
+      refunds.propose(charged, owed)
+    } else {
+      refunds.propose_failed(charged, owed)
+    }
   }
 
   findings = receipts.check_all(group.attempts, ledger.charges)

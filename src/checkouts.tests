@@ -145,6 +145,37 @@ test "the bill is the largest that anything was paid toward" {
   expect verdicts_of(remainder) == [:split]
 }
 
+// A payment of order 7 that timed out, and was approved long after.
+fn late_toward(bill: Amount, second: Int, id: Id, amount: Amount) -> List<Event> {
+  [
+    start(second, id, amount, bill, "7"),
+    timeout(second + 30, id),
+    approval(second + 900, id, amount),
+  ]
+}
+
+fn paid_toward(bill: Amount, second: Int, id: Id, amount: Amount) -> List<Event> {
+  [start(second, id, amount, bill, "7"), approval(second + 2, id, amount)]
+}
+
+test "a discount is kept even if some of the other charges add up to the full price" {
+  halves = late_toward(100, 0, "a", 50) + late_toward(100, 60, "b", 50)
+  expect refunds_of(halves + paid_toward(95, 120, "c", 95)) == ["ca 50", "cb 50"]
+}
+
+test "a refund can lead to another if it empties the last charge toward the largest bill" {
+  both_late = late_toward(100, 0, "a", 100) + late_toward(95, 60, "b", 95)
+  reported = both_late + late_toward(95, 120, "c", 95)
+  expect refunds_of(reported) == ["ca 100", "cc 90"]
+  expect refunds_of(reported + [refund(9000, "a", 100), refund(9000, "c", 90)]) == ["cc 5"]
+}
+
+test "a refund of a discounted checkout can drop out of the list if it's made in pieces" {
+  reported = late_toward(100, 0, "a", 100) + paid_toward(95, 60, "b", 95)
+  expect refunds_of(reported + [refund(9000, "a", 90)]) == ["ca 10"]
+  expect verdicts_of(reported + [refund(9000, "a", 95)]) == [:split]
+}
+
 test "a sure second payment is refunded while a third is awaited, but not while one is in doubt" {
   waiting = retried() + [approval(900, "a"), start(20, "c"), timeout(35, "c")]
   proposed = reviewed(waiting)[0].refunds.map(proposal => "{proposal.charge.id} {proposal.amount}")

@@ -89,3 +89,21 @@ pub fn propose(charged: [Charge], bill: Amount) -> List<Proposal> {
 
   proposals
 }
+
+// Gives back all that's held by the charges that looked failed, for when the others settle `bill`.
+pub fn propose_failed(charged: [Charge], bill: Amount) -> List<Proposal> {
+  claim result.sum(proposal => proposal.amount)
+    == charged.filter(charge => charge.looked_failed).sum(charge => charge.kept())
+  claim every proposal in result {
+    charged.has(proposal.charge)
+      and proposal.charge.looked_failed
+      and proposal.amount == proposal.charge.kept()
+  }
+
+  claim if charged.all_distinct(charge => charge.id) {
+    result.all_distinct(proposal => proposal.charge.id)
+  }
+
+  failed = charged.filter(charge => charge.looked_failed and charge.kept() > 0)
+  by_preference(failed, bill).map(charge => Proposal { charge, amount: charge.kept() })
+}
