@@ -167,3 +167,134 @@ test "the larger bill stands if the charges add up to it, or one toward it went 
 
     """
 }
+
+test "a split whose parts were rounded up is one checkout" {
+  reported = [
+    paid(begin(0, "A1", :credit, 3334, 10000)),
+    paid(begin(60, "A2", :credit, 3334, 10000)),
+    paid(begin(120, "A3", :credit, 3334, 10000)),
+  ]
+
+  expect printed(reported) == """
+    1 checkout
+      1 charged more than the bill
+    Known to be charged R$ 100,02, with R$ 0,02 of it to refund.
+
+    REFUNDS TO REVIEW
+      A1 (loja): refund R$ 0,02 of R$ 33,34 on charge NA3, from attempt A3. Grouped by timing: check that it's one customer.
+
+    RECEIPTS THAT WERE WRONG
+      None.
+
+    WAITING FOR EVIDENCE
+      None.
+
+    STORIES, IN BRASÍLIA TIME
+
+    Checkout A1 (loja): charged more than the bill
+      Bill R$ 100,00. Known to be charged R$ 100,02.
+      2027-01-05 12:00:00  A1  credit attempt for R$ 33,34 at terminal T1
+      2027-01-05 12:00:03  A1  processor approved R$ 33,34 as charge NA1
+      2027-01-05 12:00:04  A1  receipt printed: approved, R$ 33,34
+      2027-01-05 12:01:00  A2  credit attempt for R$ 33,34 at terminal T1
+      2027-01-05 12:01:03  A2  processor approved R$ 33,34 as charge NA2
+      2027-01-05 12:01:04  A2  receipt printed: approved, R$ 33,34
+      2027-01-05 12:02:00  A3  credit attempt for R$ 33,34 at terminal T1
+      2027-01-05 12:02:03  A3  processor approved R$ 33,34 as charge NA3
+      2027-01-05 12:02:04  A3  receipt printed: approved, R$ 33,34
+      Grouped by terminal, bill and time, with no order to confirm it.
+
+    """
+}
+
+test "a tip on the retry of a last part doesn't hide a double charge" {
+  reported = [
+    paid(begin(0, "A1", :credit, 5000, 10000)),
+    charged_late(begin(60, "A2", :credit, 5000, 10000)),
+    paid(begin(120, "A3", :pix, 5500, 10000)),
+  ]
+
+  expect printed(reported) == """
+    1 checkout
+      1 charged twice
+    Known to be charged R$ 155,00, with R$ 55,00 of it to refund.
+
+    REFUNDS TO REVIEW
+      A1 (loja): refund R$ 55,00 on charge NA3, from attempt A3. Grouped by timing: check that it's one customer.
+
+    RECEIPTS THAT WERE WRONG
+      A1 (loja): the receipt for attempt A2 says declined R$ 50,00, but the customer is charged R$ 50,00.
+
+    WAITING FOR EVIDENCE
+      None.
+
+    STORIES, IN BRASÍLIA TIME
+
+    Checkout A1 (loja): charged twice
+      Bill R$ 100,00. Known to be charged R$ 155,00.
+      2027-01-05 12:00:00  A1  credit attempt for R$ 50,00 at terminal T1
+      2027-01-05 12:00:03  A1  processor approved R$ 50,00 as charge NA1
+      2027-01-05 12:00:04  A1  receipt printed: approved, R$ 50,00
+      2027-01-05 12:01:00  A2  credit attempt for R$ 50,00 at terminal T1
+      2027-01-05 12:01:30  A2  terminal timed out
+      2027-01-05 12:01:31  A2  receipt printed: declined, R$ 50,00
+      2027-01-05 12:02:00  A3  pix attempt for R$ 55,00 at terminal T1
+      2027-01-05 12:02:03  A3  processor approved R$ 55,00 as charge NA3
+      2027-01-05 12:02:04  A3  receipt printed: approved, R$ 55,00
+      2027-01-05 12:31:00  A2  processor approved R$ 50,00 as charge NA2
+      Grouped by terminal, bill and time, with no order to confirm it.
+
+    """
+}
+
+test "a part that's over by more than a tenth, or a whole bill, starts another checkout" {
+  reported = [
+    paid(begin(0, "A1", :credit, 5000, 10000)),
+    paid(begin(60, "A2", :credit, 5501, 10000)),
+    paid(begin(600, "B1", :credit, 500, 8000, terminal: "T2")),
+    paid(begin(660, "B2", :credit, 8000, 8000, terminal: "T2")),
+  ]
+
+  expect printed(reported) == """
+    4 checkouts
+      3 charged less than the bill
+      1 charged once
+    Known to be charged R$ 190,01, with R$ 0,00 of it to refund.
+
+    REFUNDS TO REVIEW
+      None.
+
+    RECEIPTS THAT WERE WRONG
+      None.
+
+    WAITING FOR EVIDENCE
+      None.
+
+    STORIES, IN BRASÍLIA TIME
+
+    Checkout A1 (loja): charged less than the bill
+      Bill R$ 100,00. Known to be charged R$ 50,00.
+      2027-01-05 12:00:00  A1  credit attempt for R$ 50,00 at terminal T1
+      2027-01-05 12:00:03  A1  processor approved R$ 50,00 as charge NA1
+      2027-01-05 12:00:04  A1  receipt printed: approved, R$ 50,00
+
+    Checkout A2 (loja): charged less than the bill
+      Bill R$ 100,00. Known to be charged R$ 55,01.
+      2027-01-05 12:01:00  A2  credit attempt for R$ 55,01 at terminal T1
+      2027-01-05 12:01:03  A2  processor approved R$ 55,01 as charge NA2
+      2027-01-05 12:01:04  A2  receipt printed: approved, R$ 55,01
+
+    Checkout B1 (loja): charged less than the bill
+      Bill R$ 80,00. Known to be charged R$ 5,00.
+      2027-01-05 12:10:00  B1  credit attempt for R$ 5,00 at terminal T2
+      2027-01-05 12:10:03  B1  processor approved R$ 5,00 as charge NB1
+      2027-01-05 12:10:04  B1  receipt printed: approved, R$ 5,00
+
+    Checkout B2 (loja): charged once
+      Bill R$ 80,00. Known to be charged R$ 80,00.
+      2027-01-05 12:11:00  B2  credit attempt for R$ 80,00 at terminal T2
+      2027-01-05 12:11:03  B2  processor approved R$ 80,00 as charge NB2
+      2027-01-05 12:11:04  B2  receipt printed: approved, R$ 80,00
+
+    """
+}
