@@ -88,6 +88,15 @@ fn continues(draft: Draft, start: Start, gap: Duration, window: Duration) -> Boo
   // While nothing looks paid, a retry is never missed because of its amount.
   claim if draft.looks_paid == 0 and start.order is none and gap <= window { result }
 
+  // After that, a part joins if it's at most a tenth over what looks unpaid, and a whole bill
+  // can't.
+  claim if draft.looks_paid > 0
+      and (draft.group.order is none or start.order is none)
+      and gap <= window {
+    result
+      == (start.amount < start.bill and 10 * start.amount <= 11 * (start.bill - draft.looks_paid))
+  }
+
   (draft.group.order is none or start.order is none)
     and gap <= window
     and min(start.amount, start.bill) <= start.bill - draft.looks_paid  // The rest is a tip.

@@ -58,7 +58,8 @@ fn by_timing(
   }
 
   unpaid = next.start.bill - members.sum(other => looked_paid(timeline, other, next.at))
-  if unpaid == next.start.bill or next.start.amount <= unpaid { index } else { none }
+  is_near = next.start.amount < next.start.bill and 100 * next.start.amount <= 110 * unpaid
+  if unpaid == next.start.bill or next.start.amount <= unpaid or is_near { index } else { none }
 }
 
 fn model(timeline: [Event], window: Duration) -> List<Outline> {
@@ -122,7 +123,7 @@ fn any_attempt(edit rng: random.Rng, id: Id) -> List<Event> {
 
 fn any_second(edit rng: random.Rng) -> Int { [0, 0, 30, 60, 61, 120, 300, 301][rng.below(8)] }
 
-fn any_amount(edit rng: random.Rng) -> Int { [1, 49, 50, 50, 100, 100][rng.below(6)] }
+fn any_amount(edit rng: random.Rng) -> Int { [1, 49, 50, 50, 55, 56, 100, 100][rng.below(8)] }
 
 test "attempts are grouped as a slow model groups them" (seed: u32) {
   var rng = random.new(seed)

@@ -10,12 +10,14 @@ import ./verdicts { Verdict }
 const bill = 100
 
 // Each part is paid by a different person.
-table Plan | parts: List<Int> {
-  whole    | [100]
-  halves   | [50, 50]
-  uneven   | [33, 33, 34]
-  quarters | [25, 25, 50]
-  with_tip | [110]
+table Plan   | parts: List<Int> {
+  whole      | [100]
+  halves     | [50, 50]
+  uneven     | [33, 33, 34]
+  quarters   | [25, 25, 50]
+  with_tip   | [110]
+  rounded_up | [34, 34, 34]
+  last_tips  | [50, 55]
 }
 
 // The ways that an attempt can look failed. All but a decline begin with a timeout.
@@ -158,8 +160,10 @@ test "each customer's checkout is recovered from late and repeated events" (
       == truth.wrong_receipts
 
     // Events don't name the payer. If the last one gives up, their tries could be anyone's.
-    if truth.gave_up { continue }
-    for payer, part in customers[index].plan.parts {
+    // Nor can each pay their own part if a split comes to more than the bill.
+    parts = customers[index].plan.parts
+    if truth.gave_up or (parts.size > 1 and parts.sum() > bill) { continue }
+    for payer, part in parts {
       expect left_paying(checkout, truth, payer) == min(part, bill)
     }
   }
