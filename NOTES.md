@@ -3,7 +3,6 @@
 ## Open questions
 SPEC.md is a short brief. These are the answers that the program uses until the owner gives others.
 
-- **Can the parts of a split go over the bill?** Not without an order. A part that's more than what looks unpaid starts another checkout, so three parts of R$ 33,34 on R$ 100,00 show as two that are short, and a retry that adds a tip to the last part is missed.
 - **Can an order's id be used again?** No. An order holds its attempts together however far apart they are, so a counter that starts over each day gets different customers flagged as one, with no warning.
 
 ## Rules that must always hold

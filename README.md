@@ -47,7 +47,7 @@ Ids are strings. Those of attempts and charges have to be unique across all the 
 An event that differs from another only in its time is a repeat, and the earliest time is kept. A repeat changes no verdict or total, with one exception: an attempt's record or a receipt that comes again with an *earlier* time. That moves it, which can change what's grouped by timing.
 
 ## How it decides
-Attempts for the same order are one checkout. Where there's no order to go by, an attempt joins the latest checkout with the same merchant, terminal and bill, if it starts within the window of the attempt before it, and its amount fits what still *looked* unpaid at the terminal. While nothing looks paid, any amount fits. So a retry after a timeout joins, and so does the next part of a split bill, but the next customer to buy the same coffee doesn't.
+Attempts for the same order are one checkout. Where there's no order to go by, an attempt joins the latest checkout with the same merchant, terminal and bill, if it starts within the window of the attempt before it, and its amount fits what still *looked* unpaid at the terminal. An attempt for less than its bill can be up to 10% over that, with no rounding: with R$ 50,00 unpaid, R$ 55,00 fits and R$ 55,01 doesn't. While nothing looks paid, any amount fits. So a retry after a timeout joins, and so does the next part of a split bill, but the next customer to buy the same coffee doesn't.
 
 If an order's attempts name different bills, the largest that money is held toward counts, unless the payments that went through settle a lower one exactly. So when a card times out at R$ 100,00 but is charged, and the customer pays a bill of R$ 95,00 by Pix, the card is refunded. Charges that together hold exactly the larger bill are still a split.
 
@@ -64,9 +64,9 @@ If an order's attempts name different bills, the largest that money is held towa
 A checkout that's already paid over its bill is flagged even while another of its attempts has no answer, and that attempt is listed as waiting. [NOTES.md](NOTES.md) has the finer rules.
 
 ## Limits that staff need to know
-- **Timing can take the next customer for a retry.** A refund that rests on it says so. Check that it's one customer.
-- **With no order, a retry can be missed.** That happens if it comes after the window, at another terminal or with another bill (as with a Pix discount), or if the timeout was never reported. The customer then shows as charged once in each of two checkouts, and nothing points that out.
-- **Events don't say who paid.** If the parts of a split that went through don't add up to the bill, as when the last payer gives up after a timeout, the refund can go to the wrong person.
+- **Timing can take the next customer for a retry, or for the rest of a split.** A refund that rests on it says so. Check that it's one customer.
+- **With no order, a retry can be missed.** That happens if it comes after the window, at another terminal or with another bill (as with a Pix discount), or if the timeout was never reported. The customer then shows as charged once in each of two checkouts, and nothing points that out. A part that's more than 10% over what looks unpaid also starts another checkout, and so does a whole bill after a part.
+- **Events don't say who paid.** If the parts of a split that went through don't add up to exactly the bill, as when the last payer adds a tip or gives up after a timeout, the refund can go to the wrong person.
 - **A tip counts only if `bill` includes it.** Otherwise it shows as paid over the bill, and is proposed as a refund.
 - **A part that's sent as its own bill is wrong input.** It isn't refused, and the parts can then be flagged as duplicates.
 - **Notices that contradict each other hold up a refund.** The checkout is unresolved until the input is corrected or the missing notice arrives.
@@ -96,7 +96,7 @@ The proofs cover runs that finish, and don't rule out a crash or running out of 
 - Which attempts belong together. The proofs hold for any grouping, so a wrong one could still flag two customers as one. It's compared with a slow model, and with a simulated shop whose true story has to be recovered.
 - That a processor's notice or a timeout changes no verdict or total when it's repeated with an *earlier* time.
 - Which charges looked failed, and that a discounted checkout has nothing more to refund when it's run again with its refunds' notices.
-- Which charge is chosen for any other refund, and so which of the people who split a bill gets it. In the simulated shop, each is left paying just their own part, unless the last of them gives up.
+- Which charge is chosen for any other refund, and so which of the people who split a bill gets it. In the simulated shop, each is left paying just their own part, unless the last of them gives up or the parts come to more than the bill.
 - Which reason is given for a wrong receipt.
 - Reading and parsing the lines, `--find`, the summary, the stories, each line's wording and figures, and writing out the report and the JSON. That includes printing the same bytes for any order of arrival.
 

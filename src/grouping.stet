@@ -99,7 +99,13 @@ fn continues(draft: Draft, start: Start, gap: Duration, window: Duration) -> Boo
 
   (draft.group.order is none or start.order is none)
     and gap <= window
-    and min(start.amount, start.bill) <= start.bill - draft.looks_paid  // The rest is a tip.
+    and fits(start, start.bill - draft.looks_paid)
+}
+
+// A part may be up to a tenth over what looks unpaid, as when it's rounded up or has a tip.
+fn fits(start: Start, unpaid: Int) -> Bool {
+  if start.amount >= start.bill { return unpaid >= start.bill }
+  unpaid > 0 and start.amount - unpaid <= unpaid / 10
 }
 
 fn spot_of(start: Start) -> Spot {

@@ -76,6 +76,22 @@ test "parts join until the bill looks paid" {
   expect grouped([start(0, "a"), approval(1, "a", 30), start(9, "b", 70)]) == "~a b"
 }
 
+test "a part joins if it's at most a tenth over what looks unpaid, with no rounding" {
+  expect grouped([start(0, "a", 50), start(9, "b", 55), start(20, "c", 1)]) == "~a b | c"
+  expect grouped([start(0, "a", 50), start(9, "b", 56)]) == "a | b"
+  expect grouped([start(0, "a", 81), start(9, "b", 20)]) == "~a b"
+  expect grouped([start(0, "a", 81), start(9, "b", 21)]) == "a | b"
+  expect grouped([start(0, "a", 5), start(9, "b", 99)]) == "~a b"
+  expect grouped([start(0, "a", 5), start(9, "b", each(100, 101))]) == "a | b"
+}
+
+test "a tenth of a huge bill is still exact" {
+  half = 4_000_000_000_000_000_000
+  first = start(0, "a", half, 2 * half)
+  expect grouped([first, start(9, "b", half + half / 10, 2 * half)]) == "~a b"
+  expect grouped([first, start(9, "b", half + half / 10 + 1, 2 * half)]) == "a | b"
+}
+
 test "an attempt with no record, or with two, is still in one group" {
   expect grouped([approval(0, "x"), start(5, "a"), start(6, "a", order: "7")]) == "a | x"
 }
