@@ -1,9 +1,10 @@
 // The owner's cases, each with the whole report that it has to give.
 import ./checkouts
 import ./events { Event, Id, Method, Start }
+import ./export
 import ./money { Amount }
 import ./report
-import ./samples { approval, journal_of, noon_plus, receipt, timeout }
+import ./samples { approval, decline, journal_of, noon_plus, receipt, timeout }
 
 data Try { second: Int, id: Id, start: Start }
 
@@ -38,6 +39,15 @@ fn timed_out(tried: Try) -> List<Event> {
 }
 
 fn charged_late(tried: Try) -> List<Event> { timed_out(tried) + [tried.approved_after(1800)] }
+
+fn declined_late(tried: Try) -> List<Event> {
+  timed_out(tried) + [decline(tried.second + 1800, tried.id)]
+}
+
+fn exported(reported: [List<Event>]) -> List<Text> {
+  known = journal_of(reported.join([]))
+  checkouts.review_all(known.timeline(), 5m).map(checkout => export.line(checkout, known))
+}
 
 fn printed(reported: [List<Event>]) -> Text {
   known = journal_of(reported.join([]))
@@ -297,4 +307,89 @@ test "a part that's over by more than a tenth, or a whole bill, starts another c
       2027-01-05 12:11:04  B2  receipt printed: approved, R$ 80,00
 
     """
+}
+
+test "an order's attempts get a warning if they're over an hour apart" {
+  reported = [
+    paid(begin(0, "A1", :credit, 1200, 1200, "15")),
+    paid(begin(3601, "A2", :credit, 4500, 4500, "15")),
+    paid(begin(60, "B1", :credit, 2000, 2000, "16")),
+    paid(begin(3660, "B2", :credit, 2000, 2000, "16")),
+  ]
+
+  expect printed(reported) == """
+    2 checkouts
+      2 charged twice
+    Known to be charged R$ 97,00, with R$ 32,00 of it to refund.
+
+    REFUNDS TO REVIEW
+      A1 (loja, order 15): refund R$ 12,00 on charge NA1, from attempt A1. Attempts are over an hour apart: check that the order's id wasn't reused.
+      B1 (loja, order 16): refund R$ 20,00 on charge NB2, from attempt B2.
+
+    RECEIPTS THAT WERE WRONG
+      None.
+
+    WAITING FOR EVIDENCE
+      None.
+
+    STORIES, IN BRASÍLIA TIME
+
+    Checkout A1 (loja, order 15): charged twice
+      Bill R$ 45,00. Known to be charged R$ 57,00.
+      2027-01-05 12:00:00  A1  credit attempt for R$ 12,00 at terminal T1, on a bill of R$ 12,00
+      2027-01-05 12:00:03  A1  processor approved R$ 12,00 as charge NA1
+      2027-01-05 12:00:04  A1  receipt printed: approved, R$ 12,00
+      2027-01-05 13:00:01  A2  credit attempt for R$ 45,00 at terminal T1
+      2027-01-05 13:00:04  A2  processor approved R$ 45,00 as charge NA2
+      2027-01-05 13:00:05  A2  receipt printed: approved, R$ 45,00
+      Attempts are over an hour apart: check that the order's id wasn't reused.
+
+    Checkout B1 (loja, order 16): charged twice
+      Bill R$ 20,00. Known to be charged R$ 40,00.
+      2027-01-05 12:01:00  B1  credit attempt for R$ 20,00 at terminal T1
+      2027-01-05 12:01:03  B1  processor approved R$ 20,00 as charge NB1
+      2027-01-05 12:01:04  B1  receipt printed: approved, R$ 20,00
+      2027-01-05 13:01:00  B2  credit attempt for R$ 20,00 at terminal T1
+      2027-01-05 13:01:03  B2  processor approved R$ 20,00 as charge NB2
+      2027-01-05 13:01:04  B2  receipt printed: approved, R$ 20,00
+
+    """
+}
+
+test "the JSON says whether attempts are far apart, whatever the verdict" {
+  reported = [
+    declined_late(begin(0, "A1", :credit, 3000, 3000, "21")),
+    paid(begin(86400, "A2", :pix, 3000, 3000, "21")),
+    paid(begin(60, "B1", :credit, 800, 800)),
+  ]
+
+  expect exported(reported) == [
+    [
+      `{"checkout":"A1","merchant":"loja","order":"21","verdict":"once","bill":3000,"charged":3000,`,
+      `"grouped_by_timing":false,"far_apart":true,`,
+      `"charges":[{"id":"NA2","attempt":"A2","looked_failed":false,"amount":3000,"returned":0,"is_reversed":false}],`,
+      `"refunds":[],"receipts":[],"questions":[],"events":[`,
+      `{"type":"attempt","at":"2027-01-05T15:00:00.000Z","attempt":"A1","repeats":0,`,
+      `"merchant":"loja","terminal":"T1","order":"21","method":"credit","amount":3000,"bill":3000},`,
+      `{"type":"timeout","at":"2027-01-05T15:00:30.000Z","attempt":"A1","repeats":0},`,
+      `{"type":"receipt","at":"2027-01-05T15:00:31.000Z","attempt":"A1","repeats":0,"says":"declined","amount":3000},`,
+      `{"type":"decline","at":"2027-01-05T15:30:00.000Z","attempt":"A1","repeats":0},`,
+      `{"type":"attempt","at":"2027-01-06T15:00:00.000Z","attempt":"A2","repeats":0,`,
+      `"merchant":"loja","terminal":"T1","order":"21","method":"pix","amount":3000,"bill":3000},`,
+      `{"type":"approval","at":"2027-01-06T15:00:03.000Z","attempt":"A2","repeats":0,"charge":"NA2","amount":3000},`,
+      `{"type":"receipt","at":"2027-01-06T15:00:04.000Z","attempt":"A2","repeats":0,"says":"approved","amount":3000}]}`,
+      "\n",
+    ].join(""),
+    [
+      `{"checkout":"B1","merchant":"loja","order":null,"verdict":"once","bill":800,"charged":800,`,
+      `"grouped_by_timing":false,"far_apart":false,`,
+      `"charges":[{"id":"NB1","attempt":"B1","looked_failed":false,"amount":800,"returned":0,"is_reversed":false}],`,
+      `"refunds":[],"receipts":[],"questions":[],"events":[`,
+      `{"type":"attempt","at":"2027-01-05T15:01:00.000Z","attempt":"B1","repeats":0,`,
+      `"merchant":"loja","terminal":"T1","method":"credit","amount":800,"bill":800},`,
+      `{"type":"approval","at":"2027-01-05T15:01:03.000Z","attempt":"B1","repeats":0,"charge":"NB1","amount":800},`,
+      `{"type":"receipt","at":"2027-01-05T15:01:04.000Z","attempt":"B1","repeats":0,"says":"approved","amount":800}]}`,
+      "\n",
+    ].join(""),
+  ]
 }
