@@ -19,6 +19,15 @@ pub spec fn places(groups: [Group], id: Id) -> Int {
   groups.sum(group => group.attempts.count(attempt => attempt.id == id))
 }
 
+// Whether the group has an order, and two attempts in a row that start more than an hour apart.
+pub spec fn has_long_gap(found: Group) -> Bool {
+  found.order is not none and any at in 1..found.attempts.size {
+    found.attempts[at - 1].started_at() is some(earlier)
+      and found.attempts[at].started_at() is some(later)
+      and later - earlier > 1h
+  }
+}
+
 // A group that may still grow. `looks_paid` is the sum of its attempts' `View.looks_paid`.
 data Draft { group: Group, looks_paid: Int = 0 }
 

@@ -1,5 +1,6 @@
 // The report for support staff: a summary, what needs their attention, and then every story.
 import ./checkouts { Checkout }
+import ./grouping
 import ./journal { Journal }
 import ./money { reais }
 import ./receipts { Finding, Problem }
@@ -53,6 +54,11 @@ fn describe_receipt(finding: Finding) -> Text {
 fn entry(checkout: Checkout, point: Str) -> Text { "  {story.name(checkout)}: {point}\n" }
 
 fn refund_entry(checkout: Checkout, proposal: Proposal) -> Text {
+  // No refund is proposed without a warning when the order's id may have been reused.
+  claim if grouping.has_long_gap(checkout.group) {
+    result.ends_with(" Attempts are over an hour apart: check that the order's id wasn't reused.\n")
+  }
+
   entry(checkout, describe_refund(checkout, proposal))
 }
 
