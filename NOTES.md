@@ -1,9 +1,7 @@
 # Notes
 
 ## Open questions
-SPEC.md is a short brief. These are the answers that the program uses until the owner gives others.
-
-- **Can an order's id be used again?** No. An order holds its attempts together however far apart they are, so a counter that starts over each day gets different customers flagged as one, with no warning.
+None.
 
 ## Rules that must always hold
 1. A processor's notice or a timeout that arrives again never changes a verdict or a total, whatever its time. Nor does an attempt's record or a receipt that arrives again with the same or a later time. With an earlier time, it gives the checkouts that it would have given as the only copy.
@@ -14,6 +12,7 @@ SPEC.md is a short brief. These are the answers that the program uses until the 
 6. Every attempt is in exactly one checkout, and no charge is counted twice.
 7. A receipt that promised something that didn't happen is always listed.
 8. When the payments that went through settle a lower bill, none of them is proposed for a refund, and once the others are refunded, the next run proposes nothing more.
+9. No refund is proposed without the warning when an order's attempts in a row are over an hour apart.
 
 ## Other rules
 Repeats and contradictions:
@@ -49,4 +48,5 @@ Receipts:
 
 Input and output:
 - Input is refused if its distinct events' amounts add up to more than 2^63 - 1 centavos.
+- The warning about a reused order id comes after any caution about timing. In a story, it's also before any remark about a charge that looked failed.
 - Stories are in Brasília time (UTC-3), and JSON is in UTC. With `--find`, the totals cover only the checkouts shown.

@@ -66,6 +66,7 @@ A checkout that's already paid over its bill is flagged even while another of it
 ## Limits that staff need to know
 - **Timing can take the next customer for a retry, or for the rest of a split.** A refund that rests on it says so. Check that it's one customer.
 - **With no order, a retry can be missed.** That happens if it comes after the window, at another terminal or with another bill (as with a Pix discount), or if the timeout was never reported. The customer then shows as charged once in each of two checkouts, and nothing points that out. A part that's more than 10% over what looks unpaid also starts another checkout, and so does a whole bill after a part.
+- **An order's id that's used again joins different customers.** Events can't tell that from a customer who came back, so the refund is still proposed. If two of the checkout's attempts in a row start more than an hour apart, whatever `--window` is, its story and each of its refunds say "Attempts are over an hour apart: check that the order's id wasn't reused", and `far_apart` is true in its JSON. An id that's reused within the hour gets no warning.
 - **Events don't say who paid.** If the parts of a split that went through don't add up to exactly the bill, as when the last payer adds a tip or gives up after a timeout, the refund can go to the wrong person.
 - **A tip counts only if `bill` includes it.** Otherwise it shows as paid over the bill, and is proposed as a refund.
 - **A part that's sent as its own bill is wrong input.** It isn't refused, and the parts can then be flagged as duplicates.
@@ -89,11 +90,12 @@ Proved, from the events as they were parsed:
 - **Verdicts.** Unless a record is missing or notices conflict, a checkout is flagged exactly when its charges hold more than the bill, so parts that add up to the bill never are. Each verdict means what the table above says, and the bill is chosen as NOTES.md says.
 - **Refunds.** A flagged checkout's refunds leave exactly the bill that it shows paid, and no other has any. No charge is named in two refunds, or gives back more than it holds.
 - **Discounts.** If the charges that didn't look failed settle a lower bill, none of them is refunded, and a flagged checkout refunds all the others in full. A checkout whose money is all toward one bill, and is exactly that much, has no refunds.
+- **Reused orders.** `far_apart` is true exactly when a checkout has an order, and one of its attempts starts more than an hour after the one that's listed before it. Each of its refund lines then ends with the warning.
 - **Receipts.** A checkout lists just the receipts that are unconfirmed, or wrong by the rules in NOTES.md, whether they say approved, declined or reversed.
 - **The lists.** Each refund and each listed receipt has a line in the text of its section of the report, and an entry in its checkout's row for the JSON.
 
 The proofs cover runs that finish, and don't rule out a crash or running out of memory. These are only tested:
-- Which attempts belong together. The proofs hold for any grouping, so a wrong one could still flag two customers as one. It's compared with a slow model, and with a simulated shop whose true story has to be recovered.
+- Which attempts belong together, and that they're listed in the order that they started. The proofs hold for any grouping, so a wrong one could still flag two customers as one. It's compared with a slow model, and with a simulated shop whose true story has to be recovered.
 - That a processor's notice or a timeout changes no verdict or total when it's repeated with an *earlier* time.
 - Which charges looked failed, and that a discounted checkout has nothing more to refund when it's run again with its refunds' notices.
 - Which charge is chosen for any other refund, and so which of the people who split a bill gets it. In the simulated shop, each is left paying just their own part, unless the last of them gives up or the parts come to more than the bill.

@@ -14,7 +14,8 @@ import ./verdicts { Verdict }
 
 pub type Checkout {
   pub readonly group: Group,
-  pub readonly bill: Amount?,  // none until a terminal reports the attempt
+  pub readonly is_far_apart: Bool,  // kept here, since each of the refunds asks for it
+  pub readonly bill: Amount?,       // none until a terminal reports the attempt
   pub readonly charges: List<Charge>,
   pub readonly questions: List<Question>,
   pub readonly verdict: Verdict,
@@ -22,6 +23,7 @@ pub type Checkout {
   pub readonly receipts: List<Finding>,
 }
   claim not @group.attempts.is_empty()
+  claim @is_far_apart == grouping.has_long_gap(@group)
   // Nobody is told that they paid once, or never, while an attempt could still charge them.
   claim @verdict is :unresolved | :twice | :overpaid or every attempt in @group.attempts {
     any event in attempt.events { event.detail is :approval(_) | :decline | :reversal }
@@ -277,8 +279,10 @@ fn review(take group: Group, contested: Set<Id>) -> Checkout {
   }
 
   findings = receipts.check_all(group.attempts, ledger.charges)
+  is_far_apart = group.is_far_apart()
   Checkout {
     group,
+    is_far_apart,
     bill,
     charges: charged,
     questions: asked,

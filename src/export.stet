@@ -17,6 +17,7 @@ data CheckoutRow {
   bill: Int?,
   charged: Int,
   grouped_by_timing: Bool,
+  far_apart: Bool,
   charges: List<Charge>,
   refunds: List<RefundRow>,
   receipts: List<ReceiptRow>,
@@ -61,6 +62,8 @@ fn checkout_row(checkout: Checkout, known: Journal) -> CheckoutRow {
       and row.amount == checkout.receipts[at].receipt.amount
   }
 
+  claim result.far_apart == checkout.is_far_apart
+
   CheckoutRow {
     checkout: checkout.id(),
     merchant: checkout.group.merchant,
@@ -69,6 +72,7 @@ fn checkout_row(checkout: Checkout, known: Journal) -> CheckoutRow {
     bill: checkout.bill,
     charged: checkout.kept(),
     grouped_by_timing: checkout.group.is_by_timing,
+    far_apart: checkout.is_far_apart,
     charges: checkout.charges,
     refunds: checkout.refunds.map(proposal => RefundRow {
       charge: proposal.charge.id,

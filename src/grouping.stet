@@ -28,6 +28,21 @@ pub spec fn has_long_gap(found: Group) -> Bool {
   }
 }
 
+// Events can't tell an order's id that was used again from a customer who came back, so a long gap
+// doesn't part the attempts, and is only pointed out.
+pub fn Group.is_far_apart(self) -> Bool {
+  claim result == has_long_gap(self)
+
+  if @order is none { return false }
+  for at in 1..@attempts.size {
+    earlier = @attempts[at - 1].started_at() else continue
+    later = @attempts[at].started_at() else continue
+    if later - earlier > 1h { return true }
+  }
+
+  false
+}
+
 // A group that may still grow. `looks_paid` is the sum of its attempts' `View.looks_paid`.
 data Draft { group: Group, looks_paid: Int = 0 }
 

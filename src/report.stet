@@ -29,7 +29,8 @@ fn describe_refund(checkout: Checkout, proposal: Proposal) -> Text {
     ""
   }
 
-  "refund {reais(proposal.amount)}{share} on charge {charge.id}, from attempt {charge.attempt}.{caution}"
+  warning = if checkout.is_far_apart { " {story.far_apart_warning}" } else { "" }
+  "refund {reais(proposal.amount)}{share} on charge {charge.id}, from attempt {charge.attempt}.{caution}{warning}"
 }
 
 fn describe_problem(problem: Problem) -> Text {

@@ -21,6 +21,21 @@ test "a refund says when it rests on timing, and when it's only part of a charge
   )
 }
 
+test "the warning about a reused order follows the caution about timing" {
+  reported = [
+    start(0, "a"),
+    timeout(30, "a"),
+    approval(900, "a"),
+    start(40, "b", order: "7"),
+    decline(41, "b"),
+    start(3641, "c", order: "7"),
+    approval(3642, "c"),
+  ]
+  expect written(reported).contains(
+    "from attempt a. Grouped by timing: check that it's one customer. Attempts are over an hour apart: check that the order's id wasn't reused.\n"
+  )
+}
+
 test "a refund of what's left of a charge names the amount that was approved" {
   reported = [
     start(0, "a", order: "7"),

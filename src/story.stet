@@ -8,6 +8,9 @@ import ./money { reais }
 // Brazil has had no summer time since 2019.
 const brasilia = zone.Offset { seconds: -3 * 3600, name: "BRT" }
 
+pub const far_apart_warning =
+  "Attempts are over an hour apart: check that the order's id wasn't reused."
+
 pub fn local_time(at: Moment) -> Text { brasilia.format("%F %T", at) }
 
 // Names a checkout, as in "A1 (padaria, order 1042)".
@@ -46,6 +49,8 @@ fn remarks(checkout: Checkout) -> List<Text> {
   if checkout.group.is_by_timing {
     said.push("Grouped by terminal, bill and time, with no order to confirm it.")
   }
+
+  if checkout.is_far_apart { said.push(far_apart_warning) }
 
   // A customer who gave up after a timeout paid only once, but may have left with nothing.
   if checkout.verdict is :once | :split | :short {

@@ -44,6 +44,24 @@ test "staff are asked to check a sale only while a charge that looked failed hol
   expect not told(late + [reversal(901, "a"), start(40, "b"), approval(41, "b")]).has(remark)
 }
 
+test "the warning comes after the line about timing, and before a charge that looked failed" {
+  reported = [
+    start(0, "a"),
+    decline(1, "a"),
+    start(40, "b", order: "7"),
+    decline(41, "b"),
+    start(3641, "c", order: "7"),
+    timeout(3670, "c"),
+    approval(9000, "c"),
+  ]
+
+  expect told(reported).last_items(3) == [
+    "  Grouped by terminal, bill and time, with no order to confirm it.",
+    "  Attempts are over an hour apart: check that the order's id wasn't reused.",
+    "  Charge cc looked failed at the terminal. Check that the sale went ahead.",
+  ]
+}
+
 test "a story says which attempt named no order" {
   expect told([start(0, "a", order: "7"), timeout(30, "a"), start(40, "b")])
     .has("  2027-01-05 12:00:40  b  credit attempt for R$ 1,00 at terminal T1, with no order")

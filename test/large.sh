@@ -49,6 +49,19 @@ expect_summary '
   '1 checkout' '  1 charged twice' \
   'Known to be charged R$ 500.500,00, with R$ 500.489,99 of it to refund.'
 
+# One order with very many cards that timed out, and then a discount that's paid hours later.
+expect_summary '
+  order = ",\"merchant\":\"m\",\"terminal\":\"1\",\"order\":\"7\",\"method\":\"pix\",\"amount\":1001"
+  for (i = 0; i < 50000; i++) {
+    event("attempt", "a" i, 0, order ",\"bill\":1100")
+    event("timeout", "a" i, 30, "")
+    approve("a" i, 900, "c" i)
+  }
+  event("attempt", "b", 9000, order ",\"bill\":1001")
+  approve("b", 9002, "d")' \
+  '1 checkout' '  1 charged twice' \
+  'Known to be charged R$ 500.510,01, with R$ 500.500,00 of it to refund.'
+
 # One attempt with very many charges and receipts.
 expect_summary '
   for (i = 1; i <= 50000; i++) {
