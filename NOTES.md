@@ -12,12 +12,16 @@ None.
 6. Every attempt is in exactly one checkout, and no charge is counted twice.
 7. A receipt that promised something that didn't happen is always listed.
 8. When the payments that went through settle a lower bill, none of them is proposed for a refund, and once the others are refunded, the next run proposes nothing more.
-9. No refund is proposed without the warning when an order's attempts in a row are over an hour apart.
+9. No refund is proposed without the warning when its checkout has an order, and two attempts in a row that are over an hour apart.
+10. Attempts that a usable `same_customer` names are always in one checkout, and rulings regroup no checkout that they don't name.
+11. A ruling's time or repeats never change a verdict or a total.
+12. A possible retry never changes a verdict, a total or a refund.
 
 ## Other rules
 Repeats and contradictions:
 - An event is a repeat if it differs from another only in its time. The earliest time is kept.
 - Events with the same time are ordered by attempt, then as they'd usually happen, and then by their ids and amounts.
+- An attempt's rulings come after its other events of the same time, with `same_customer` before `new_customer`.
 - Only the times of attempts' records and of receipts affect grouping. A processor's times order the report, and say which of one attempt's charges is the latest.
 - A charge that's approved for two attempts of one checkout counts once, toward the first one's bill, and reversing either attempt undoes it.
 - A charge is in doubt, and left out of every total, if it's approved for different amounts, named in two checkouts, refunded with no approval or for more than was approved, has a refund with two amounts, or still holds money although its attempt was declined.
@@ -29,6 +33,20 @@ Grouping and bills:
 - If a checkout's attempts name different bills, the bill is the largest that any money is held toward, or with no money held, the largest of all.
 - A lower bill takes its place if the charges that hold money and didn't look failed are all toward that one, and hold exactly that much. It doesn't if all the checkout's charges together hold exactly the largest bill, since that's a split. It isn't enough that some of them do.
 - A checkout goes by the id of its first attempt, so late evidence can rename it.
+
+Rulings:
+- Attempts are first grouped with no regard to rulings. Each one that joins a checkout is tied to the latest attempt with its order if it joined by order, or else to the latest with its terminal and bill.
+- `new_customer` cuts just its own attempt's tie. `same_customer` ties its two attempts, even if either is ruled new. A checkout is all that's tied together, in the order that they started, and its order is the first that they name.
+- A checkout is grouped by timing while a tie by timing is neither cut nor confirmed. A `same_customer` confirms a tie only if it names both its ends, either way around.
+- A `same_customer` is usable if terminals of one merchant have reported both attempts. Where an attempt's records differ, the earliest says which merchant.
+- An attempt with any unusable rulings gets one question, after its others. The attempt that `other` names gets none.
+- A ruling whose `attempt` has no other events makes an unresolved checkout of its own, so a mistyped id shows up.
+
+Possible retries:
+- A checkout is left open if its charges that didn't look failed hold less than its bill, and it has a charge that looked failed and holds money, or a timeout with no answer. A charge that's in doubt counts for neither.
+- Another checkout at that merchant is a possible retry if it starts after the open one's last attempt starts, by 30 minutes at most, and its bill differs by at most 10% of the open one's. It isn't if it was never charged, or its first attempt is ruled new.
+- Each open checkout lists three at most: the closest bill first, and then in the report's order. A checkout can be listed for any number of open ones, and can be open itself.
+- They're found before `--find` is applied, so a line or a story can name a checkout that isn't shown.
 
 Refunds:
 - Where a lower bill was settled, every charge that looked failed is refunded all that it holds.
