@@ -5,6 +5,7 @@
 import ./attempts { Attempt }
 import ./events { Event, Id, Receipt, Start }
 import ./money { Amount }
+import ./ties { Tie }
 
 // `is_by_timing` says that some attempt was joined to the others without an order to confirm it.
 pub data Group {
@@ -43,37 +44,27 @@ pub fn Group.is_far_apart(self) -> Bool {
   false
 }
 
-// A group that may still grow. `looks_paid` is the sum of its attempts' `View.looks_paid`.
-data Draft { group: Group, looks_paid: Int = 0 }
+// A checkout that may still grow. `looks_paid` is the sum of its attempts' `View.looks_paid`.
+data Draft { order: Id? = none, looks_paid: Int = 0 }
 
 // How much an attempt seems to have paid so far, and its draft once it has started.
-data View { attempt: Attempt, looks_paid: Int, draft: Size? = none }
+data View { looks_paid: Int, draft: Size? = none }
 
 // Attempts that share no order can only be joined if they share all of this.
 data Spot { merchant: Id, terminal: Id, bill: Amount }
-data Visit { draft: Size, at: Moment }
 
+// The start of the latest attempt with some order, or at some spot.
+data Visit { place: Size, draft: Size, at: Moment }
+
+// An attempt goes by its place in the order of starting, which is also its place in `views`.
 type Grouper {
   window: Duration,
-  views: Map<Id, View>,
+  views: List<View>,
   drafts: List<Draft> = [],
-  by_order: Map<(Id, Id), Size> = Map(),  // by merchant and order
+  by_order: Map<(Id, Id), Visit> = Map(),  // by merchant and order
   last_visits: Map<Spot, Visit> = Map(),
+  ties: List<Tie> = [],
 }
-  claim every id, view in @views { view.attempt.id == id }
-  // An attempt is in one draft once it has started, and in none until then.
-  claim every id: Id {
-    @drafts.sum(draft => draft.group.attempts.count(attempt => attempt.id == id))
-      == if @views.get(id) is some(view) and view.draft is not none { 1 } else { 0 }
-  }
-  claim every draft in @drafts {
-    every attempt in draft.group.attempts {
-      @views.get(attempt.id) is some(view) and view.attempt == attempt
-    }
-  }
-  claim every method {
-    every id: Id { @views.get(id)?.attempt == (old @views).get(id)?.attempt }
-  }
 
 // What an attempt seems to have paid until a receipt says otherwise. With no sign of trouble it
 // seems to have worked, so that two customers who pay the same price aren't taken for one.
@@ -96,8 +87,8 @@ fn after_receipt(looked_paid: Int, receipt: Receipt) -> Int {
   }
 }
 
-fn Grouper.see_receipt(edit self, id: Id, receipt: Receipt) {
-  edit view = @views[id]
+fn Grouper.see_receipt(edit self, place: Size, receipt: Receipt) {
+  edit view = @views[place]
   looks_paid = after_receipt(view.looks_paid, receipt)
   if view.draft is some(draft) { @drafts[draft].looks_paid += looks_paid - view.looks_paid }
   view.looks_paid = looks_paid
@@ -106,7 +97,7 @@ fn Grouper.see_receipt(edit self, id: Id, receipt: Receipt) {
 // Whether an attempt can be a retry in a checkout, or the next part of its bill.
 fn continues(draft: Draft, start: Start, gap: Duration, window: Duration) -> Bool {
   // Two different orders are never mixed, and nothing is added to a bill that looks paid.
-  claim if draft.group.order is not none and start.order is not none { not result }
+  claim if draft.order is not none and start.order is not none { not result }
   claim if draft.looks_paid >= start.bill { not result }
 
   // While nothing looks paid, a retry is never missed because of its amount.
@@ -114,14 +105,12 @@ fn continues(draft: Draft, start: Start, gap: Duration, window: Duration) -> Boo
 
   // After that, a part joins if it's at most a tenth over what looks unpaid, and a whole bill
   // can't.
-  claim if draft.looks_paid > 0
-      and (draft.group.order is none or start.order is none)
-      and gap <= window {
+  claim if draft.looks_paid > 0 and (draft.order is none or start.order is none) and gap <= window {
     result
       == (start.amount < start.bill and 10 * start.amount <= 11 * (start.bill - draft.looks_paid))
   }
 
-  (draft.group.order is none or start.order is none)
+  (draft.order is none or start.order is none)
     and gap <= window
     and fits(start, start.bill - draft.looks_paid)
 }
@@ -136,84 +125,75 @@ fn spot_of(start: Start) -> Spot {
   Spot { merchant: start.merchant, terminal: start.terminal, bill: start.bill }
 }
 
-// Finds the draft that an attempt belongs in, or adds one.
-fn Grouper.draft_for(edit self, start: Start, at: Moment) -> Size {
-  if start.order is some(order) and @by_order.get((start.merchant, order)) is some(draft) {
-    return draft
+// Finds the draft that an attempt belongs in and ties it to an attempt there, or adds a draft.
+fn Grouper.draft_for(edit self, place: Size, start: Start, at: Moment) -> Size {
+  if start.order is some(order) and @by_order.get((start.merchant, order)) is some(last) {
+    @ties.push(Tie { attempt: place, other: last.place })
+    return last.draft
   }
 
   if @last_visits.get(spot_of(start)) is some(last)
       and continues(@drafts[last.draft], start, at - last.at, @window) {
-    @drafts[last.draft].group.is_by_timing = true
+    @ties.push(Tie { attempt: place, other: last.place, is_by_timing: true })
     return last.draft
   }
 
-  @drafts.push(Draft { group: Group { merchant: start.merchant } })
+  @drafts.push(Draft {})
   @drafts.size - 1
 }
 
-spec fn Grouper.has_no_empty_draft(self) -> Bool {
-  every draft in @drafts { draft.group.attempts.size > 0 }
-}
-
-fn Grouper.see_start(edit self, id: Id, start: Start, at: Moment) {
-  claim if (old self).has_no_empty_draft() { @has_no_empty_draft() }
-
+fn Grouper.see_start(edit self, place: Size, start: Start, at: Moment) {
   // A second record that differs is a contradiction to report, and not another attempt.
-  if @views[id].draft is not none { return }
+  if @views[place].draft is not none { return }
 
-  index = @draft_for(start, at)
+  index = @draft_for(place, start, at)
   edit draft = @drafts[index]
-  edit view = @views[id]
+  edit view = @views[place]
   view.draft = index
   draft.looks_paid += view.looks_paid
-  draft.group.attempts.push(view.attempt)
-  @last_visits[spot_of(start)] = Visit { draft: index, at }
+  visit = Visit { place, draft: index, at }
+  @last_visits[spot_of(start)] = visit
   if start.order is some(order) {
-    draft.group.order = order
-    @by_order[(start.merchant, order)] = index
+    draft.order = order
+    @by_order[(start.merchant, order)] = visit
   }
 }
 
-fn Grouper.finish(take self) -> List<Group> {
-  claim if (old self).has_no_empty_draft() {
-    every found in result { found.attempts.size > 0 }
-  }
-
-  claim every id: Id {
-    places(result, id) == if (old @views).has(id) { 1 } else { 0 }
-  }
-
-  claim every found in result {
-    every attempt in found.attempts { (old @views).get(attempt.id)?.attempt == attempt }
-  }
-
-  Grouper { drafts, views, .. } = take self
-  spec started = drafts
-  var groups = List<Group>()
-  for at, draft in take drafts {
-    invariant every id: Id {
-      places(groups, id)
-        == started[..at].sum(done => done.group.attempts.count(attempt => attempt.id == id))
+// Ties each attempt that joins a checkout to one earlier attempt in it.
+fn find_ties(
+  timeline: [Event],
+  tried: [Attempt],
+  place_of: Map<Id, Size>,
+  window: Duration,
+) -> List<Tie> {
+  views = tried.map(attempt => View { looks_paid: first_impression(attempt) })
+  var grouper = Grouper { window, views }
+  for instant in timeline.chunks_by(event => event.at) {
+    // Clocks often count whole seconds, so a receipt can tie with the start that follows it.
+    for event in instant {
+      :receipt(receipt) = event.detail else continue
+      grouper.see_receipt(place_of[event.attempt], receipt)
     }
 
-    groups.push(draft.group)
-  }
-
-  for _, view in views {
-    invariant every id: Id {
-      places(groups, id)
-        == if views.get(id) is some(seen) and (seen.draft is not none or not _rest.has(id)) {
-          1
-        } else {
-          0
-        }
+    for event in instant {
+      :attempt(start) = event.detail else continue
+      grouper.see_start(place_of[event.attempt], start, event.at)
     }
-
-    if view.draft is none { groups.push(Group { attempts: [view.attempt] }) }
   }
 
-  groups
+  grouper.ties
+}
+
+// Orders attempts as their starts are in the timeline. Those with no start tie, and come last.
+fn start_key(attempt: Attempt) -> (Bool, Moment, Str) {
+  at = attempt.started_at() else return (true, Moment.epoch(), "")
+  (false, at, attempt.id)
+}
+
+fn places_by_id(tried: [Attempt]) -> Map<Id, Size> {
+  var place_of = Map<Id, Size>()
+  for place, attempt in tried { place_of[attempt.id] = place }
+  place_of
 }
 
 // Returns the groups in the order that they began. After them comes a group for each attempt that
@@ -231,23 +211,9 @@ pub fn group(timeline: [Event], window: Duration) -> List<Group> {
     every attempt in found.attempts { attempts.is_from(timeline, attempt) }
   }
 
-  views = Map.of(attempts.of_timeline(timeline), attempt => {
-    (attempt.id, View { attempt, looks_paid: first_impression(attempt) })
-  })
-
-  var grouper = Grouper { window, views }
-  for instant in timeline.chunks_by(event => event.at) {
-    invariant grouper.has_no_empty_draft()
-
-    // Clocks often count whole seconds, so a receipt can tie with the start that follows it.
-    for event in instant {
-      if event.detail is :receipt(receipt) { grouper.see_receipt(event.attempt, receipt) }
-    }
-
-    for event in instant {
-      if event.detail is :attempt(start) { grouper.see_start(event.attempt, start, event.at) }
-    }
-  }
-
-  grouper.finish()
+  var tried = attempts.of_timeline(timeline)
+  tried.sort_by(start_key)
+  place_of = places_by_id(tried)
+  found_ties = find_ties(timeline, tried, place_of, window)
+  ties.gather(tried, found_ties)
 }
