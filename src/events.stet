@@ -1,4 +1,4 @@
-// What terminals and the processor report, and how it's written as a line of JSON.
+// What terminals, the processor and staff report, and how it's written as a line of JSON.
 import format
 import json { Json }
 import ./money { Amount }
@@ -31,6 +31,10 @@ pub data Refund { charge: Id, refund: Id, amount: Amount }
 pub type Promise = approved | declined | reversed
 pub data Receipt { says: Promise, amount: Amount }
 
+// Staff rule that the attempt and `other` were one customer's, or that it began a new checkout.
+pub data SameCustomer { other: Id, staff: Id }
+pub data NewCustomer { staff: Id }
+
 pub type Detail =
   | attempt(Start)
   | timeout  // The terminal stopped waiting for the processor.
@@ -39,6 +43,8 @@ pub type Detail =
   | reversal  // The processor undid the attempt, whether or not it had approved it.
   | refund(Refund)
   | receipt(Receipt)
+  | same_customer(SameCustomer)
+  | new_customer(NewCustomer)
 
 pub Detail is Json { tag = :member("type") }
 
@@ -50,11 +56,16 @@ pub fn Event.mentions(self, id: Str) -> Bool {
     :attempt(start) => start.merchant == id or start.terminal == id or start.order == id
     :approval(approval) => approval.charge == id
     :refund(refund) => refund.charge == id or refund.refund == id
+    :same_customer(ruling) => ruling.other == id or ruling.staff == id
+    :new_customer(ruling) => ruling.staff == id
     :timeout | :decline | :reversal | :receipt(_) => false
   }
 }
 
 data Line { at: Moment, attempt: Id, detail: format.Flat<Detail> }
+  where not (detail.value is :same_customer(ruling) and ruling.other == attempt),
+    "a ruling's other attempt can't be its own"
+
 Line is Json
 
 // Unknown fields are refused. Otherwise a misspelled "order" would change the grouping, and a
@@ -71,6 +82,6 @@ pub fn Detail.amount(self) -> Amount? {
     :approval(approval) => approval.amount
     :refund(refund) => refund.amount
     :receipt(receipt) => receipt.amount
-    :timeout | :decline | :reversal => none
+    :timeout | :decline | :reversal | :same_customer(_) | :new_customer(_) => none
   }
 }

@@ -25,6 +25,28 @@ test "every type of event is read" {
     == :refund(Refund { charge: "c", refund: "r", amount: 5 })
   expect detail(`"type":"receipt","says":"declined","amount":5`)
     == :receipt(Receipt { says: :declined, amount: 5 })
+  expect detail(`"type":"same_customer","other":"b","staff":"ana"`)
+    == :same_customer(SameCustomer { other: "b", staff: "ana" })
+  expect detail(`"type":"new_customer","staff":"ana"`)
+    == :new_customer(NewCustomer { staff: "ana" })
+}
+
+test "a ruling needs all its fields, and they're ids" {
+  (fields, wrong) = each(
+    (`"type":"same_customer","staff":"ana"`, "other"),
+    (`"type":"same_customer","other":"b"`, "staff"),
+    (`"type":"same_customer","other":" ","staff":"ana"`, "other"),
+    (`"type":"same_customer","other":"b","staff":"a\nb"`, "staff"),
+    (`"type":"new_customer"`, "staff"),
+    (`"type":"new_customer","staff":""`, "staff"),
+  )
+
+  expect problem(line(fields)).starts_with("\"{wrong}\": ")
+}
+
+test "a ruling can't tie an attempt to itself" {
+  expect problem(line(`"type":"same_customer","other":"a","staff":"ana"`))
+    == "a ruling's other attempt can't be its own"
 }
 
 test "a time is read with its offset, and needs one" {
@@ -52,5 +74,10 @@ test "an id that's blank or could disturb a terminal is refused" {
 test "a field that doesn't belong is refused" {
   expect detail(`"type":"reversal","amount":5`) fails json.Error { path: "amount", .. }
   expect detail(`"type":"approval","charge":"c","amount":5,"amount":6`) fails json.Error { .. }
+  expect detail(`"type":"new_customer","other":"b","staff":"ana"`) fails json.Error {
+    path: "other",
+    ..,
+  }
+
   expect detail(`"type":"chargeback"`) fails json.Error { path: "type", .. }
 }

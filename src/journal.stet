@@ -119,6 +119,8 @@ fn tie_key(detail: Detail) -> (Int, Str, Str, Str, Int, Int, Int) {
     :reversal => (4, "", "", "", 0, 0, 0)
     :refund(refund) => (5, refund.charge, refund.refund, "", 0, refund.amount, 0)
     :receipt(receipt) => (6, "", "", "", Int(receipt.says), receipt.amount, 0)
+    :same_customer(ruling) => (7, ruling.other, ruling.staff, "", 0, 0, 0)
+    :new_customer(ruling) => (8, ruling.staff, "", "", 0, 0, 0)
   }
 }
 

@@ -1,4 +1,6 @@
-import ./samples { approval, journal_of, receipt, refund, start, timeout }
+import ./samples {
+  approval, journal_of, new_customer, receipt, refund, same_customer, start, timeout,
+}
 
 test "a notice that's sent again is kept once, at its earliest time" {
   known = journal_of([approval(90, "a"), approval(5, "a"), timeout(30, "a"), approval(900, "a")])
@@ -19,6 +21,11 @@ test "events at the same time have one order, whichever came first" {
     approval(0, "a", 2),
     approval(0, "a", 10),
     receipt(0, "a", :approved),
+    same_customer(0, "a", "b", "ana"),
+    same_customer(0, "a", "b", "bia"),
+    same_customer(0, "a", "c", "ana"),
+    new_customer(0, "a", "ana"),
+    new_customer(0, "a", "bia"),
     start(0, "b"),
   ]
   expect journal_of(ordered).timeline() == ordered

@@ -102,6 +102,21 @@ test "--find shows the whole of each checkout that names the id" with scenarios 
   })
 }
 
+test "--find matches a ruling's other attempt and its staff, and a story shows it" with scenarios {
+  with_tool(() => {
+    input = """
+      \{"type":"same_customer","attempt":"A2","at":"2027-01-05T14:00:00-03:00","other":"X9","staff":"ana"}
+      \{"type":"new_customer","attempt":"D1","at":"2027-01-05T19:00:00-03:00","staff":"bia"}
+      """
+    same = "  2027-01-05 14:00:00  A2  ana ruled: the same customer as attempt X9\n"
+    new = "  2027-01-05 19:00:00  D1  bia ruled: a new customer\n"
+    for (id, told) in [("X9", same), ("ana", same), ("bia", new)] {
+      found = run_command("--find {id} terminals processor -", input: input).stdout
+      expect found.starts_with("1 checkout\n") and found.contains(told)
+    }
+  })
+}
+
 test "--json prints a line for each checkout, with null for what isn't known" with scenarios {
   with_tool(() => {
     expect run_command("--json terminals processor") == CommandResult { stdout: sample_json }

@@ -1,5 +1,5 @@
 // Short ways to write events in tests. A time is in seconds after noon in Brasília.
-import ./events { Approval, Event, Id, Promise, Receipt, Refund, Start }
+import ./events { Approval, Event, Id, NewCustomer, Promise, Receipt, Refund, SameCustomer, Start }
 import ./journal { Journal }
 import ./money { Amount }
 
@@ -49,6 +49,14 @@ pub fn refund(
 
 pub fn receipt(second: Int, attempt: Id, says: Promise, amount: Amount = 100) -> Event {
   Event { at: noon_plus(second), attempt, detail: :receipt(Receipt { says, amount }) }
+}
+
+pub fn same_customer(second: Int, attempt: Id, other: Id, staff: Id = "ana") -> Event {
+  Event { at: noon_plus(second), attempt, detail: :same_customer(SameCustomer { other, staff }) }
+}
+
+pub fn new_customer(second: Int, attempt: Id, staff: Id = "ana") -> Event {
+  Event { at: noon_plus(second), attempt, detail: :new_customer(NewCustomer { staff }) }
 }
 
 pub fn journal_of(reported: [Event]) -> Journal {

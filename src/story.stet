@@ -41,6 +41,8 @@ fn describe(detail: Detail, checkout: Checkout) -> Text {
     :reversal => "processor reversed the attempt"
     :refund(refund) => "processor returned {reais(refund.amount)} of charge {refund.charge} as refund {refund.refund}"
     :receipt(receipt) => "receipt printed: {receipt.says}, {reais(receipt.amount)}"
+    :same_customer(ruling) => "{ruling.staff} ruled: the same customer as attempt {ruling.other}"
+    :new_customer(ruling) => "{ruling.staff} ruled: a new customer"
   }
 }
 
