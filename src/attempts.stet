@@ -44,6 +44,8 @@ pub fn Attempt.is_answered(self) -> Bool {
   @events.any(event => event.detail is :approval(_) | :decline | :reversal)
 }
 
+pub fn Attempt.is_ruled_new(self) -> Bool { @events.any(event => event.detail is :new_customer(_)) }
+
 // Whether the terminal gave up or printed a refusal, which is what makes a customer try again.
 pub fn Attempt.looked_failed(self) -> Bool {
   @events.any(event => match event.detail {

@@ -2,12 +2,15 @@
 //
 // This goes by what the people at the terminal could see, and not by what was really charged. An
 // attempt that timed out still explains the retry after it, even once it's known to be approved.
+// Staff's rulings are applied afterward, so they can't change how any other attempt joins.
 import ./attempts { Attempt }
 import ./events { Event, Id, Receipt, Start }
 import ./money { Amount }
+import ./rulings
 import ./ties { Tie }
 
-// `is_by_timing` says that some attempt was joined to the others without an order to confirm it.
+// `is_by_timing` says that some attempt was joined to the others with no order or ruling to confirm
+// it.
 pub data Group {
   merchant: Id? = none,
   order: Id? = none,
@@ -214,6 +217,6 @@ pub fn group(timeline: [Event], window: Duration) -> List<Group> {
   var tried = attempts.of_timeline(timeline)
   tried.sort_by(start_key)
   place_of = places_by_id(tried)
-  found_ties = find_ties(timeline, tried, place_of, window)
-  ties.gather(tried, found_ties)
+  held_ties = rulings.apply(tried, place_of, find_ties(timeline, tried, place_of, window))
+  ties.gather(tried, held_ties)
 }

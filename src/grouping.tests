@@ -1,4 +1,6 @@
-import ./samples { approval, decline, journal_of, receipt, reversal, start, timeout }
+import ./samples {
+  approval, decline, journal_of, new_customer, receipt, reversal, same_customer, start, timeout,
+}
 
 // Writes the groups as "a b | c", with a ~ before each one that was joined by timing.
 fn grouped(reported: [Event]) -> Text {
@@ -94,4 +96,59 @@ test "a tenth of a huge bill is still exact" {
 
 test "an attempt with no record, or with two, is still in one group" {
   expect grouped([approval(0, "x"), start(5, "a"), start(6, "a", order: "7")]) == "a | x"
+}
+
+// Three attempts in a row, each tied by timing to the one before.
+fn three_tries() -> List<Event> {
+  [start(0, "a"), timeout(30, "a"), start(40, "b"), timeout(70, "b"), start(80, "c")]
+}
+
+test "a new customer is cut from the attempt before, and takes the later ones along" {
+  expect grouped(three_tries() + [new_customer(0, "a")]) == "~a b c"
+  expect grouped(three_tries() + [new_customer(0, "b")]) == "a | ~b c"
+  expect grouped(three_tries() + [new_customer(0, "c")]) == "~a b | c"
+}
+
+test "an attempt that joined by order is tied to the latest that names it" {
+  reported: List<Event> = [
+    start(0, "a", order: "7"),
+    timeout(30, "a"),
+    start(40, "b"),
+    start(80, "c", order: "7"),
+  ]
+  expect grouped(reported + [new_customer(999, "b")]) == "a c | b"
+}
+
+test "a ruling doesn't let another attempt join that didn't without it" {
+  reported: List<Event> = [start(0, "a"), timeout(30, "a"), start(40, "b"), start(80, "c")]
+  expect grouped(reported + [new_customer(999, "b")]) == "a | b | c"
+}
+
+test "a checkout rests on timing until a ruling names both ends of each such tie" {
+  first = each(same_customer(999, "a", "b"), same_customer(999, "b", "a"))
+  expect grouped(three_tries() + [first]) == "~a b c"
+  expect grouped(three_tries() + [first, same_customer(999, "c", "a")]) == "~a b c"
+  expect grouped(three_tries() + [first, same_customer(999, "c", "b")]) == "a b c"
+  expect grouped(three_tries() + [first, new_customer(999, "b"), new_customer(999, "c")])
+    == "a b | c"
+}
+
+test "tied checkouts interleave as they started, and take the first order that they name" {
+  reported = [
+    start(0, "z"),
+    timeout(30, "z"),
+    start(10, "y", 7, 7, "8", "T2"),
+    start(20, "x", 9, 9),
+    start(40, "w", order: "7"),
+    same_customer(999, "w", "y"),
+  ]
+  expect grouped(reported) == "~z y w | x"
+  expect group(journal_of(reported).timeline(), 5m)[0].order == "8"
+}
+
+test "a ruling ties nothing unless the earliest records of both name one merchant" {
+  ruling = each(same_customer(999, "a", "b"), same_customer(999, "b", "a"))
+  expect grouped([start(0, "a"), start(9, "b", merchant: "bar"), start(10, "b"), ruling]) == "a | b"
+  expect grouped([start(0, "a"), approval(9, "b"), ruling]) == "a | b"
+  expect grouped([approval(0, "a"), approval(9, "b"), ruling]) == "a | b"
 }
