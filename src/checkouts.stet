@@ -49,13 +49,23 @@ pub type Checkout {
     question.reason == :in_two_checkouts
       or notices.conflict(@group.attempts, question.id, question.reason)
       or any attempt in @group.attempts {
-        attempt.id == question.id and questions.applies(question.reason, attempt)
+        attempt.id == question.id and questions.applies(question.reason, attempt, @group.attempts)
       }
   }
   claim every attempt in @group.attempts {
     every reason: Reason {
-      if questions.applies(reason, attempt) {
+      if questions.applies(reason, attempt, @group.attempts) {
         any question in @questions { question.id == attempt.id and question.reason == reason }
+      }
+    }
+  }
+  // No ruling that two attempts were one customer's is passed over. Either they're both here, or
+  // there's no verdict and no refund.
+  claim every attempt in @group.attempts {
+    every event in attempt.events {
+      if event.detail is :same_customer(ruling) {
+        (any other in @group.attempts { other.id == ruling.other })
+          or (@verdict is :unresolved and @refunds.is_empty())
       }
     }
   }

@@ -8,7 +8,10 @@ import ./export
 import ./journal
 import ./money { reais }
 import ./report
-import ./samples { approval, decline, journal_of, receipt, refund, reversal, start, timeout }
+import ./samples {
+  approval, decline, journal_of, new_customer, receipt, refund, reversal, same_customer, start,
+  timeout,
+}
 import ./verdicts { Verdict }
 
 fn any_event(edit rng: random.Rng) -> Event {
@@ -35,6 +38,15 @@ fn any_event(edit rng: random.Rng) -> Event {
   }
 }
 
+fn any_ruling(edit rng: random.Rng) -> Event {
+  second = [0, 0, 30, 60, 400][rng.below(5)]
+  attempt: Id = "a{rng.below(4)}"
+  other: Id = "a{rng.below(4)}"
+  staff: Id = "staff {rng.below(2)}"
+  if other == attempt { return new_customer(second, attempt, staff) }
+  same_customer(second, attempt, other, staff)
+}
+
 // Half of the runs start from a real retry, so that not every checkout ends up in doubt.
 fn any_events(edit rng: random.Rng) -> List<Event> {
   var reported = List<Event>()
@@ -43,6 +55,7 @@ fn any_events(edit rng: random.Rng) -> List<Event> {
   }
 
   for _ in 0..rng.below(12) { reported.push(any_event(edit rng)) }
+  for _ in 0..[0, 0, 1, 3][rng.below(4)] { reported.push(any_ruling(edit rng)) }
   reported
 }
 
@@ -164,6 +177,46 @@ test "a notice or a timeout changes no total, whatever time it's repeated with" 
     notices = reported.filter(event => event.detail is not :attempt(_) | :receipt(_))
     repeats = notices.map(event => Event { ..event, at: event.at - 1s * rng.below(500) })
     expect totals(reported + repeats) == totals(reported)
+  }
+}
+
+test "a ruling's time or repeats change no verdict or total" (seed: u32) {
+  var rng = random.new(seed)
+  for _ in 0..10 {
+    reported = any_events(edit rng)
+    ruled = List.filled_by(3, _ => any_ruling(edit rng))
+    moved = ruled.map(event => Event { ..event, at: event.at + 1s * (rng.below(1000) - 500) })
+    expected = totals(reported + ruled)
+    expect totals(reported + moved) == expected
+    expect totals(reported + ruled + moved) == expected
+  }
+}
+
+fn merchant_of(timeline: [Event], attempt: Id) -> Id? {
+  for event in timeline {
+    if event.attempt == attempt and event.detail is :attempt(record) { return record.merchant }
+  }
+
+  none
+}
+
+test "an attempt is questioned just if one of its rulings is unusable" (seed: u32) {
+  var rng = random.new(seed)
+  for _ in 0..10 {
+    elsewhere = start([0, 400][rng.below(2)], "a{rng.below(4)}", merchant: "bar")
+    reported = any_events(edit rng) + [elsewhere, any_ruling(edit rng)]
+    timeline = journal_of(reported).timeline()
+    unusable = timeline.filter(event => {
+      :same_customer(ruling) = event.detail else return false
+      merchant = merchant_of(timeline, event.attempt)
+      merchant is none or merchant != merchant_of(timeline, ruling.other)
+    })
+
+    questioned = reviewed(reported)
+      .flat_map(checkout => checkout.questions)
+      .filter(question => question.reason == :unusable_ruling)
+    expect questioned.map(question => question.id).sorted()
+      == Set.of(unusable.map(event => event.attempt)).keys().sorted()
   }
 }
 

@@ -119,6 +119,7 @@ pub spec fn conflict(tried: [Attempt], id: Id, reason: Reason) -> Bool {
             and total(given) < amount
         }
       }
-    :timed_out | :unanswered | :no_record | :records_differ | :in_two_checkouts => false
+    :timed_out | :unanswered | :no_record | :records_differ | :unusable_ruling
+      | :in_two_checkouts => false
   }
 }

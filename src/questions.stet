@@ -10,6 +10,7 @@ pub table Reason        | blocks_refunds: Bool | subject: Str | problem: Str {
   unanswered            | false                | "attempt"    | "has no answer from the processor"
   no_record             | true                 | "attempt"    | "hasn't been reported by a terminal"
   records_differ        | true                 | "attempt"    | "has terminal records that differ"
+  unusable_ruling       | true                 | "attempt"    | "has a ruling that names an attempt that's missing or at another merchant"
   approvals_differ      | true                 | "charge"     | "was approved for different amounts"
   approved_and_declined | true                 | "charge"     | "was approved, but its attempt was also declined"
   refunds_differ        | true                 | "charge"     | "has a refund that was reported with different amounts"
@@ -24,29 +25,44 @@ pub data Question { reason: Reason, id: Id }
 pub fn Question.text(self) -> Text { "{@reason.subject} {@id} {@reason.problem}" }
 
 pub spec fn is_about_attempt(reason: Reason) -> Bool {
-  reason is :timed_out | :unanswered | :no_record | :records_differ
+  reason is :timed_out | :unanswered | :no_record | :records_differ | :unusable_ruling
 }
 
-// Whether `reason` is true of the attempt.
-pub spec fn applies(reason: Reason, attempt: Attempt) -> Bool {
+// Whether `reason` is true of the attempt, whose checkout has the attempts `tried`.
+pub spec fn applies(reason: Reason, attempt: Attempt, tried: [Attempt]) -> Bool {
   records = attempt.events.count(event => event.detail is :attempt(_))
   match reason {
     :timed_out => not notices.is_answered(attempt) and notices.says(attempt.events, :timeout)
     :unanswered => not notices.is_answered(attempt) and not notices.says(attempt.events, :timeout)
     :no_record => records == 0
     :records_differ => records > 1
+    :unusable_ruling => any event in attempt.events {
+      event.detail is :same_customer(ruling) and not any other in tried { other.id == ruling.other }
+    }
     else => false
   }
 }
 
-pub fn about_attempt(attempt: Attempt) -> List<Question> {
-  claim every question in result {
-    question.id == attempt.id and applies(question.reason, attempt)
-  }
+// A usable ruling has put both its attempts in one checkout, so any other ruling is unusable.
+fn has_unusable_ruling(attempt: Attempt, in_checkout: Set<Id>) -> Bool {
+  attempt.events.any(
+    event => event.detail is :same_customer(ruling) and not in_checkout.has(ruling.other)
+  )
+}
 
-  claim every reason: Reason {
-    if applies(reason, attempt) {
-      any question in result { question.reason == reason }
+spec fn are_ids_of(ids: Set<Id>, tried: [Attempt]) -> Bool {
+  every id: Id {
+    ids.has(id) == any attempt in tried { attempt.id == id }
+  }
+}
+
+fn about_attempt(attempt: Attempt, in_checkout: Set<Id>) -> List<Question> {
+  claim every question in result { question.id == attempt.id }
+  claim every tried: List<Attempt> {
+    if are_ids_of(in_checkout, tried) {
+      every reason: Reason {
+        applies(reason, attempt, tried) == any question in result { question.reason == reason }
+      }
     }
   }
 
@@ -58,23 +74,25 @@ pub fn about_attempt(attempt: Attempt) -> List<Question> {
     reasons.push(if attempt.has(:timeout) { :timed_out } else { :unanswered })
   }
 
+  if has_unusable_ruling(attempt, in_checkout) { reasons.push(:unusable_ruling) }
   reasons.map(reason => Question { reason, id: attempt.id })
 }
 
 pub fn about_all(tried: [Attempt]) -> List<Question> {
   claim every question in result {
     any attempt in tried {
-      attempt.id == question.id and applies(question.reason, attempt)
+      attempt.id == question.id and applies(question.reason, attempt, tried)
     }
   }
 
   claim every attempt in tried {
     every reason: Reason {
-      if applies(reason, attempt) {
+      if applies(reason, attempt, tried) {
         any question in result { question.id == attempt.id and question.reason == reason }
       }
     }
   }
 
-  tried.flat_map(about_attempt)
+  in_checkout = Set.of(tried.map(attempt => attempt.id))
+  tried.flat_map(attempt => about_attempt(attempt, in_checkout))
 }

@@ -1,8 +1,8 @@
 import ./events { Event }
-import ./samples { approval, decline, receipt, reversal, start, timeout }
+import ./samples { approval, decline, receipt, reversal, same_customer, start, timeout }
 
 fn asked(reported: [Event]) -> List<Text> {
-  about_attempt(Attempt { id: "a", events: reported }).map(question => question.text())
+  about_all([Attempt { id: "a", events: reported }]).map(question => question.text())
 }
 
 test "only the processor settles a timeout" {
@@ -17,4 +17,12 @@ test "an attempt needs an answer, and just one record" {
   expect asked([decline(0, "a")]) == ["attempt a hasn't been reported by a terminal"]
   expect asked([start(0, "a"), start(0, "a", 5), decline(1, "a")])
     == ["attempt a has terminal records that differ"]
+}
+
+test "an attempt's unusable rulings are one question, after its others" {
+  expect asked([same_customer(0, "a", "x"), same_customer(0, "a", "y", "bia")]) == [
+    "attempt a hasn't been reported by a terminal",
+    "attempt a has no answer from the processor",
+    "attempt a has a ruling that names an attempt that's missing or at another merchant",
+  ]
 }
