@@ -1,0 +1,142 @@
+// Guesses where a customer may have paid again after a payment that looked failed. It only reads
+// checkouts that have been reviewed, so it can't change a verdict, a total or a refund.
+import sorted
+import ./checkouts { Checkout }
+import ./money { Amount }
+import ./notices
+
+const longest_wait = 30m
+const most_listed = 3
+
+spec fn is_left_open(checkout: Checkout) -> Bool {
+  gone_through = checkout.charges.filter(charge => not charge.looked_failed)
+  has_doubt = (any charge in checkout.charges { charge.looked_failed and charge.kept() > 0 })
+    or any attempt in checkout.group.attempts {
+      notices.says(attempt.events, :timeout) and not notices.is_answered(attempt)
+    }
+
+  checkout.bill is some(bill) and gone_through.sum(charge => charge.kept()) < bill and has_doubt
+}
+
+spec fn can_be_listed(checkout: Checkout) -> Bool {
+  checkout.verdict != :never_charged
+    and not any event in checkout.group.attempts[0].events { event.detail is :new_customer(_) }
+}
+
+spec fn is_possible_retry(open: Checkout, other: Checkout) -> Bool {
+  is_left_open(open)
+    and can_be_listed(other)
+    and open.group.merchant == other.group.merchant
+    and open.group.attempts.last()?.started_at() is some(left_at)
+    and other.group.attempts[0].started_at() is some(began_at)
+    and 0s < began_at - left_at <= 30m
+    and open.bill is some(bill)
+    and other.bill is some(other_bill)
+    and 9 * bill <= 10 * other_bill <= 11 * bill
+}
+
+// What the search needs of a checkout, which is at `place` in the report. `at` is when an open
+// one's last attempt started, or a candidate's first.
+data Mark { place: Size, merchant: Str, at: Moment, bill: Amount }
+
+fn as_open(checkout: Checkout, place: Size) -> Mark? {
+  bill = try checkout.bill
+  gone_through =
+    checkout.charges.sum(charge => if charge.looked_failed { 0 } else { charge.kept() })
+  has_doubt = checkout.charges.any(charge => charge.looked_failed and charge.kept() > 0)
+    or checkout.group.attempts.any(attempt => attempt.has(:timeout) and not attempt.is_answered())
+  if gone_through >= bill or not has_doubt { return none }
+
+  at = try checkout.group.attempts.last()?.started_at()
+  Mark { place, merchant: try checkout.group.merchant, at, bill }
+}
+
+fn as_candidate(checkout: Checkout, place: Size) -> Mark? {
+  first = checkout.group.attempts[0]
+  if checkout.verdict == :never_charged or first.is_ruled_new() { return none }
+
+  at = try first.started_at()
+  Mark { place, merchant: try checkout.group.merchant, at, bill: try checkout.bill }
+}
+
+fn bill_gap(open: Mark, candidate: Mark) -> Int { (candidate.bill - open.bill).abs() }
+
+fn fits(open: Mark, candidate: Mark) -> Bool {
+  open.merchant == candidate.merchant
+    and 0s < candidate.at - open.at <= longest_wait
+    and bill_gap(open, candidate) <= open.bill / 10
+}
+
+// The places of the candidates that are listed for `open`, out of those that are `nearest`.
+fn choose(open: Mark, nearest: [Mark]) -> List<Size> {
+  var fitting = nearest.filter(candidate => fits(open, candidate))
+  fitting.sort_by(candidate => (bill_gap(open, candidate), candidate.place))
+  fitting.first_items(most_listed).map(candidate => candidate.place)
+}
+
+// Holds the candidates from `from` up to `to`, in order of their bills. At a busy merchant, there
+// are too many in half an hour to try each one against each open checkout.
+//
+// A key is a bill and a candidate's index. `falling` has the bills negated, so that in either
+// direction the earliest candidate comes first among those with one bill.
+type Window {
+  from: Size = 0,
+  to: Size = 0,
+  rising: sorted.SortedSet<(Int, Size)> = sorted.SortedSet.new(),
+  falling: sorted.SortedSet<(Int, Size)> = sorted.SortedSet.new(),
+}
+
+fn Mark.key(self) -> (Str, Moment) { (@merchant, @at) }
+
+// Moves on to the candidates that began in time to be retries of `open`.
+fn Window.slide(edit self, candidates: [Mark], open: Mark) {
+  while candidates.get(@to) is some(next)
+      and next.key() <= (open.merchant, open.at + longest_wait) {
+    _ = @rising.add((next.bill, @to))
+    _ = @falling.add((-next.bill, @to))
+    @to += 1
+  }
+
+  while candidates.get(@from) is some(past) and past.key() <= open.key() {
+    _ = @rising.remove((past.bill, @from))
+    _ = @falling.remove((-past.bill, @from))
+    @from += 1
+  }
+}
+
+fn first_few(take keys: sorted.Members<(Int, Size)>) -> List<Size> {
+  var indexes = List<Size>()
+  while indexes.size < most_listed and keys.next() is some((_, index)) { indexes.push(index) }
+  indexes
+}
+
+// The indexes of the few candidates on each side of `bill` that are closest to it.
+fn Window.nearest(self, bill: Amount) -> List<Size> {
+  first_few(@rising.iter().at_least((bill, 0))) + first_few(@falling.iter().at_least((1 - bill, 0)))
+}
+
+// For each checkout, the places of its possible retries. `reviewed` is in the report's order.
+fn search(reviewed: [Checkout]) -> List<List<Size>> {
+  claim result.size == reviewed.size
+  claim every place, listed in result {
+    listed.size <= 3 and every other in listed {
+      other < reviewed.size and is_possible_retry(reviewed[place], reviewed[other])
+    }
+  }
+
+  var opens = List<Mark>(), candidates = List<Mark>()
+  for place, checkout in reviewed {
+    if as_open(checkout, place) is some(mark) { opens.push(mark) }
+    if as_candidate(checkout, place) is some(mark) { candidates.push(mark) }
+  }
+
+  opens.sort_by(mark => mark.key())
+  candidates.sort_by(mark => mark.key())
+  var window = Window {}, listed = List.filled(reviewed.size, List<Size>())
+  for open in opens {
+    window.slide(candidates, open)
+    listed[open.place] = choose(open, window.nearest(open.bill).map(index => candidates[index]))
+  }
+
+  listed
+}
