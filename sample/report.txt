@@ -8,6 +8,9 @@ Known to be charged R$ 435,30, with R$ 89,90 of it to refund.
 REFUNDS TO REVIEW
   A1 (padaria, order 1042): refund R$ 89,90 on charge N501, from attempt A1.
 
+POSSIBLE RETRIES
+  None.
+
 RECEIPTS THAT WERE WRONG
   A1 (padaria, order 1042): the receipt for attempt A1 says declined R$ 89,90, but the customer is charged R$ 89,90.
   D1 (livraria, order 77): the receipt for attempt D1 says approved R$ 1.299,00, but the processor reversed it.

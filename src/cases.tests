@@ -4,6 +4,7 @@ import ./events { Event, Id, Method, Start }
 import ./export
 import ./money { Amount }
 import ./report
+import ./retries
 import ./samples { approval, decline, journal_of, noon_plus, receipt, timeout }
 
 data Try { second: Int, id: Id, start: Start }
@@ -46,13 +47,16 @@ fn declined_late(tried: Try) -> List<Event> {
 
 fn exported(reported: [List<Event>]) -> List<Text> {
   known = journal_of(reported.join([]))
-  checkouts.review_all(known.timeline(), 5m).map(checkout => export.line(checkout, known))
+  reviewed = checkouts.review_all(known.timeline(), 5m)
+  possible = retries.find(reviewed)
+  reviewed.map(checkout => export.line(checkout, possible, known))
 }
 
 fn printed(reported: [List<Event>]) -> Text {
   known = journal_of(reported.join([]))
+  reviewed = checkouts.review_all(known.timeline(), 5m)
   var text = List<u8>()
-  report.write(checkouts.review_all(known.timeline(), 5m), known, piece => text.extend(piece))
+  report.write(reviewed, retries.find(reviewed), known, piece => text.extend(piece))
   text.into_text() else panic("a report is text")
 }
 
@@ -69,6 +73,9 @@ test "a card that timed out is refunded, and not the Pix that earned a discount"
 
     REFUNDS TO REVIEW
       A1 (loja, order 7): refund R$ 100,00 on charge NA1, from attempt A1.
+
+    POSSIBLE RETRIES
+      None.
 
     RECEIPTS THAT WERE WRONG
       A1 (loja, order 7): the receipt for attempt A1 says declined R$ 100,00, but the customer is charged R$ 100,00.
@@ -105,6 +112,9 @@ test "a split that settles a lower bill is kept" {
 
     REFUNDS TO REVIEW
       A1 (loja, order 8): refund R$ 55,00 on charge NA1, from attempt A1.
+
+    POSSIBLE RETRIES
+      None.
 
     RECEIPTS THAT WERE WRONG
       A1 (loja, order 8): the receipt for attempt A1 says declined R$ 55,00, but the customer is charged R$ 55,00.
@@ -147,6 +157,9 @@ test "the larger bill stands if the charges add up to it, or one toward it went 
     REFUNDS TO REVIEW
       B1 (loja, order 10): refund R$ 95,00 on charge NB2, from attempt B2.
 
+    POSSIBLE RETRIES
+      A1 (loja, order 9): may have been retried as checkout B1, at terminal T1, on a bill of R$ 100,00.
+
     RECEIPTS THAT WERE WRONG
       A1 (loja, order 9): the receipt for attempt A1 says declined R$ 50,00, but the customer is charged R$ 50,00.
 
@@ -165,6 +178,7 @@ test "the larger bill stands if the charges add up to it, or one toward it went 
       2027-01-05 12:01:04  A2  receipt printed: approved, R$ 50,00
       2027-01-05 12:30:00  A1  processor approved R$ 50,00 as charge NA1
       Charge NA1 looked failed at the terminal. Check that the sale went ahead.
+      May have been retried as checkout B1.
 
     Checkout B1 (loja, order 10): charged twice
       Bill R$ 100,00. Known to be charged R$ 195,00.
@@ -174,6 +188,7 @@ test "the larger bill stands if the charges add up to it, or one toward it went 
       2027-01-05 12:11:00  B2  pix attempt for R$ 95,00 at terminal T1, on a bill of R$ 95,00
       2027-01-05 12:11:03  B2  processor approved R$ 95,00 as charge NB2
       2027-01-05 12:11:04  B2  receipt printed: approved, R$ 95,00
+      May be a retry of checkout A1.
 
     """
 }
@@ -192,6 +207,9 @@ test "a split whose parts were rounded up is one checkout" {
 
     REFUNDS TO REVIEW
       A1 (loja): refund R$ 0,02 of R$ 33,34 on charge NA3, from attempt A3. Grouped by timing: check that it's one customer.
+
+    POSSIBLE RETRIES
+      None.
 
     RECEIPTS THAT WERE WRONG
       None.
@@ -231,6 +249,9 @@ test "a tip on the retry of a last part doesn't hide a double charge" {
 
     REFUNDS TO REVIEW
       A1 (loja): refund R$ 55,00 on charge NA3, from attempt A3. Grouped by timing: check that it's one customer.
+
+    POSSIBLE RETRIES
+      None.
 
     RECEIPTS THAT WERE WRONG
       A1 (loja): the receipt for attempt A2 says declined R$ 50,00, but the customer is charged R$ 50,00.
@@ -272,6 +293,9 @@ test "a part that's over by more than a tenth, or a whole bill, starts another c
     Known to be charged R$ 190,01, with R$ 0,00 of it to refund.
 
     REFUNDS TO REVIEW
+      None.
+
+    POSSIBLE RETRIES
       None.
 
     RECEIPTS THAT WERE WRONG
@@ -326,6 +350,9 @@ test "an order's attempts get a warning if they're over an hour apart" {
       A1 (loja, order 15): refund R$ 12,00 on charge NA1, from attempt A1. Attempts are over an hour apart: check that the order's id wasn't reused.
       B1 (loja, order 16): refund R$ 20,00 on charge NB2, from attempt B2.
 
+    POSSIBLE RETRIES
+      None.
+
     RECEIPTS THAT WERE WRONG
       None.
 
@@ -366,7 +393,7 @@ test "the JSON says whether attempts are far apart, whatever the verdict" {
   expect exported(reported) == [
     [
       `{"checkout":"A1","merchant":"loja","order":"21","verdict":"once","bill":3000,"charged":3000,`,
-      `"grouped_by_timing":false,"far_apart":true,`,
+      `"grouped_by_timing":false,"far_apart":true,"possible_retries":[],"possible_retry_of":[],`,
       `"charges":[{"id":"NA2","attempt":"A2","looked_failed":false,"amount":3000,"returned":0,"is_reversed":false}],`,
       `"refunds":[],"receipts":[],"questions":[],"events":[`,
       `{"type":"attempt","at":"2027-01-05T15:00:00.000Z","attempt":"A1","repeats":0,`,
@@ -382,7 +409,7 @@ test "the JSON says whether attempts are far apart, whatever the verdict" {
     ].join(""),
     [
       `{"checkout":"B1","merchant":"loja","order":null,"verdict":"once","bill":800,"charged":800,`,
-      `"grouped_by_timing":false,"far_apart":false,`,
+      `"grouped_by_timing":false,"far_apart":false,"possible_retries":[],"possible_retry_of":[],`,
       `"charges":[{"id":"NB1","attempt":"B1","looked_failed":false,"amount":800,"returned":0,"is_reversed":false}],`,
       `"refunds":[],"receipts":[],"questions":[],"events":[`,
       `{"type":"attempt","at":"2027-01-05T15:01:00.000Z","attempt":"B1","repeats":0,`,

@@ -183,6 +183,13 @@ spec fn is_largest_bill(bill: Int?, tried: [Attempt], charged: [Charge]) -> Bool
 // A checkout goes by the id of its first attempt.
 pub fn Checkout.id(self) -> Str { @group.attempts[0].id }
 
+// Names it in full, as in "A1 (padaria, order 1042)".
+pub fn Checkout.name(self) -> Text {
+  merchant = @group.merchant else return @id()
+  order = @group.order else return "{@id()} ({merchant})"
+  "{@id()} ({merchant}, order {order})"
+}
+
 // The events of all its attempts, from first to last.
 pub fn Checkout.timeline(self) -> List<Event> {
   var timeline = @group.attempts.flat_map(attempt => attempt.events)

@@ -8,6 +8,7 @@ import ./export
 import ./journal
 import ./money { reais }
 import ./report
+import ./retries
 import ./samples {
   approval, decline, journal_of, new_customer, receipt, refund, reversal, same_customer, start,
   timeout,
@@ -65,7 +66,9 @@ fn reviewed(reported: [Event]) -> List<Checkout> {
 
 // Everything that was decided, without the counts of repeats.
 fn decided(reported: [Event]) -> List<Text> {
-  reviewed(reported).map(checkout => export.line(checkout, journal.Journal.new()))
+  found = reviewed(reported)
+  possible = retries.find(found)
+  found.map(checkout => export.line(checkout, possible, journal.Journal.new()))
 }
 
 test "neither the order of arrival nor a repeat changes anything" (seed: u32) {
@@ -85,14 +88,17 @@ test "neither the order of arrival nor a repeat changes anything" (seed: u32) {
 }
 
 fn printed(reported: [Event]) -> Text {
+  found = reviewed(reported)
   var text = List<u8>()
-  report.write(reviewed(reported), journal_of(reported), piece => text.extend(piece))
+  report.write(found, retries.find(found), journal_of(reported), piece => text.extend(piece))
   text.into_text() else panic("a report is text")
 }
 
 fn exported(reported: [Event]) -> List<Text> {
   known = journal_of(reported)
-  reviewed(reported).map(checkout => export.line(checkout, known))
+  found = reviewed(reported)
+  possible = retries.find(found)
+  found.map(checkout => export.line(checkout, possible, known))
 }
 
 test "the order of arrival changes nothing that's printed, even a count of repeats" (seed: u32) {

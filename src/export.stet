@@ -3,10 +3,11 @@ import format
 import json { Json }
 import ./charges { Charge }
 import ./checkouts { Checkout }
-import ./events { Detail, Promise }
+import ./events { Detail, Id, Promise }
 import ./journal { Journal }
 import ./questions { Question }
 import ./receipts { Finding }
+import ./retries { Retries }
 import ./verdicts { Verdict }
 
 data CheckoutRow {
@@ -18,6 +19,8 @@ data CheckoutRow {
   charged: Int,
   grouped_by_timing: Bool,
   far_apart: Bool,
+  possible_retries: List<Id>,
+  possible_retry_of: List<Id>,
   charges: List<Charge>,
   refunds: List<RefundRow>,
   receipts: List<ReceiptRow>,
@@ -50,7 +53,7 @@ fn receipt_row(finding: Finding) -> ReceiptRow {
   }
 }
 
-fn checkout_row(checkout: Checkout, known: Journal) -> CheckoutRow {
+fn checkout_row(checkout: Checkout, possible: Retries, known: Journal) -> CheckoutRow {
   // The row has just the checkout's refunds, and just the receipts that it lists.
   claim result.refunds.size == checkout.refunds.size and every at, row in result.refunds {
     row.charge == checkout.refunds[at].charge.id and row.amount == checkout.refunds[at].amount
@@ -73,6 +76,8 @@ fn checkout_row(checkout: Checkout, known: Journal) -> CheckoutRow {
     charged: checkout.kept(),
     grouped_by_timing: checkout.group.is_by_timing,
     far_apart: checkout.is_far_apart,
+    possible_retries: possible.after(checkout),
+    possible_retry_of: possible.before(checkout),
     charges: checkout.charges,
     refunds: checkout.refunds.map(proposal => RefundRow {
       charge: proposal.charge.id,
@@ -90,6 +95,6 @@ fn checkout_row(checkout: Checkout, known: Journal) -> CheckoutRow {
   }
 }
 
-pub fn line(checkout: Checkout, known: Journal) -> Text {
-  "{json.encode(checkout_row(checkout, known))}\n"
+pub fn line(checkout: Checkout, possible: Retries, known: Journal) -> Text {
+  "{json.encode(checkout_row(checkout, possible, known))}\n"
 }

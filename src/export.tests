@@ -4,7 +4,7 @@ import ./samples { approval, decline, journal_of, receipt, reversal, start, time
 fn only_row(reported: [Event]) -> CheckoutRow {
   known = journal_of(reported)
   [checkout] = checkouts.review_all(known.timeline(), 5m) else panic("there's one checkout")
-  checkout_row(checkout, known)
+  checkout_row(checkout, retries.find([checkout]), known)
 }
 
 fn problems(reported: [Event]) -> List<Text> { only_row(reported).receipts.map(row => row.problem) }

@@ -9,6 +9,7 @@ import ./events
 import ./export
 import ./journal { Journal }
 import ./report
+import ./retries
 
 const exit_bad_events: u8 = 1
 const exit_unreadable: u8 = 2
@@ -63,12 +64,13 @@ fn main() -> u8 {
   }
 
   var reviewed = checkouts.review_all(known.timeline(), options.window)
+  possible = retries.find(reviewed)
   if options.find is some(id) { reviewed.retain(checkout => checkout.mentions(id)) }
   io.with_stdout(add => {
     if options.json {
-      for checkout in reviewed { add(export.line(checkout, known)) }
+      for checkout in reviewed { add(export.line(checkout, possible, known)) }
     } else {
-      report.write(reviewed, known, add)
+      report.write(reviewed, possible, known, add)
     }
   }) catch e {
     return io.report(exit_output_lost, "paid-twice: the report is incomplete: {e}")

@@ -5,6 +5,7 @@ import ./journal { Journal }
 import ./money { reais }
 import ./receipts { Finding, Problem }
 import ./refunds { Proposal }
+import ./retries { Retries, Retry }
 import ./story
 import ./verdicts { Verdict }
 
@@ -52,7 +53,7 @@ fn describe_receipt(finding: Finding) -> Text {
 }
 
 // One line of a list, about one checkout.
-fn entry(checkout: Checkout, point: Str) -> Text { "  {story.name(checkout)}: {point}\n" }
+fn entry(checkout: Checkout, point: Str) -> Text { "  {checkout.name()}: {point}\n" }
 
 fn refund_entry(checkout: Checkout, proposal: Proposal) -> Text {
   // No refund is proposed without a warning when the order's id may have been reused.
@@ -112,6 +113,24 @@ fn refunds_section(reviewed: [Checkout]) -> Text {
   section("REFUNDS TO REVIEW", reviewed.flat_map(refunds_due))
 }
 
+fn retry_entry(open_name: Str, retry: Retry) -> Text {
+  place = "at terminal {retry.terminal}, on a bill of {reais(retry.bill)}"
+  "  {open_name}: may have been retried as checkout {retry.id}, {place}.\n"
+}
+
+// With --find, `possible` also covers checkouts that aren't shown. A line needs one that is.
+fn retries_section(reviewed: [Checkout], possible: Retries) -> Text {
+  shown = Set.of(reviewed.map(checkout => checkout.id()))
+  var entries = List<Text>()
+  for id, open in possible.by_open {
+    for retry in open.retries {
+      if shown.has(id) or shown.has(retry.id) { entries.push(retry_entry(open.name, retry)) }
+    }
+  }
+
+  section("POSSIBLE RETRIES", entries)
+}
+
 fn receipts_section(reviewed: [Checkout]) -> Text {
   claim every checkout in reviewed {
     every finding in checkout.receipts {
@@ -142,13 +161,14 @@ fn waiting_section(reviewed: [Checkout]) -> Text {
 }
 
 // Passes the report to `add` a piece at a time.
-pub fn write<E>(reviewed: [Checkout], known: Journal, add: fn([u8]) fails E) {
+pub fn write<E>(reviewed: [Checkout], possible: Retries, known: Journal, add: fn([u8]) fails E) {
   add(summary(reviewed))
   if reviewed.is_empty() { return }
 
   add(refunds_section(reviewed))
+  add(retries_section(reviewed, possible))
   add(receipts_section(reviewed))
   add(waiting_section(reviewed))
   add("\nSTORIES, IN BRASÍLIA TIME\n")
-  for checkout in reviewed { add("\n{story.tell(checkout, known)}") }
+  for checkout in reviewed { add("\n{story.tell(checkout, possible, known)}") }
 }

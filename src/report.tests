@@ -3,8 +3,9 @@ import ./samples { approval, decline, journal_of, receipt, refund, start, timeou
 
 fn written(reported: [Event]) -> Text {
   known = journal_of(reported)
+  reviewed = checkouts.review_all(known.timeline(), 5m)
   var text = List<u8>()
-  write(checkouts.review_all(known.timeline(), 5m), known, piece => text.extend(piece))
+  write(reviewed, retries.find(reviewed), known, piece => text.extend(piece))
   text.into_text() else panic("a report is text")
 }
 
@@ -58,6 +59,9 @@ test "each kind of wrong receipt is explained" {
 
   expected = """
     REFUNDS TO REVIEW
+      None.
+
+    POSSIBLE RETRIES
       None.
 
     RECEIPTS THAT WERE WRONG

@@ -2,11 +2,36 @@
 // checkouts that have been reviewed, so it can't change a verdict, a total or a refund.
 import sorted
 import ./checkouts { Checkout }
+import ./events { Id }
 import ./money { Amount }
 import ./notices
 
 const longest_wait = 30m
 const most_listed = 3
+
+// A checkout that may be a retry. `terminal` is its first attempt's.
+pub data Retry { id: Id, terminal: Id, bill: Amount }
+
+// A checkout that was left open, and its possible retries with the closest bill first.
+pub data Open { name: Text, retries: List<Retry> }
+
+// It has all that's said of a checkout, since --find can leave the checkout itself out. Open
+// checkouts are in the report's order throughout.
+pub type Retries {
+  pub readonly by_open: Map<Id, Open> = Map(),
+  opens_by_retry: Map<Id, List<Id>> = Map(),
+}
+
+// The checkouts that this one may have been retried as.
+pub fn Retries.after(self, checkout: Checkout) -> List<Id> {
+  open = @by_open.get(checkout.id()) else return []
+  open.retries.map(retry => retry.id)
+}
+
+// The checkouts that this one may be a retry of.
+pub fn Retries.before(self, checkout: Checkout) -> List<Id> {
+  @opens_by_retry.get(checkout.id()) else []
+}
 
 spec fn is_left_open(checkout: Checkout) -> Bool {
   gone_through = checkout.charges.filter(charge => not charge.looked_failed)
@@ -139,4 +164,27 @@ fn search(reviewed: [Checkout]) -> List<List<Size>> {
   }
 
   listed
+}
+
+fn retry_for(checkout: Checkout) -> Retry {
+  start = checkout.group.attempts[0].start() else panic("a candidate has started")
+  bill = checkout.bill else panic("a candidate has a bill")
+  Retry { id: checkout.id(), terminal: start.terminal, bill }
+}
+
+// `reviewed` is every checkout, in the report's order.
+pub fn find(reviewed: [Checkout]) -> Retries {
+  var possible = Retries {}
+  for place, others in search(reviewed) {
+    if others.is_empty() { continue }
+    open = reviewed[place]
+    retries = others.map(other => retry_for(reviewed[other]))
+    for retry in retries {
+      possible.opens_by_retry.get_or_insert(retry.id, []).push(open.id())
+    }
+
+    possible.by_open[open.id()] = Open { name: open.name(), retries }
+  }
+
+  possible
 }

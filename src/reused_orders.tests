@@ -4,6 +4,7 @@ import ./checkouts
 import ./events { Event, Id }
 import ./export
 import ./report
+import ./retries
 import ./samples { approval, journal_of, start, timeout }
 
 const warning = "Attempts are over an hour apart: check that the order's id wasn't reused."
@@ -36,8 +37,9 @@ test "each refund, the story and the JSON warn just when an order's attempts are
   known = journal_of(reported)
   found = checkouts.review_all(known.timeline(), if visit.has_long_window { 48h } else { 5m })
   [checkout] = found else panic("there's one checkout")
+  possible = retries.find(found)
   var text = List<u8>()
-  report.write(found, known, piece => text.extend(piece))
+  report.write(found, possible, known, piece => text.extend(piece))
   printed = text.into_text() else panic("a report is text")
 
   has_order = not visit.has_long_window or tries.any(tried => tried.names_order)
@@ -46,5 +48,5 @@ test "each refund, the story and the JSON warn just when an order's attempts are
   expect refund_lines.size == max(tries.count(tried => tried.is_charged) - 1, 0)
   for line in refund_lines { expect line.ends_with(". {warning}") == is_due }
   expect printed.count("\n  {warning}\n") == Int(is_due)
-  expect export.line(checkout, known).contains(`,"far_apart":` + "{is_due},")
+  expect export.line(checkout, possible, known).contains(`,"far_apart":` + "{is_due},")
 }

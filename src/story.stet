@@ -4,6 +4,7 @@ import ./checkouts { Checkout }
 import ./events { Detail, Start }
 import ./journal { Journal }
 import ./money { reais }
+import ./retries { Retries }
 
 // Brazil has had no summer time since 2019.
 const brasilia = zone.Offset { seconds: -3 * 3600, name: "BRT" }
@@ -12,13 +13,6 @@ pub const far_apart_warning =
   "Attempts are over an hour apart: check that the order's id wasn't reused."
 
 pub fn local_time(at: Moment) -> Text { brasilia.format("%F %T", at) }
-
-// Names a checkout, as in "A1 (padaria, order 1042)".
-pub fn name(checkout: Checkout) -> Text {
-  merchant = checkout.group.merchant else return checkout.id()
-  order = checkout.group.order else return "{checkout.id()} ({merchant})"
-  "{checkout.id()} ({merchant}, order {order})"
-}
 
 // Mentions the bill, the merchant and the order only where they aren't the checkout's.
 fn describe_start(start: Start, checkout: Checkout) -> Text {
@@ -46,7 +40,7 @@ fn describe(detail: Detail, checkout: Checkout) -> Text {
   }
 }
 
-fn remarks(checkout: Checkout) -> List<Text> {
+fn remarks(checkout: Checkout, possible: Retries) -> List<Text> {
   var said = checkout.questions.map(question => "Open: {question.text()}.")
   if checkout.group.is_by_timing {
     said.push("Grouped by terminal, bill and time, with no order to confirm it.")
@@ -65,12 +59,14 @@ fn remarks(checkout: Checkout) -> List<Text> {
     }
   }
 
+  for id in possible.after(checkout) { said.push("May have been retried as checkout {id}.") }
+  for id in possible.before(checkout) { said.push("May be a retry of checkout {id}.") }
   said
 }
 
-pub fn tell(checkout: Checkout, known: Journal) -> Text {
+pub fn tell(checkout: Checkout, possible: Retries, known: Journal) -> Text {
   bill = if checkout.bill is some(amount) { reais(amount) } else { "unknown" }
-  var text = "Checkout {name(checkout)}: {checkout.verdict.title}\n"
+  var text = "Checkout {checkout.name()}: {checkout.verdict.title}\n"
   text += "  Bill {bill}. Known to be charged {reais(checkout.kept())}.\n"
   for event in checkout.timeline() {
     text += "  {local_time(event.at)}  {event.attempt}  {describe(event.detail, checkout)}"
@@ -78,6 +74,6 @@ pub fn tell(checkout: Checkout, known: Journal) -> Text {
     text += if repeats > 0 { " (reported {repeats + 1} times)\n" } else { "\n" }
   }
 
-  for remark in remarks(checkout) { text += "  {remark}\n" }
+  for remark in remarks(checkout, possible) { text += "  {remark}\n" }
   text
 }

@@ -3,8 +3,9 @@ import ./samples { approval, decline, journal_of, receipt, refund, reversal, sta
 
 fn told(reported: [Event]) -> List<Text> {
   known = journal_of(reported)
-  checkouts.review_all(known.timeline(), 5m)
-    .flat_map(checkout => tell(checkout, known).lines().map(line => "{line}"))
+  reviewed = checkouts.review_all(known.timeline(), 5m)
+  possible = retries.find(reviewed)
+  reviewed.flat_map(checkout => tell(checkout, possible, known).lines().map(line => "{line}"))
 }
 
 test "a story has each event once, in the order that it happened" {
@@ -85,5 +86,26 @@ test "a story shows how records differ, and what's still unknown" {
     "  Bill unknown. Known to be charged R$ 1,00.",
     "  2027-01-05 12:00:03  x  processor approved R$ 1,00 as charge cx",
     "  Open: attempt x hasn't been reported by a terminal.",
+  ]
+}
+
+test "a story ends with its own possible retries, and then the open checkouts in the report's order" {
+  reported = [
+    start(0, "z"),
+    timeout(30, "z"),
+    start(40, "z2"),
+    decline(41, "z2"),
+    start(10, "y", terminal: "T2"),
+    timeout(40, "y"),
+    start(60, "b", terminal: "T3"),
+    timeout(90, "b"),
+    start(1850, "c"),
+  ]
+
+  expect told(reported).last_items(9).first_items(4) == [
+    "  Open: attempt b timed out, and the processor hasn't answered.",
+    "  May have been retried as checkout c.",
+    "  May be a retry of checkout z.",
+    "  May be a retry of checkout y.",
   ]
 }
