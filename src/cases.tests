@@ -5,7 +5,9 @@ import ./export
 import ./money { Amount }
 import ./report
 import ./retries
-import ./samples { approval, decline, journal_of, noon_plus, receipt, timeout }
+import ./samples {
+  approval, decline, journal_of, new_customer, noon_plus, receipt, same_customer, timeout,
+}
 
 data Try { second: Int, id: Id, start: Start }
 
@@ -17,8 +19,9 @@ fn begin(
   bill: Amount,
   order: Id? = none,
   terminal: Id = "T1",
+  merchant: Id = "loja",
 ) -> Try {
-  Try { second, id, start: Start { merchant: "loja", terminal, order, method, amount, bill } }
+  Try { second, id, start: Start { merchant, terminal, order, method, amount, bill } }
 }
 
 fn Try.record(self) -> Event {
@@ -52,11 +55,13 @@ fn exported(reported: [List<Event>]) -> List<Text> {
   reviewed.map(checkout => export.line(checkout, possible, known))
 }
 
-fn printed(reported: [List<Event>]) -> Text {
+fn printed(reported: [List<Event>], find: Str? = none) -> Text {
   known = journal_of(reported.join([]))
-  reviewed = checkouts.review_all(known.timeline(), 5m)
+  var reviewed = checkouts.review_all(known.timeline(), 5m)
+  possible = retries.find(reviewed)
+  if find is some(id) { reviewed.retain(checkout => checkout.mentions(id)) }
   var text = List<u8>()
-  report.write(reviewed, retries.find(reviewed), known, piece => text.extend(piece))
+  report.write(reviewed, possible, known, piece => text.extend(piece))
   text.into_text() else panic("a report is text")
 }
 
@@ -416,6 +421,264 @@ test "the JSON says whether attempts are far apart, whatever the verdict" {
       `"merchant":"loja","terminal":"T1","method":"credit","amount":800,"bill":800},`,
       `{"type":"approval","at":"2027-01-05T15:01:03.000Z","attempt":"B1","repeats":0,"charge":"NB1","amount":800},`,
       `{"type":"receipt","at":"2027-01-05T15:01:04.000Z","attempt":"B1","repeats":0,"says":"approved","amount":800}]}`,
+      "\n",
+    ].join(""),
+  ]
+}
+
+test "--find keeps a possible retry's line when it shows only the retry" {
+  reported = [
+    charged_late(begin(0, "A1", :credit, 10000, 10000)),
+    paid(begin(90, "B1", :pix, 9500, 9500, terminal: "T2")),
+    charged_late(begin(600, "C1", :credit, 3000, 3000)),
+    paid(begin(690, "D1", :credit, 3000, 3000, terminal: "T2")),
+  ]
+
+  expect printed(reported, find: "B1") == """
+    1 checkout
+      1 charged once
+    Known to be charged R$ 95,00, with R$ 0,00 of it to refund.
+
+    REFUNDS TO REVIEW
+      None.
+
+    POSSIBLE RETRIES
+      A1 (loja): may have been retried as checkout B1, at terminal T2, on a bill of R$ 95,00.
+
+    RECEIPTS THAT WERE WRONG
+      None.
+
+    WAITING FOR EVIDENCE
+      None.
+
+    STORIES, IN BRASÍLIA TIME
+
+    Checkout B1 (loja): charged once
+      Bill R$ 95,00. Known to be charged R$ 95,00.
+      2027-01-05 12:01:30  B1  pix attempt for R$ 95,00 at terminal T2
+      2027-01-05 12:01:33  B1  processor approved R$ 95,00 as charge NB1
+      2027-01-05 12:01:34  B1  receipt printed: approved, R$ 95,00
+      May be a retry of checkout A1.
+
+    """
+}
+
+test "a possible retry is at the same merchant, within half an hour and a tenth of the bill" {
+  reported = [
+    timed_out(begin(0, "A1", :credit, 10000, 10000)),
+    paid(begin(0, "B1", :credit, 10000, 10000, terminal: "T2")),
+    paid(begin(60, "C1", :credit, 8999, 8999)),
+    paid(begin(120, "D1", :credit, 11001, 11001)),
+    paid(begin(180, "E1", :credit, 10000, 10000, merchant: "bar")),
+    declined_late(begin(240, "F1", :credit, 10000, 10000, terminal: "T3")),
+    paid(begin(1800, "G1", :credit, 11000, 11000)),
+    paid(begin(1801, "H1", :credit, 10000, 10000)),
+  ]
+
+  expect printed(reported) == """
+    8 checkouts
+      1 unresolved
+      1 never charged
+      6 charged once
+    Known to be charged R$ 610,00, with R$ 0,00 of it to refund.
+
+    REFUNDS TO REVIEW
+      None.
+
+    POSSIBLE RETRIES
+      A1 (loja): may have been retried as checkout G1, at terminal T1, on a bill of R$ 110,00.
+
+    RECEIPTS THAT WERE WRONG
+      None.
+
+    WAITING FOR EVIDENCE
+      A1 (loja): attempt A1 timed out, and the processor hasn't answered.
+      A1 (loja): the receipt for attempt A1 says declined R$ 100,00, which isn't confirmed yet.
+
+    STORIES, IN BRASÍLIA TIME
+
+    Checkout A1 (loja): unresolved
+      Bill R$ 100,00. Known to be charged R$ 0,00.
+      2027-01-05 12:00:00  A1  credit attempt for R$ 100,00 at terminal T1
+      2027-01-05 12:00:30  A1  terminal timed out
+      2027-01-05 12:00:31  A1  receipt printed: declined, R$ 100,00
+      Open: attempt A1 timed out, and the processor hasn't answered.
+      May have been retried as checkout G1.
+
+    Checkout B1 (loja): charged once
+      Bill R$ 100,00. Known to be charged R$ 100,00.
+      2027-01-05 12:00:00  B1  credit attempt for R$ 100,00 at terminal T2
+      2027-01-05 12:00:03  B1  processor approved R$ 100,00 as charge NB1
+      2027-01-05 12:00:04  B1  receipt printed: approved, R$ 100,00
+
+    Checkout C1 (loja): charged once
+      Bill R$ 89,99. Known to be charged R$ 89,99.
+      2027-01-05 12:01:00  C1  credit attempt for R$ 89,99 at terminal T1
+      2027-01-05 12:01:03  C1  processor approved R$ 89,99 as charge NC1
+      2027-01-05 12:01:04  C1  receipt printed: approved, R$ 89,99
+
+    Checkout D1 (loja): charged once
+      Bill R$ 110,01. Known to be charged R$ 110,01.
+      2027-01-05 12:02:00  D1  credit attempt for R$ 110,01 at terminal T1
+      2027-01-05 12:02:03  D1  processor approved R$ 110,01 as charge ND1
+      2027-01-05 12:02:04  D1  receipt printed: approved, R$ 110,01
+
+    Checkout E1 (bar): charged once
+      Bill R$ 100,00. Known to be charged R$ 100,00.
+      2027-01-05 12:03:00  E1  credit attempt for R$ 100,00 at terminal T1
+      2027-01-05 12:03:03  E1  processor approved R$ 100,00 as charge NE1
+      2027-01-05 12:03:04  E1  receipt printed: approved, R$ 100,00
+
+    Checkout F1 (loja): never charged
+      Bill R$ 100,00. Known to be charged R$ 0,00.
+      2027-01-05 12:04:00  F1  credit attempt for R$ 100,00 at terminal T3
+      2027-01-05 12:04:30  F1  terminal timed out
+      2027-01-05 12:04:31  F1  receipt printed: declined, R$ 100,00
+      2027-01-05 12:34:00  F1  processor declined
+
+    Checkout G1 (loja): charged once
+      Bill R$ 110,00. Known to be charged R$ 110,00.
+      2027-01-05 12:30:00  G1  credit attempt for R$ 110,00 at terminal T1
+      2027-01-05 12:30:03  G1  processor approved R$ 110,00 as charge NG1
+      2027-01-05 12:30:04  G1  receipt printed: approved, R$ 110,00
+      May be a retry of checkout A1.
+
+    Checkout H1 (loja): charged once
+      Bill R$ 100,00. Known to be charged R$ 100,00.
+      2027-01-05 12:30:01  H1  credit attempt for R$ 100,00 at terminal T1
+      2027-01-05 12:30:04  H1  processor approved R$ 100,00 as charge NH1
+      2027-01-05 12:30:05  H1  receipt printed: approved, R$ 100,00
+
+    """
+}
+
+test "the three closest bills are listed, and not a new customer's" {
+  reported = [
+    charged_late(begin(0, "A1", :credit, 2000, 2000)),
+    paid(begin(60, "B1", :credit, 1800, 1800)),
+    paid(begin(120, "C1", :credit, 2100, 2100)),
+    paid(begin(180, "D1", :credit, 1900, 1900)),
+    paid(begin(240, "E1", :credit, 2000, 2000, terminal: "T2")),
+    [new_customer(7200, "E1", "ana")],
+    paid(begin(400, "F1", :credit, 2000, 2000)),
+  ]
+
+  expect printed(reported) == """
+    6 checkouts
+      6 charged once
+    Known to be charged R$ 118,00, with R$ 0,00 of it to refund.
+
+    REFUNDS TO REVIEW
+      None.
+
+    POSSIBLE RETRIES
+      A1 (loja): may have been retried as checkout F1, at terminal T1, on a bill of R$ 20,00.
+      A1 (loja): may have been retried as checkout C1, at terminal T1, on a bill of R$ 21,00.
+      A1 (loja): may have been retried as checkout D1, at terminal T1, on a bill of R$ 19,00.
+
+    RECEIPTS THAT WERE WRONG
+      A1 (loja): the receipt for attempt A1 says declined R$ 20,00, but the customer is charged R$ 20,00.
+
+    WAITING FOR EVIDENCE
+      None.
+
+    STORIES, IN BRASÍLIA TIME
+
+    Checkout A1 (loja): charged once
+      Bill R$ 20,00. Known to be charged R$ 20,00.
+      2027-01-05 12:00:00  A1  credit attempt for R$ 20,00 at terminal T1
+      2027-01-05 12:00:30  A1  terminal timed out
+      2027-01-05 12:00:31  A1  receipt printed: declined, R$ 20,00
+      2027-01-05 12:30:00  A1  processor approved R$ 20,00 as charge NA1
+      Charge NA1 looked failed at the terminal. Check that the sale went ahead.
+      May have been retried as checkout F1.
+      May have been retried as checkout C1.
+      May have been retried as checkout D1.
+
+    Checkout B1 (loja): charged once
+      Bill R$ 18,00. Known to be charged R$ 18,00.
+      2027-01-05 12:01:00  B1  credit attempt for R$ 18,00 at terminal T1
+      2027-01-05 12:01:03  B1  processor approved R$ 18,00 as charge NB1
+      2027-01-05 12:01:04  B1  receipt printed: approved, R$ 18,00
+
+    Checkout C1 (loja): charged once
+      Bill R$ 21,00. Known to be charged R$ 21,00.
+      2027-01-05 12:02:00  C1  credit attempt for R$ 21,00 at terminal T1
+      2027-01-05 12:02:03  C1  processor approved R$ 21,00 as charge NC1
+      2027-01-05 12:02:04  C1  receipt printed: approved, R$ 21,00
+      May be a retry of checkout A1.
+
+    Checkout D1 (loja): charged once
+      Bill R$ 19,00. Known to be charged R$ 19,00.
+      2027-01-05 12:03:00  D1  credit attempt for R$ 19,00 at terminal T1
+      2027-01-05 12:03:03  D1  processor approved R$ 19,00 as charge ND1
+      2027-01-05 12:03:04  D1  receipt printed: approved, R$ 19,00
+      May be a retry of checkout A1.
+
+    Checkout E1 (loja): charged once
+      Bill R$ 20,00. Known to be charged R$ 20,00.
+      2027-01-05 12:04:00  E1  credit attempt for R$ 20,00 at terminal T2
+      2027-01-05 12:04:03  E1  processor approved R$ 20,00 as charge NE1
+      2027-01-05 12:04:04  E1  receipt printed: approved, R$ 20,00
+      2027-01-05 14:00:00  E1  ana ruled: a new customer
+
+    Checkout F1 (loja): charged once
+      Bill R$ 20,00. Known to be charged R$ 20,00.
+      2027-01-05 12:06:40  F1  credit attempt for R$ 20,00 at terminal T1
+      2027-01-05 12:06:43  F1  processor approved R$ 20,00 as charge NF1
+      2027-01-05 12:06:44  F1  receipt printed: approved, R$ 20,00
+      May be a retry of checkout A1.
+
+    """
+}
+
+test "the JSON has possible retries, rulings and the question about an unusable one" {
+  reported = [
+    charged_late(begin(0, "A1", :credit, 3000, 3000)),
+    paid(begin(90, "B1", :credit, 3000, 3000, terminal: "T2")),
+    paid(begin(600, "C1", :credit, 800, 800)),
+    [new_customer(7200, "C1", "ana")],
+    [same_customer(7260, "C1", "X9", "ana")],
+  ]
+
+  expect exported(reported) == [
+    [
+      `{"checkout":"A1","merchant":"loja","order":null,"verdict":"once","bill":3000,"charged":3000,`,
+      `"grouped_by_timing":false,"far_apart":false,"possible_retries":["B1"],"possible_retry_of":[],`,
+      `"charges":[{"id":"NA1","attempt":"A1","looked_failed":true,"amount":3000,"returned":0,"is_reversed":false}],`,
+      `"refunds":[],"receipts":[{"attempt":"A1","at":"2027-01-05T15:00:31.000Z","says":"declined","amount":3000,"problem":"was_charged"}],`,
+      `"questions":[],"events":[`,
+      `{"type":"attempt","at":"2027-01-05T15:00:00.000Z","attempt":"A1","repeats":0,`,
+      `"merchant":"loja","terminal":"T1","method":"credit","amount":3000,"bill":3000},`,
+      `{"type":"timeout","at":"2027-01-05T15:00:30.000Z","attempt":"A1","repeats":0},`,
+      `{"type":"receipt","at":"2027-01-05T15:00:31.000Z","attempt":"A1","repeats":0,"says":"declined","amount":3000},`,
+      `{"type":"approval","at":"2027-01-05T15:30:00.000Z","attempt":"A1","repeats":0,"charge":"NA1","amount":3000}]}`,
+      "\n",
+    ].join(""),
+    [
+      `{"checkout":"B1","merchant":"loja","order":null,"verdict":"once","bill":3000,"charged":3000,`,
+      `"grouped_by_timing":false,"far_apart":false,"possible_retries":[],"possible_retry_of":["A1"],`,
+      `"charges":[{"id":"NB1","attempt":"B1","looked_failed":false,"amount":3000,"returned":0,"is_reversed":false}],`,
+      `"refunds":[],"receipts":[],`,
+      `"questions":[],"events":[`,
+      `{"type":"attempt","at":"2027-01-05T15:01:30.000Z","attempt":"B1","repeats":0,`,
+      `"merchant":"loja","terminal":"T2","method":"credit","amount":3000,"bill":3000},`,
+      `{"type":"approval","at":"2027-01-05T15:01:33.000Z","attempt":"B1","repeats":0,"charge":"NB1","amount":3000},`,
+      `{"type":"receipt","at":"2027-01-05T15:01:34.000Z","attempt":"B1","repeats":0,"says":"approved","amount":3000}]}`,
+      "\n",
+    ].join(""),
+    [
+      `{"checkout":"C1","merchant":"loja","order":null,"verdict":"unresolved","bill":800,"charged":800,`,
+      `"grouped_by_timing":false,"far_apart":false,"possible_retries":[],"possible_retry_of":[],`,
+      `"charges":[{"id":"NC1","attempt":"C1","looked_failed":false,"amount":800,"returned":0,"is_reversed":false}],`,
+      `"refunds":[],"receipts":[],`,
+      `"questions":[{"reason":"unusable_ruling","id":"C1"}],"events":[`,
+      `{"type":"attempt","at":"2027-01-05T15:10:00.000Z","attempt":"C1","repeats":0,`,
+      `"merchant":"loja","terminal":"T1","method":"credit","amount":800,"bill":800},`,
+      `{"type":"approval","at":"2027-01-05T15:10:03.000Z","attempt":"C1","repeats":0,"charge":"NC1","amount":800},`,
+      `{"type":"receipt","at":"2027-01-05T15:10:04.000Z","attempt":"C1","repeats":0,"says":"approved","amount":800},`,
+      `{"type":"new_customer","at":"2027-01-05T17:00:00.000Z","attempt":"C1","repeats":0,"staff":"ana"},`,
+      `{"type":"same_customer","at":"2027-01-05T17:01:00.000Z","attempt":"C1","repeats":0,"other":"X9","staff":"ana"}]}`,
       "\n",
     ].join(""),
   ]

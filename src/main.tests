@@ -117,6 +117,23 @@ test "--find matches a ruling's other attempt and its staff, and a story shows i
   })
 }
 
+test "--find shows a possible retry from either end, and from no other checkout" with scenarios {
+  with_tool(() => {
+    record = `"attempt","merchant":"m","terminal":"t","method":"pix","amount":5,"bill":5`
+    first = timeout.replace(`"timeout"`, record)
+    retry = first.replace(`"a"`, `"b"`).replace("12:00", "12:20")
+    input = [first, timeout, retry].join("\n")
+    line = "  a (m): may have been retried as checkout b, at terminal t, on a bill of R$ 0,05.\n"
+    for (id, listed) in [("a", line), ("b", line), ("1042", "  None.\n")] {
+      found = run_command("--find {id} terminals -", input: input).stdout
+      expect found.starts_with("1 checkout\n") and found.contains("\nPOSSIBLE RETRIES\n{listed}\n")
+    }
+
+    expect run_command("--json --find b", input: input).stdout
+      .contains(`"possible_retries":[],"possible_retry_of":["a"],`)
+  })
+}
+
 test "--json prints a line for each checkout, with null for what isn't known" with scenarios {
   with_tool(() => {
     expect run_command("--json terminals processor") == CommandResult { stdout: sample_json }
