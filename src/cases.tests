@@ -683,3 +683,266 @@ test "the JSON has possible retries, rulings and the question about an unusable 
     ].join(""),
   ]
 }
+
+test "a ruling joins checkouts with different orders, bills or terminals" {
+  reported = [
+    charged_late(begin(0, "A1", :credit, 10000, 10000, "30")),
+    paid(begin(90, "B1", :pix, 9500, 9500, "31", terminal: "T2")),
+    [same_customer(7200, "B1", "A1", "ana")],
+    paid(begin(600, "C1", :credit, 3000, 6000)),
+    charged_late(begin(660, "C2", :credit, 3000, 6000)),
+    paid(begin(750, "D1", :credit, 3000, 6000, terminal: "T2")),
+    [same_customer(7260, "C2", "D1", "ana")],
+  ]
+
+  expect printed(reported) == """
+    2 checkouts
+      2 charged twice
+    Known to be charged R$ 285,00, with R$ 130,00 of it to refund.
+
+    REFUNDS TO REVIEW
+      A1 (loja, order 30): refund R$ 100,00 on charge NA1, from attempt A1.
+      C1 (loja): refund R$ 30,00 on charge NC2, from attempt C2. Grouped by timing: check that it's one customer.
+
+    POSSIBLE RETRIES
+      None.
+
+    RECEIPTS THAT WERE WRONG
+      A1 (loja, order 30): the receipt for attempt A1 says declined R$ 100,00, but the customer is charged R$ 100,00.
+      C1 (loja): the receipt for attempt C2 says declined R$ 30,00, but the customer is charged R$ 30,00.
+
+    WAITING FOR EVIDENCE
+      None.
+
+    STORIES, IN BRASÍLIA TIME
+
+    Checkout A1 (loja, order 30): charged twice
+      Bill R$ 95,00. Known to be charged R$ 195,00.
+      2027-01-05 12:00:00  A1  credit attempt for R$ 100,00 at terminal T1, on a bill of R$ 100,00
+      2027-01-05 12:00:30  A1  terminal timed out
+      2027-01-05 12:00:31  A1  receipt printed: declined, R$ 100,00
+      2027-01-05 12:01:30  B1  pix attempt for R$ 95,00 at terminal T2, for order 31
+      2027-01-05 12:01:33  B1  processor approved R$ 95,00 as charge NB1
+      2027-01-05 12:01:34  B1  receipt printed: approved, R$ 95,00
+      2027-01-05 12:30:00  A1  processor approved R$ 100,00 as charge NA1
+      2027-01-05 14:00:00  B1  ana ruled: the same customer as attempt A1
+
+    Checkout C1 (loja): charged twice
+      Bill R$ 60,00. Known to be charged R$ 90,00.
+      2027-01-05 12:10:00  C1  credit attempt for R$ 30,00 at terminal T1
+      2027-01-05 12:10:03  C1  processor approved R$ 30,00 as charge NC1
+      2027-01-05 12:10:04  C1  receipt printed: approved, R$ 30,00
+      2027-01-05 12:11:00  C2  credit attempt for R$ 30,00 at terminal T1
+      2027-01-05 12:11:30  C2  terminal timed out
+      2027-01-05 12:11:31  C2  receipt printed: declined, R$ 30,00
+      2027-01-05 12:12:30  D1  credit attempt for R$ 30,00 at terminal T2
+      2027-01-05 12:12:33  D1  processor approved R$ 30,00 as charge ND1
+      2027-01-05 12:12:34  D1  receipt printed: approved, R$ 30,00
+      2027-01-05 12:41:00  C2  processor approved R$ 30,00 as charge NC2
+      2027-01-05 14:01:00  C2  ana ruled: the same customer as attempt D1
+      Grouped by terminal, bill and time, with no order to confirm it.
+
+    """
+}
+
+test "a new customer is cut from a checkout, whether joined by timing or by order" {
+  reported = [
+    charged_late(begin(0, "A1", :credit, 1200, 1200)),
+    declined_late(begin(60, "A2", :credit, 1200, 1200)),
+    paid(begin(120, "A3", :pix, 1200, 1200)),
+    [new_customer(7200, "A2", "ana")],
+    paid(begin(600, "B1", :credit, 4500, 4500, "15")),
+    charged_late(begin(5000, "B2", :credit, 8000, 8000, "15")),
+    paid(begin(5060, "B3", :credit, 8000, 8000, "15")),
+    [new_customer(7260, "B2", "bia")],
+  ]
+
+  expect printed(reported) == """
+    4 checkouts
+      1 charged twice
+      3 charged once
+    Known to be charged R$ 229,00, with R$ 80,00 of it to refund.
+
+    REFUNDS TO REVIEW
+      B2 (loja, order 15): refund R$ 80,00 on charge NB2, from attempt B2.
+
+    POSSIBLE RETRIES
+      None.
+
+    RECEIPTS THAT WERE WRONG
+      A1 (loja): the receipt for attempt A1 says declined R$ 12,00, but the customer is charged R$ 12,00.
+      B2 (loja, order 15): the receipt for attempt B2 says declined R$ 80,00, but the customer is charged R$ 80,00.
+
+    WAITING FOR EVIDENCE
+      None.
+
+    STORIES, IN BRASÍLIA TIME
+
+    Checkout A1 (loja): charged once
+      Bill R$ 12,00. Known to be charged R$ 12,00.
+      2027-01-05 12:00:00  A1  credit attempt for R$ 12,00 at terminal T1
+      2027-01-05 12:00:30  A1  terminal timed out
+      2027-01-05 12:00:31  A1  receipt printed: declined, R$ 12,00
+      2027-01-05 12:30:00  A1  processor approved R$ 12,00 as charge NA1
+      Charge NA1 looked failed at the terminal. Check that the sale went ahead.
+
+    Checkout A2 (loja): charged once
+      Bill R$ 12,00. Known to be charged R$ 12,00.
+      2027-01-05 12:01:00  A2  credit attempt for R$ 12,00 at terminal T1
+      2027-01-05 12:01:30  A2  terminal timed out
+      2027-01-05 12:01:31  A2  receipt printed: declined, R$ 12,00
+      2027-01-05 12:02:00  A3  pix attempt for R$ 12,00 at terminal T1
+      2027-01-05 12:02:03  A3  processor approved R$ 12,00 as charge NA3
+      2027-01-05 12:02:04  A3  receipt printed: approved, R$ 12,00
+      2027-01-05 12:31:00  A2  processor declined
+      2027-01-05 14:00:00  A2  ana ruled: a new customer
+      Grouped by terminal, bill and time, with no order to confirm it.
+
+    Checkout B1 (loja, order 15): charged once
+      Bill R$ 45,00. Known to be charged R$ 45,00.
+      2027-01-05 12:10:00  B1  credit attempt for R$ 45,00 at terminal T1
+      2027-01-05 12:10:03  B1  processor approved R$ 45,00 as charge NB1
+      2027-01-05 12:10:04  B1  receipt printed: approved, R$ 45,00
+
+    Checkout B2 (loja, order 15): charged twice
+      Bill R$ 80,00. Known to be charged R$ 160,00.
+      2027-01-05 13:23:20  B2  credit attempt for R$ 80,00 at terminal T1
+      2027-01-05 13:23:50  B2  terminal timed out
+      2027-01-05 13:23:51  B2  receipt printed: declined, R$ 80,00
+      2027-01-05 13:24:20  B3  credit attempt for R$ 80,00 at terminal T1
+      2027-01-05 13:24:23  B3  processor approved R$ 80,00 as charge NB3
+      2027-01-05 13:24:24  B3  receipt printed: approved, R$ 80,00
+      2027-01-05 13:53:20  B2  processor approved R$ 80,00 as charge NB2
+      2027-01-05 14:01:00  B2  bia ruled: a new customer
+
+    """
+}
+
+test "a ruling confirms a tie by timing, and both rulings together move an attempt" {
+  reported = [
+    charged_late(begin(0, "A1", :credit, 1200, 1200)),
+    paid(begin(60, "A2", :credit, 1200, 1200)),
+    [same_customer(7200, "A2", "A1", "ana")],
+    charged_late(begin(600, "B1", :credit, 2500, 2500)),
+    charged_late(begin(610, "C1", :credit, 2500, 2500, terminal: "T2")),
+    paid(begin(700, "B2", :credit, 2500, 2500, terminal: "T2")),
+    [new_customer(7260, "B2", "ana")],
+    [same_customer(7320, "B2", "B1", "ana")],
+  ]
+
+  expect printed(reported) == """
+    3 checkouts
+      2 charged twice
+      1 charged once
+    Known to be charged R$ 99,00, with R$ 37,00 of it to refund.
+
+    REFUNDS TO REVIEW
+      A1 (loja): refund R$ 12,00 on charge NA1, from attempt A1.
+      B1 (loja): refund R$ 25,00 on charge NB1, from attempt B1.
+
+    POSSIBLE RETRIES
+      None.
+
+    RECEIPTS THAT WERE WRONG
+      A1 (loja): the receipt for attempt A1 says declined R$ 12,00, but the customer is charged R$ 12,00.
+      B1 (loja): the receipt for attempt B1 says declined R$ 25,00, but the customer is charged R$ 25,00.
+      C1 (loja): the receipt for attempt C1 says declined R$ 25,00, but the customer is charged R$ 25,00.
+
+    WAITING FOR EVIDENCE
+      None.
+
+    STORIES, IN BRASÍLIA TIME
+
+    Checkout A1 (loja): charged twice
+      Bill R$ 12,00. Known to be charged R$ 24,00.
+      2027-01-05 12:00:00  A1  credit attempt for R$ 12,00 at terminal T1
+      2027-01-05 12:00:30  A1  terminal timed out
+      2027-01-05 12:00:31  A1  receipt printed: declined, R$ 12,00
+      2027-01-05 12:01:00  A2  credit attempt for R$ 12,00 at terminal T1
+      2027-01-05 12:01:03  A2  processor approved R$ 12,00 as charge NA2
+      2027-01-05 12:01:04  A2  receipt printed: approved, R$ 12,00
+      2027-01-05 12:30:00  A1  processor approved R$ 12,00 as charge NA1
+      2027-01-05 14:00:00  A2  ana ruled: the same customer as attempt A1
+
+    Checkout B1 (loja): charged twice
+      Bill R$ 25,00. Known to be charged R$ 50,00.
+      2027-01-05 12:10:00  B1  credit attempt for R$ 25,00 at terminal T1
+      2027-01-05 12:10:30  B1  terminal timed out
+      2027-01-05 12:10:31  B1  receipt printed: declined, R$ 25,00
+      2027-01-05 12:11:40  B2  credit attempt for R$ 25,00 at terminal T2
+      2027-01-05 12:11:43  B2  processor approved R$ 25,00 as charge NB2
+      2027-01-05 12:11:44  B2  receipt printed: approved, R$ 25,00
+      2027-01-05 12:40:00  B1  processor approved R$ 25,00 as charge NB1
+      2027-01-05 14:01:00  B2  ana ruled: a new customer
+      2027-01-05 14:02:00  B2  ana ruled: the same customer as attempt B1
+
+    Checkout C1 (loja): charged once
+      Bill R$ 25,00. Known to be charged R$ 25,00.
+      2027-01-05 12:10:10  C1  credit attempt for R$ 25,00 at terminal T2
+      2027-01-05 12:10:40  C1  terminal timed out
+      2027-01-05 12:10:41  C1  receipt printed: declined, R$ 25,00
+      2027-01-05 12:40:10  C1  processor approved R$ 25,00 as charge NC1
+      Charge NC1 looked failed at the terminal. Check that the sale went ahead.
+
+    """
+}
+
+test "a ruling that names a missing attempt, or another merchant's, holds up refunds" {
+  reported = [
+    charged_late(begin(0, "A1", :credit, 1200, 1200, "40")),
+    paid(begin(60, "A2", :credit, 1200, 1200, "40")),
+    [same_customer(7200, "A2", "X9", "ana")],
+    paid(begin(600, "B1", :credit, 2500, 2500)),
+    paid(begin(660, "C1", :credit, 2500, 2500, merchant: "bar")),
+    [same_customer(7260, "B1", "C1", "ana")],
+  ]
+
+  expect printed(reported) == """
+    3 checkouts
+      2 unresolved
+      1 charged once
+    Known to be charged R$ 74,00, with R$ 0,00 of it to refund.
+
+    REFUNDS TO REVIEW
+      None.
+
+    POSSIBLE RETRIES
+      None.
+
+    RECEIPTS THAT WERE WRONG
+      A1 (loja, order 40): the receipt for attempt A1 says declined R$ 12,00, but the customer is charged R$ 12,00.
+
+    WAITING FOR EVIDENCE
+      A1 (loja, order 40): attempt A2 has a ruling that names an attempt that's missing or at another merchant.
+      B1 (loja): attempt B1 has a ruling that names an attempt that's missing or at another merchant.
+
+    STORIES, IN BRASÍLIA TIME
+
+    Checkout A1 (loja, order 40): unresolved
+      Bill R$ 12,00. Known to be charged R$ 24,00.
+      2027-01-05 12:00:00  A1  credit attempt for R$ 12,00 at terminal T1
+      2027-01-05 12:00:30  A1  terminal timed out
+      2027-01-05 12:00:31  A1  receipt printed: declined, R$ 12,00
+      2027-01-05 12:01:00  A2  credit attempt for R$ 12,00 at terminal T1
+      2027-01-05 12:01:03  A2  processor approved R$ 12,00 as charge NA2
+      2027-01-05 12:01:04  A2  receipt printed: approved, R$ 12,00
+      2027-01-05 12:30:00  A1  processor approved R$ 12,00 as charge NA1
+      2027-01-05 14:00:00  A2  ana ruled: the same customer as attempt X9
+      Open: attempt A2 has a ruling that names an attempt that's missing or at another merchant.
+
+    Checkout B1 (loja): unresolved
+      Bill R$ 25,00. Known to be charged R$ 25,00.
+      2027-01-05 12:10:00  B1  credit attempt for R$ 25,00 at terminal T1
+      2027-01-05 12:10:03  B1  processor approved R$ 25,00 as charge NB1
+      2027-01-05 12:10:04  B1  receipt printed: approved, R$ 25,00
+      2027-01-05 14:01:00  B1  ana ruled: the same customer as attempt C1
+      Open: attempt B1 has a ruling that names an attempt that's missing or at another merchant.
+
+    Checkout C1 (bar): charged once
+      Bill R$ 25,00. Known to be charged R$ 25,00.
+      2027-01-05 12:11:00  C1  credit attempt for R$ 25,00 at terminal T1
+      2027-01-05 12:11:03  C1  processor approved R$ 25,00 as charge NC1
+      2027-01-05 12:11:04  C1  receipt printed: approved, R$ 25,00
+
+    """
+}
