@@ -166,19 +166,20 @@ fn search(reviewed: [Checkout]) -> List<List<Size>> {
   listed
 }
 
-fn retry_for(checkout: Checkout) -> Retry {
-  start = checkout.group.attempts[0].start() else panic("a candidate has started")
-  bill = checkout.bill else panic("a candidate has a bill")
-  Retry { id: checkout.id(), terminal: start.terminal, bill }
-}
-
 // `reviewed` is every checkout, in the report's order.
 pub fn find(reviewed: [Checkout]) -> Retries {
+  // These are found once, since a start can come after any number of other events.
+  starts = reviewed.map(checkout => checkout.group.attempts[0].start())
   var possible = Retries {}
   for place, others in search(reviewed) {
     if others.is_empty() { continue }
     open = reviewed[place]
-    retries = others.map(other => retry_for(reviewed[other]))
+    retries = others.map(other => Retry {
+      id: reviewed[other].id(),
+      terminal: starts[other]?.terminal else panic("a candidate has started"),
+      bill: reviewed[other].bill else panic("a candidate has a bill"),
+    })
+
     for retry in retries {
       possible.opens_by_retry.get_or_insert(retry.id, []).push(open.id())
     }

@@ -3,19 +3,17 @@ import ./attempts { Attempt }
 import ./events { Id }
 import ./ties { Tie }
 
-// Whether terminals of one merchant have reported both attempts.
-fn share_merchant(a: Attempt, b: Attempt) -> Bool {
-  a.start() is some(first) and b.start() is some(second) and first.merchant == second.merchant
-}
-
-// A tie for each `same_customer` that's usable.
+// A tie for each `same_customer` whose two attempts were reported by terminals of one merchant.
 fn ruled_ties(tried: [Attempt], place_of: Map<Id, Size>) -> List<Tie> {
+  // These are found once, since a start can come after any number of other events.
+  starts = tried.map(attempt => attempt.start())
   var ruled = List<Tie>()
   for place, attempt in tried {
+    start = starts[place] else continue
     for event in attempt.events {
       :same_customer(ruling) = event.detail else continue
       other = place_of.get(ruling.other) else continue
-      if share_merchant(attempt, tried[other]) { ruled.push(Tie { attempt: place, other }) }
+      if starts[other]?.merchant == start.merchant { ruled.push(Tie { attempt: place, other }) }
     }
   }
 

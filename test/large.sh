@@ -15,6 +15,9 @@ writers='
   function approve(attempt, second, charge) {
     event("approval", attempt, second, ",\"charge\":\"" charge "\",\"amount\":1001")
   }
+  function rule_same(attempt, other) {
+    event("same_customer", attempt, 80000, ",\"other\":\"" other "\",\"staff\":\"ana\"")
+  }
 '
 
 # Takes the awk statements that write the events, and the first three lines of the report.
@@ -71,3 +74,55 @@ expect_summary '
   start("a", 1, 1)' \
   '1 checkout' '  1 charged twice' \
   'Known to be charged R$ 500.500,00, with R$ 500.489,99 of it to refund.'
+
+# One merchant's busiest half hour. 125,000 customers time out and are charged, and then as many pay
+# at other terminals, with 200 different bills that are nearly all within a tenth of each other.
+expect_summary '
+  for (i = 0; i < 250000; i++) {
+    second = int(i / 250)
+    event("attempt", "a" i, second, ",\"merchant\":\"m\",\"terminal\":\"" i "\"" \
+      ",\"method\":\"pix\",\"amount\":1001,\"bill\":" 1002 + i % 200)
+    approve("a" i, second + 2, "c" i)
+    approve("a" i, second + 900, "c" i)
+    if (i < 125000) event("timeout", "a" i, second + 30, "")
+    event("receipt", "a" i, second + 31, ",\"says\":\"reversed\",\"amount\":1")
+  }' \
+  '250,000 checkouts' '  250,000 charged less than the bill' \
+  'Known to be charged R$ 2.502.500,00, with R$ 0,00 of it to refund.'
+[ "$(grep -c ': may have been retried as ' report)" = 375000 ]
+
+# Every attempt is cut from the one before it, and is then ruled into one checkout, both by a chain
+# and by the first attempt's own rulings.
+expect_summary '
+  for (i = 0; i < 50000; i++) {
+    start("a" i, 0, 1)
+    event("timeout", "a" i, 0, "")
+    approve("a" i, 0, "c" i)
+    event("new_customer", "a" i, 80000, ",\"staff\":\"ana\"")
+    if (i > 0) { rule_same("a" i, "a" (i - 1)); rule_same("a0", "a" i) }
+  }' \
+  '1 checkout' '  1 charged twice' \
+  'Known to be charged R$ 500.500,00, with R$ 500.489,99 of it to refund.'
+
+# Very many rulings that are dated before the record of the attempt that they all name.
+expect_summary '
+  start("hub", 86000, "hub")
+  for (i = 0; i < 100000; i++) {
+    start("a" i, 0, i)
+    approve("a" i, 0, "c" i)
+    rule_same("hub", "a" i)
+  }' \
+  '1 checkout' '  1 charged twice' \
+  'Known to be charged R$ 1.001.000,00, with R$ 1.000.989,99 of it to refund.'
+
+# One checkout is the possible retry of very many, and as many events are dated before its record.
+expect_summary '
+  start("hub", 60, "hub")
+  approve("hub", 62, "c")
+  for (i = 0; i < 100000; i++) {
+    start("a" i, 0, i)
+    event("timeout", "a" i, 30, "")
+    event("receipt", "hub", 0, ",\"says\":\"approved\",\"amount\":" (i + 1))
+  }' \
+  '100,001 checkouts' '  100,000 unresolved' '  1 charged once'
+[ "$(grep -c ': may have been retried as checkout hub' report)" = 100000 ]
