@@ -320,6 +320,9 @@ pub fn review_all(timeline: [Event], window: Duration) -> List<Checkout> {
     every attempt in checkout.group.attempts { attempts.is_from(timeline, attempt) }
   }
 
+  // Attempts that a usable `same_customer` names are in one checkout.
+  claim grouping.obeys_rulings(result.map(checkout => checkout.group))
+
   // A charge that's counted in one checkout is neither counted nor named in another.
   claim every i, checkout in result {
     every charge in checkout.charges {

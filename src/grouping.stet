@@ -23,6 +23,21 @@ pub spec fn places(groups: [Group], id: Id) -> Int {
   groups.sum(group => group.attempts.count(attempt => attempt.id == id))
 }
 
+// Whether each two of the groups' attempts that a usable `same_customer` names are in one group.
+pub spec fn obeys_rulings(groups: [Group]) -> Bool {
+  every one in groups {
+    every another in groups {
+      every a in one.attempts {
+        every b in another.attempts {
+          if rulings.are_ruled_same(a, b) {
+            any found in groups { found.attempts.has(a) and found.attempts.has(b) }
+          }
+        }
+      }
+    }
+  }
+}
+
 // Whether the group has an order, and two attempts in a row that start more than an hour apart.
 pub spec fn has_long_gap(found: Group) -> Bool {
   found.order is not none and any at in 1..found.attempts.size {
@@ -194,6 +209,9 @@ fn start_key(attempt: Attempt) -> (Bool, Moment, Str) {
 }
 
 fn places_by_id(tried: [Attempt]) -> Map<Id, Size> {
+  proved require tried.all_distinct(attempt => attempt.id)
+  claim rulings.are_places(result, tried)
+
   var place_of = Map<Id, Size>()
   for place, attempt in tried { place_of[attempt.id] = place }
   place_of
@@ -213,6 +231,8 @@ pub fn group(timeline: [Event], window: Duration) -> List<Group> {
   claim every found in result {
     every attempt in found.attempts { attempts.is_from(timeline, attempt) }
   }
+
+  claim obeys_rulings(result)
 
   var tried = attempts.of_timeline(timeline)
   tried.sort_by(start_key)

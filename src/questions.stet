@@ -60,9 +60,12 @@ fn about_attempt(attempt: Attempt, in_checkout: Set<Id>) -> List<Question> {
   claim every question in result { question.id == attempt.id }
   claim every tried: List<Attempt> {
     if are_ids_of(in_checkout, tried) {
-      every reason: Reason {
-        applies(reason, attempt, tried) == any question in result { question.reason == reason }
-      }
+      (every question in result { applies(question.reason, attempt, tried) })
+        and every reason: Reason {
+          if applies(reason, attempt, tried) {
+            any question in result { question.reason == reason }
+          }
+        }
     }
   }
 
@@ -94,5 +97,6 @@ pub fn about_all(tried: [Attempt]) -> List<Question> {
   }
 
   in_checkout = Set.of(tried.map(attempt => attempt.id))
+  prove are_ids_of(in_checkout, tried)
   tried.flat_map(attempt => about_attempt(attempt, in_checkout))
 }

@@ -120,12 +120,26 @@ fn retry_entry(open_name: Str, retry: Retry) -> Text {
 
 // With --find, `possible` also covers checkouts that aren't shown. A line needs one that is.
 fn retries_section(reviewed: [Checkout], possible: Retries) -> Text {
+  claim every id, open in possible.by_open {
+    every retry in open.retries {
+      if any checkout in reviewed { checkout.id() == id or checkout.id() == retry.id } {
+        result.contains(retry_entry(open.name, retry))
+      }
+    }
+  }
+
   shown = Set.of(reviewed.map(checkout => checkout.id()))
+  prove every checkout in reviewed { shown.has(checkout.id()) }
   var entries = List<Text>()
   for id, open in possible.by_open {
-    for retry in open.retries {
-      if shown.has(id) or shown.has(retry.id) { entries.push(retry_entry(open.name, retry)) }
+    invariant every done, listed in possible.by_open {
+      _rest.has(done) or every retry in listed.retries {
+        if shown.has(done) or shown.has(retry.id) { entries.has(retry_entry(listed.name, retry)) }
+      }
     }
+
+    kept = open.retries.filter(retry => shown.has(id) or shown.has(retry.id))
+    entries += kept.map(retry => retry_entry(open.name, retry))
   }
 
   section("POSSIBLE RETRIES", entries)

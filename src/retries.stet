@@ -64,7 +64,23 @@ spec fn is_possible_retry(open: Checkout, other: Checkout) -> Bool {
 // one's last attempt started, or a candidate's first.
 data Mark { place: Size, merchant: Str, at: Moment, bill: Amount }
 
+spec fn marks_open(mark: Mark, checkout: Checkout) -> Bool {
+  is_left_open(checkout)
+    and checkout.group.merchant == mark.merchant
+    and checkout.group.attempts.last()?.started_at() == mark.at
+    and checkout.bill == mark.bill
+}
+
+spec fn marks_candidate(mark: Mark, checkout: Checkout) -> Bool {
+  can_be_listed(checkout)
+    and checkout.group.merchant == mark.merchant
+    and checkout.group.attempts[0].started_at() == mark.at
+    and checkout.bill == mark.bill
+}
+
 fn as_open(checkout: Checkout, place: Size) -> Mark? {
+  claim if result is some(mark) { mark.place == place and marks_open(mark, checkout) }
+
   bill = try checkout.bill
   gone_through =
     checkout.charges.sum(charge => if charge.looked_failed { 0 } else { charge.kept() })
@@ -77,6 +93,8 @@ fn as_open(checkout: Checkout, place: Size) -> Mark? {
 }
 
 fn as_candidate(checkout: Checkout, place: Size) -> Mark? {
+  claim if result is some(mark) { mark.place == place and marks_candidate(mark, checkout) }
+
   first = checkout.group.attempts[0]
   if checkout.verdict == :never_charged or first.is_ruled_new() { return none }
 
@@ -94,6 +112,11 @@ fn fits(open: Mark, candidate: Mark) -> Bool {
 
 // The places of the candidates that are listed for `open`, out of those that are `nearest`.
 fn choose(open: Mark, nearest: [Mark]) -> List<Size> {
+  claim result.size <= 3
+  claim every place in result {
+    any candidate in nearest { candidate.place == place and fits(open, candidate) }
+  }
+
   var fitting = nearest.filter(candidate => fits(open, candidate))
   fitting.sort_by(candidate => (bill_gap(open, candidate), candidate.place))
   fitting.first_items(most_listed).map(candidate => candidate.place)
@@ -151,6 +174,14 @@ fn search(reviewed: [Checkout]) -> List<List<Size>> {
 
   var opens = List<Mark>(), candidates = List<Mark>()
   for place, checkout in reviewed {
+    invariant every mark in opens {
+      mark.place < reviewed.size and marks_open(mark, reviewed[mark.place])
+    }
+
+    invariant every mark in candidates {
+      mark.place < reviewed.size and marks_candidate(mark, reviewed[mark.place])
+    }
+
     if as_open(checkout, place) is some(mark) { opens.push(mark) }
     if as_candidate(checkout, place) is some(mark) { candidates.push(mark) }
   }
@@ -159,6 +190,13 @@ fn search(reviewed: [Checkout]) -> List<List<Size>> {
   candidates.sort_by(mark => mark.key())
   var window = Window {}, listed = List.filled(reviewed.size, List<Size>())
   for open in opens {
+    invariant listed.size == reviewed.size
+    invariant every place, others in listed {
+      others.size <= 3 and every other in others {
+        other < reviewed.size and is_possible_retry(reviewed[place], reviewed[other])
+      }
+    }
+
     window.slide(candidates, open)
     listed[open.place] = choose(open, window.nearest(open.bill).map(index => candidates[index]))
   }
