@@ -236,6 +236,13 @@ pub fn group(timeline: [Event], window: Duration) -> List<Group> {
 
   var tried = attempts.of_timeline(timeline)
   tried.sort_by(start_key)
+
+  // Without this step, the proof takes a long search.
+  prove every id: Id {
+    tried.count(attempt => attempt.id == id)
+      == if timeline.any(event => event.attempt == id) { 1 } else { 0 }
+  }
+
   place_of = places_by_id(tried)
   held_ties = rulings.apply(tried, place_of, find_ties(timeline, tried, place_of, window))
   ties.gather(tried, held_ties)

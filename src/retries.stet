@@ -190,7 +190,6 @@ fn search(reviewed: [Checkout]) -> List<List<Size>> {
   candidates.sort_by(mark => mark.key())
   var window = Window {}, listed = List.filled(reviewed.size, List<Size>())
   for open in opens {
-    invariant listed.size == reviewed.size
     invariant every place, others in listed {
       others.size <= 3 and every other in others {
         other < reviewed.size and is_possible_retry(reviewed[place], reviewed[other])

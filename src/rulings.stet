@@ -41,8 +41,6 @@ fn ruled_ties(tried: [Attempt], place_of: Map<Id, Size>) -> List<Tie> {
   starts = tried.map(attempt => attempt.start())
   var ruled = List<Tie>()
   for place, attempt in tried {
-    invariant has_ruled_ties(ruled, tried, place)
-
     start = starts[place] else continue
     for at, event in attempt.events {
       invariant has_ruled_ties(ruled, tried, place)

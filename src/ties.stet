@@ -74,7 +74,6 @@ pub fn gather(take tried: List<Attempt>, ties: [Tie]) -> List<Group> {
   }
 
   for tie in ties {
-    invariant has_gathered(groups, by_first, firsts, old tried)
     invariant every id: Id {
       grouping.places(groups, id) == (old tried).count(done => done.id == id)
     }
