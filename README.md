@@ -1,6 +1,6 @@
 # Did the Customer Pay Twice
 
-`paid-twice` reads what payment terminals and their processor reported, however late or repeated, and groups the attempts into checkouts. It tells support staff whether each customer was charged once, twice or never, which refunds to review, and which receipts were wrong. It keeps nothing between runs and moves no money, so when more notices arrive, run it again on all the files.
+`paid-twice` reads what payment terminals and their processor reported, however late or repeated, and groups the attempts into checkouts. It tells support staff whether each customer was charged once, twice or never, which refunds to review, which checkouts may be retries of others, and which receipts were wrong. It keeps nothing between runs and moves no money, so when more notices arrive, run it again on all the files.
 
     stet build -o tmp/paid-twice
     tmp/paid-twice sample/terminals.jsonl sample/processor.jsonl
@@ -19,11 +19,11 @@ The report begins like this, and goes on to each checkout's story. All of it is 
 
 | Option | What it does |
 |-|-|
-| `--find 1042` | Shows only the checkouts that name this order, attempt, charge, refund, terminal or merchant |
+| `--find 1042` | Shows only the checkouts that name this order, attempt, charge, refund, terminal, merchant or member of staff. A possible retry's line stays if either of its checkouts is shown |
 | `--json` | Prints a line of JSON for each checkout, as in [sample/report.jsonl](sample/report.jsonl) |
 | `--window 2m` | Sets the longest gap between attempts that are grouped by timing. It's 5 minutes by default |
 
-With no file, or with `-`, it reads standard input. It exits with 0 after a report, with 1 if any line isn't a valid event, with 2 for a wrong option or a file that can't be read, and with 3 if the report couldn't be written. Each bad line is named, and there's then no report. A million events take about 3 seconds and 700 MB.
+With no file, or with `-`, it reads standard input. It exits with 0 after a report, with 1 if any line isn't a valid event, with 2 for a wrong option or a file that can't be read, and with 3 if the report couldn't be written. Each bad line is named, and there's then no report. A million events take about 3 seconds and 700 MB, or 6 seconds and 1.2 GB if every checkout is left open at one merchant.
 
 ## Events
 Each line is a JSON object, and the lines can come in any order. Amounts are whole centavos.
@@ -41,6 +41,8 @@ Every event has a `type`, the id of its `attempt`, and a time `at` in RFC 3339 f
 | `decline` | processor | None |
 | `reversal` | processor | None. It undoes the whole attempt, even if the approval arrives after it |
 | `refund` | processor | `charge`, the `refund`'s own id, and `amount`, which may be a part of the charge |
+| `same_customer` | staff | `other`, which is another attempt's id, and `staff`, the id of whoever ruled |
+| `new_customer` | staff | `staff` |
 
 Ids are strings. Those of attempts and charges have to be unique across all the files, and those of orders within their merchant, so put the terminal or the date in front of a counter that starts over. For cash, the till reports the `approval` itself.
 
@@ -63,10 +65,48 @@ If an order's attempts name different bills, the largest that money is held towa
 
 A checkout that's already paid over its bill is flagged even while another of its attempts has no answer, and that attempt is listed as waiting. [NOTES.md](NOTES.md) has the finer rules.
 
+## Possible retries
+A customer who times out and pays again at another terminal shows as charged once in each of two checkouts. POSSIBLE RETRIES points out where that may have happened. **The list is a guess,** from times and bills alone. It can name strangers and miss the real retry, and it never changes a verdict, a total or a refund.
+
+A checkout is left open if its charges that didn't look failed hold less than its bill, and it has a charge that looked failed and holds money, or a timeout with no answer. Another checkout at that merchant is a possible retry of it if:
+- it starts after the open one's last attempt starts, by 30 minutes at most, whatever `--window` is
+- its bill is within 10% of the open one's, with no rounding
+- its verdict isn't never charged, and its first attempt has no `new_customer` ruling
+
+Each open checkout lists three at most, with the closest bill first. Both stories name the other checkout, and so do `possible_retries` and `possible_retry_of` in the JSON.
+
+To get from a possible retry to its refund:
+1. Find its line in the report.
+
+       A1 (loja): may have been retried as checkout B1, at terminal T2, on a bill of R$ 95,00.
+
+2. Read both stories, with `--find A1` and `--find B1`. Ask the merchant or the customer whether it was one person paying for one purchase.
+3. If it was, add this line to any input file, such as a rulings.jsonl of your own. If B1 wasn't a retry of anything, rule it a `new_customer`, which takes it off every list.
+
+       {"type":"same_customer","attempt":"B1","at":"2027-01-05T14:00:00-03:00","other":"A1","staff":"ana"}
+
+4. Run it again on all the files, including that one. The two are now one checkout, and if it was paid over its bill, REFUNDS TO REVIEW has the refund. If the timeout still has no answer, wait for it.
+
+       A1 (loja): refund R$ 100,00 on charge NA1, from attempt A1.
+
+5. Make the refund. Keep the ruling in the files, and add the refund's notice when it arrives.
+
+## Rulings
+Attempts are first grouped with no regard to rulings, and each one that joins a checkout is tied to one earlier attempt: the latest with its order if it joined by order, or else the latest with its terminal and bill. Then:
+- `new_customer` cuts its attempt's tie to that earlier one. Later attempts that are tied to it stay with it.
+- `same_customer` ties its two attempts, even with different orders, bills or terminals, and even if either is ruled new. So both together move an attempt to another checkout.
+
+A checkout is all the attempts that are tied together, directly or not, and everything else is worked out from that. It's no longer said to be grouped by timing once each tie by timing is cut, or confirmed by a `same_customer` that names both its ends.
+
+A `same_customer` ties nothing unless terminals of one merchant have reported both attempts. Its `attempt` then gets the question `unusable_ruling`, which leaves that checkout unresolved and holds up its refunds.
+
+To undo a ruling, delete its line, and any copies of it. A later ruling doesn't replace an earlier one.
+
 ## Limits that staff need to know
 - **Timing can take the next customer for a retry, or for the rest of a split.** A refund that rests on it says so. Check that it's one customer.
-- **With no order, a retry can be missed.** That happens if it comes after the window, at another terminal or with another bill (as with a Pix discount), or if the timeout was never reported. The customer then shows as charged once in each of two checkouts, and nothing points that out. A part that's more than 10% over what looks unpaid also starts another checkout, and so does a whole bill after a part.
-- **An order's id that's used again joins different customers.** Events can't tell that from a customer who came back, so the refund is still proposed. If two of the checkout's attempts in a row start more than an hour apart, whatever `--window` is, its story and each of its refunds say "Attempts are over an hour apart: check that the order's id wasn't reused", and `far_apart` is true in its JSON. An id that's reused within the hour gets no warning.
+- **With no order, a retry can be missed.** That happens if it comes after the window, at another terminal or with another bill (as with a Pix discount), or if the timeout was never reported. The customer then shows as charged once in each of two checkouts. POSSIBLE RETRIES may point that out, but not if the first payment didn't look failed, or the retry is over 30 minutes later, over 10% off the bill or not among the three closest. A part that's more than 10% over what looks unpaid also starts another checkout, and so does a whole bill after a part.
+- **An order's id that's used again joins different customers.** Events can't tell that from a customer who came back, so the refund is still proposed. If two of the checkout's attempts in a row start more than an hour apart, whatever `--window` is, its story and each of its refunds say "Attempts are over an hour apart: check that the order's id wasn't reused", and `far_apart` is true in its JSON. An id that's reused within the hour gets no warning. To part the customers, rule the later one's first attempt a `new_customer`.
+- **`same_customer` means one purchase, and is taken on trust.** If it ties two things that one person bought, they share one bill, and the rest is proposed as a refund.
 - **Events don't say who paid.** If the parts of a split that went through don't add up to exactly the bill, as when the last payer adds a tip or gives up after a timeout, the refund can go to the wrong person.
 - **A tip counts only if `bill` includes it.** Otherwise it shows as paid over the bill, and is proposed as a refund.
 - **A part that's sent as its own bill is wrong input.** It isn't refused, and the parts can then be flagged as duplicates.
@@ -91,12 +131,15 @@ Proved, from the events as they were parsed:
 - **Refunds.** A flagged checkout's refunds leave exactly the bill that it shows paid, and no other has any. No charge is named in two refunds, or gives back more than it holds.
 - **Discounts.** If the charges that didn't look failed settle a lower bill, none of them is refunded, and a flagged checkout refunds all the others in full. A checkout whose money is all toward one bill, and is exactly that much, has no refunds.
 - **Reused orders.** `far_apart` is true exactly when a checkout has an order, and one of its attempts starts more than an hour after the one that's listed before it. Each of its refund lines then ends with the warning.
+- **Rulings.** Two attempts that a usable `same_customer` names are in one checkout. If a checkout has a `same_customer` whose other attempt isn't in it, it's unresolved and has no refunds.
+- **Possible retries.** The search picks at most three for a checkout, and only ones that meet every condition above. It can only read the checkouts, so it changes no verdict, total or refund.
 - **Receipts.** A checkout lists just the receipts that are unconfirmed, or wrong by the rules in NOTES.md, whether they say approved, declined or reversed.
 - **The lists.** Each refund and each listed receipt has a line in the text of its section of the report, and an entry in its checkout's row for the JSON.
 
 The proofs cover runs that finish, and don't rule out a crash or running out of memory. These are only tested:
-- Which attempts belong together, and that they're listed in the order that they started. The proofs hold for any grouping, so a wrong one could still flag two customers as one. It's compared with a slow model, and with a simulated shop whose true story has to be recovered.
-- That a processor's notice or a timeout changes no verdict or total when it's repeated with an *earlier* time.
+- Which other attempts belong together, and that they're listed in the order that they started. That includes what `new_customer` cuts, what's confirmed, that an unusable ruling ties nothing, and that rulings regroup no checkout that they don't name. The proofs don't say when attempts must be apart, so a wrong grouping could still flag two customers as one. It's compared with a slow model, and with a simulated shop whose true story has to be recovered.
+- That a processor's notice, a timeout or a ruling changes no verdict or total when it's repeated with an *earlier* time, and that a ruling's own time doesn't either.
+- That the search for possible retries misses none and puts the closest first, which is compared with a slow model, and that the report and the JSON name the ones that it picked.
 - Which charges looked failed, and that a discounted checkout has nothing more to refund when it's run again with its refunds' notices.
 - Which charge is chosen for any other refund, and so which of the people who split a bill gets it. In the simulated shop, each is left paying just their own part, unless the last of them gives up or the parts come to more than the bill.
 - Which reason is given for a wrong receipt.
@@ -104,4 +147,4 @@ The proofs cover runs that finish, and don't rule out a crash or running out of 
 
 The tests also use random events that contradict each other, and run a million events through the built program. That the amounts are small enough to add up exactly is checked as they're read.
 
-The main claims are on `Checkout` and `review_all` in [src/checkouts.stet](src/checkouts.stet). Their terms are defined in [src/notices.stet](src/notices.stet) and [src/promises.stet](src/promises.stet).
+The main claims are on `Checkout` and `review_all` in [src/checkouts.stet](src/checkouts.stet). Their terms are defined in [src/notices.stet](src/notices.stet), [src/promises.stet](src/promises.stet) and [src/rulings.stet](src/rulings.stet). Those on possible retries are on `search` in [src/retries.stet](src/retries.stet).
