@@ -49,7 +49,7 @@ Ids are strings. Those of attempts and charges have to be unique across all the 
 An event that differs from another only in its time is a repeat, and the earliest time is kept. A repeat changes no verdict or total, with one exception: an attempt's record or a receipt that comes again with an *earlier* time. That moves it, which can change what's grouped by timing.
 
 ## How it decides
-Attempts for the same order are one checkout. Where there's no order to go by, an attempt joins the latest checkout with the same merchant, terminal and bill, if it starts within the window of the attempt before it, and its amount fits what still *looked* unpaid at the terminal. An attempt for less than its bill can be up to 10% over that, with no rounding: with R$ 50,00 unpaid, R$ 55,00 fits and R$ 55,01 doesn't. While nothing looks paid, any amount fits. So a retry after a timeout joins, and so does the next part of a split bill, but the next customer to buy the same coffee doesn't.
+Attempts for the same order are one checkout, unless staff [rule otherwise](#rulings). Where there's no order to go by, an attempt joins the latest checkout with the same merchant, terminal and bill, if it starts within the window of the attempt before it, and its amount fits what still *looked* unpaid at the terminal. An attempt for less than its bill can be up to 10% over that, with no rounding: with R$ 50,00 unpaid, R$ 55,00 fits and R$ 55,01 doesn't. While nothing looks paid, any amount fits. So a retry after a timeout joins, and so does the next part of a split bill, but the next customer to buy the same coffee doesn't.
 
 If an order's attempts name different bills, the largest that money is held toward counts, unless the payments that went through settle a lower one exactly. So when a card times out at R$ 100,00 but is charged, and the customer pays a bill of R$ 95,00 by Pix, the card is refunded. Charges that together hold exactly the larger bill are still a split.
 
@@ -61,7 +61,7 @@ If an order's attempts name different bills, the largest that money is held towa
 | charged more than the bill | `overpaid` | Too much was paid, but no whole charge is spare |
 | charged less than the bill | `short` | Only some of the bill is paid |
 | never charged | `never_charged` | Every attempt was declined, reversed or refunded |
-| unresolved | `unresolved` | The processor hasn't answered an attempt, a record is missing, or notices contradict each other |
+| unresolved | `unresolved` | The processor hasn't answered an attempt, a record is missing, notices contradict each other, or a ruling is unusable |
 
 A checkout that's already paid over its bill is flagged even while another of its attempts has no answer, and that attempt is listed as waiting. [NOTES.md](NOTES.md) has the finer rules.
 
@@ -127,7 +127,7 @@ Proved, from the events as they were parsed:
 - **Nothing lost or doubled.** Every attempt is in exactly one checkout, with all of its events. Every charge that a notice names is either counted once or questioned.
 - **What a charge holds.** It's the amount that was approved, less each of its refunds once, or nothing after a reversal. A charge is counted only if its notices agree, and questioned only if they really conflict or another checkout names it.
 - **Timeouts.** A checkout is called charged once, split, short or never charged only if the processor has approved, declined or reversed every attempt in it. An unresolved one has an open question that's true.
-- **Verdicts.** Unless a record is missing or notices conflict, a checkout is flagged exactly when its charges hold more than the bill, so parts that add up to the bill never are. Each verdict means what the table above says, and the bill is chosen as NOTES.md says.
+- **Verdicts.** Unless a record is missing, notices conflict or a ruling is unusable, a checkout is flagged exactly when its charges hold more than the bill, so parts that add up to the bill never are. Each verdict means what the table above says, and the bill is chosen as NOTES.md says.
 - **Refunds.** A flagged checkout's refunds leave exactly the bill that it shows paid, and no other has any. No charge is named in two refunds, or gives back more than it holds.
 - **Discounts.** If the charges that didn't look failed settle a lower bill, none of them is refunded, and a flagged checkout refunds all the others in full. A checkout whose money is all toward one bill, and is exactly that much, has no refunds.
 - **Reused orders.** `far_apart` is true exactly when a checkout has an order, and one of its attempts starts more than an hour after the one that's listed before it. Each of its refund lines then ends with the warning.
