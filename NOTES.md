@@ -1,7 +1,7 @@
 # Notes
 
 ## Open questions
-None.
+- **Should a cancel settle an attempt that also timed out?** The ticket on cancels counts a canceled attempt with no answer as declined, and doesn't mention timeouts. Rule 3 says that only the processor settles a timeout, and the processor may well have taken the money. So rule 3 is kept: that attempt stays in WAITING FOR EVIDENCE, whichever of the two events came first. If a cancel should settle it, rule 3 has to change.
 
 ## Rules that must always hold
 1. A processor's notice or a timeout that arrives again never changes a verdict or a total, whatever its time. Nor does an attempt's record or a receipt that arrives again with the same or a later time. With an earlier time, it gives the checkouts that it would have given as the only copy.
@@ -16,19 +16,27 @@ None.
 10. Attempts that a usable `same_customer` names are always in one checkout, and rulings regroup no checkout that they don't name.
 11. A ruling's time or repeats never change a verdict or a total.
 12. A possible retry never changes a verdict, a total or a refund.
+13. Money that the processor took is always counted, even on a canceled attempt.
+14. A cancel's time or repeats never change a verdict or a total.
 
 ## Other rules
 Repeats and contradictions:
 - An event is a repeat if it differs from another only in its time. The earliest time is kept.
 - Events with the same time are ordered by attempt, then as they'd usually happen, and then by their ids and amounts.
+- An attempt's cancel comes after its timeout of the same time, and just before an approval.
 - An attempt's rulings come after its other events of the same time, with `same_customer` before `new_customer`.
 - Only the times of attempts' records and of receipts affect grouping. A processor's times order the report, and say which of one attempt's charges is the latest.
 - A charge that's approved for two attempts of one checkout counts once, toward the first one's bill, and reversing either attempt undoes it.
 - A charge is in doubt, and left out of every total, if it's approved for different amounts, named in two checkouts, refunded with no approval or for more than was approved, has a refund with two amounts, or still holds money although its attempt was declined.
 - An attempt that no terminal has reported is an unresolved checkout of its own. One with terminal records that differ is grouped by the earliest.
 
+Cancels:
+- A canceled attempt with no approval, decline or reversal counts as declined, unless it timed out or has a receipt that says approved or reversed. A cancel settles only its own attempt.
+- Once the processor answers, its word stands. An approval of a canceled attempt isn't a contradiction.
+- A cancel doesn't stand in for the attempt's record. Without one, the attempt is still an unresolved checkout of its own.
+
 Grouping and bills:
-- An attempt looks unpaid if it timed out, has a receipt that says declined, or was declined or reversed with no approval. Otherwise it looks paid. From the moment that a receipt is printed, the receipt decides.
+- An attempt looks unpaid if it timed out, was canceled, has a receipt that says declined, or was declined or reversed with no approval. Otherwise it looks paid. From the moment that a receipt is printed, the receipt decides.
 - Timing can join an attempt that names an order to ones that name none, but never joins two orders.
 - If a checkout's attempts name different bills, the bill is the largest that any money is held toward, or with no money held, the largest of all.
 - A lower bill takes its place if the charges that hold money and didn't look failed are all toward that one, and hold exactly that much. It doesn't if all the checkout's charges together hold exactly the largest bill, since that's a split. It isn't enough that some of them do.
@@ -53,7 +61,7 @@ Refunds:
 - Otherwise, if the parts of a split that went through at the terminal add up to the bill, they're kept, and every other charge is refunded. Where one attempt was charged the same amount twice, only the first is such a part.
 - Failing that, a charge that equals the excess is refunded if there is one. Otherwise whole charges are, as far as they fit, and then a part of one.
 - A charge for the whole bill is refunded before a part of a split. Next comes one that looked failed at the terminal, and then the latest.
-- A charge looked failed if its attempt timed out or has a receipt that says declined, unless a receipt then said approved before the checkout's next attempt began.
+- A charge looked failed if its attempt timed out, was canceled or has a receipt that says declined, unless a receipt then said approved before the checkout's next attempt began.
 - A charge that looked failed but isn't over the bill gets no refund. The story asks staff to check that the sale went ahead.
 
 Receipts:
@@ -62,7 +70,7 @@ Receipts:
 - "Declined" is wrong for as long as the attempt holds any money.
 - "Reversed" is wrong if the attempt was charged, and less has gone back than its receipts promised in all, up to and including this one.
 - Receipts for two attempts that share a charge aren't added together.
-- A receipt for an attempt with no answer, or with a charge in doubt, is listed as not confirmed.
+- A receipt for an attempt with no answer, or with a charge in doubt, is listed as not confirmed. A cancel that counts as a decline is an answer here.
 
 Input and output:
 - Input is refused if its distinct events' amounts add up to more than 2^63 - 1 centavos.
