@@ -368,7 +368,7 @@ pub proof fn unlisted_receipt_is_true(
     finding.attempt == attempt.id and finding.receipt == receipt
   }
 
-  claim if receipt.says == :approved and not promises.is_canceled(receipt, attempt, at) {
+  claim if receipt.says == :approved and not promises.is_taken_back(receipt, attempt, at) {
     (any id: Id { notices.approves_for(attempt.events, id, receipt.amount) })
       and not (notices.says(attempt.events, :decline) or notices.says(attempt.events, :reversal))
   }

@@ -41,7 +41,7 @@ test "a receipt counts from the moment that it's printed" {
   expect grouped(retried + [receipt(41, "z", :approved)]) == "~z b"
 }
 
-test "a payment that's canceled at the terminal leaves the bill open, but a part refund doesn't" {
+test "a payment that's reversed at the terminal leaves the bill open, but a part refund doesn't" {
   paid: List<Event> = [start(0, "a"), approval(2, "a"), receipt(3, "a", :approved), start(40, "b")]
   expect grouped(paid + [receipt(20, "a", :reversed)]) == "~a b"
   expect grouped(paid + [receipt(20, "a", :reversed, 20)]) == "a | b"

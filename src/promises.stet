@@ -29,7 +29,7 @@ pub spec fn promised_back(heard: [Event]) -> Int {
 }
 
 // Whether later receipts told the customer that all of the receipt's amount was reversed.
-pub spec fn is_canceled(receipt: Receipt, attempt: Attempt, at: Int) -> Bool {
+pub spec fn is_taken_back(receipt: Receipt, attempt: Attempt, at: Int) -> Bool {
   promised_back(attempt.events) - promised_back(attempt.events.first_items(at + 1))
     >= receipt.amount
 }
@@ -42,7 +42,7 @@ pub spec fn is_wrong(receipt: Receipt, attempt: Attempt, at: Int, charged: [Char
   match receipt.says {
     :approved => notices.says(attempt.events, :decline)
       or (taken.size > 0 and every charge in taken { charge.amount != receipt.amount })
-      or (is_reversed and not is_canceled(receipt, attempt, at))
+      or (is_reversed and not is_taken_back(receipt, attempt, at))
     :declined => any charge in taken { charge.kept() > 0 }
     :reversed => taken.size > 0
       and taken.sum(charge => charge.returned) < promised_back(attempt.events.first_items(at + 1))
