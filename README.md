@@ -36,6 +36,7 @@ Every event has a `type`, the id of its `attempt`, and a time `at` in RFC 3339 f
 |-|-|-|
 | `attempt` | terminal | `merchant`, `terminal`, `method` (`credit`, `debit`, `pix`, `voucher` or `cash`), `amount`, `bill`, and `order` if there is one. `bill` is the whole bill, even when `amount` is only a part of it |
 | `timeout` | terminal | None |
+| `cancel` | terminal | None. The cashier canceled the attempt |
 | `receipt` | terminal | `says` (`approved`, `declined` or `reversed`) and `amount` |
 | `approval` | processor | `charge`, which is the processor's id for the money that it took, and `amount` |
 | `decline` | processor | None |

@@ -38,6 +38,7 @@ pub data NewCustomer { staff: Id }
 pub type Detail =
   | attempt(Start)
   | timeout  // The terminal stopped waiting for the processor.
+  | cancel   // The cashier gave it up, which the processor may never hear of.
   | approval(Approval)
   | decline
   | reversal  // The processor undid the attempt, whether or not it had approved it.
@@ -58,7 +59,7 @@ pub fn Event.mentions(self, id: Str) -> Bool {
     :refund(refund) => refund.charge == id or refund.refund == id
     :same_customer(ruling) => ruling.other == id or ruling.staff == id
     :new_customer(ruling) => ruling.staff == id
-    :timeout | :decline | :reversal | :receipt(_) => false
+    :timeout | :cancel | :decline | :reversal | :receipt(_) => false
   }
 }
 
@@ -82,6 +83,6 @@ pub fn Detail.amount(self) -> Amount? {
     :approval(approval) => approval.amount
     :refund(refund) => refund.amount
     :receipt(receipt) => receipt.amount
-    :timeout | :decline | :reversal | :same_customer(_) | :new_customer(_) => none
+    :timeout | :cancel | :decline | :reversal | :same_customer(_) | :new_customer(_) => none
   }
 }

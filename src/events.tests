@@ -17,6 +17,7 @@ test "every type of event is read" {
   expect detail(start) == :attempt(expected)
   expect detail(start + `,"order":"nº 7"`) == :attempt(Start { ..expected, order: "nº 7" })
   expect detail(`"type":"timeout"`) == :timeout
+  expect detail(`"type":"cancel"`) == :cancel
   expect detail(`"type":"decline"`) == :decline
   expect detail(`"type":"reversal"`) == :reversal
   expect detail(`"type":"approval","charge":"c","amount":5`)

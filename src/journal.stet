@@ -114,13 +114,14 @@ fn tie_key(detail: Detail) -> (Int, Str, Str, Str, Int, Int, Int) {
       start.bill,
     )
     :timeout => (1, "", "", "", 0, 0, 0)
-    :approval(approval) => (2, approval.charge, "", "", 0, approval.amount, 0)
-    :decline => (3, "", "", "", 0, 0, 0)
-    :reversal => (4, "", "", "", 0, 0, 0)
-    :refund(refund) => (5, refund.charge, refund.refund, "", 0, refund.amount, 0)
-    :receipt(receipt) => (6, "", "", "", Int(receipt.says), receipt.amount, 0)
-    :same_customer(ruling) => (7, ruling.other, ruling.staff, "", 0, 0, 0)
-    :new_customer(ruling) => (8, ruling.staff, "", "", 0, 0, 0)
+    :cancel => (2, "", "", "", 0, 0, 0)
+    :approval(approval) => (3, approval.charge, "", "", 0, approval.amount, 0)
+    :decline => (4, "", "", "", 0, 0, 0)
+    :reversal => (5, "", "", "", 0, 0, 0)
+    :refund(refund) => (6, refund.charge, refund.refund, "", 0, refund.amount, 0)
+    :receipt(receipt) => (7, "", "", "", Int(receipt.says), receipt.amount, 0)
+    :same_customer(ruling) => (8, ruling.other, ruling.staff, "", 0, 0, 0)
+    :new_customer(ruling) => (9, ruling.staff, "", "", 0, 0, 0)
   }
 }
 

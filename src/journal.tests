@@ -1,5 +1,5 @@
 import ./samples {
-  approval, journal_of, new_customer, receipt, refund, same_customer, start, timeout,
+  approval, cancel, journal_of, new_customer, receipt, refund, same_customer, start, timeout,
 }
 
 test "a notice that's sent again is kept once, at its earliest time" {
@@ -17,6 +17,8 @@ test "approvals of different charges aren't repeats" {
 test "events at the same time have one order, whichever came first" {
   ordered = [
     start(0, "a"),
+    timeout(0, "a"),
+    cancel(0, "a"),
     approval(0, "a", 1),
     approval(0, "a", 2),
     approval(0, "a", 10),

@@ -51,6 +51,28 @@ test "every bad line is named, and there's no report" with scenarios {
   })
 }
 
+test "a cancel is shown in a story and in the JSON, and has no other fields" with scenarios {
+  with_tool(() => {
+    cancel = timeout.replace("timeout", "cancel")
+    expect run_command("", input: "{cancel}\n{cancel}").stdout
+      .contains("  2027-01-05 12:00:30  a  canceled at the terminal (reported 2 times)\n")
+    expect run_command("--json", input: cancel).stdout.contains(
+      `"events":[{"type":"cancel","at":"2027-01-05T15:00:30.000Z","attempt":"a","repeats":0}]`
+    )
+
+    record =
+      `"attempt","merchant":"loja","terminal":"T1","method":"credit","amount":3000,"bill":3000`
+    input =
+      [timeout.replace(`"timeout"`, record), cancel.replace("}", `,"amount":1000}`)].join("\n")
+    stderr = """
+      paid-twice: -:2: line 1: the name at column 65 isn't allowed here
+      paid-twice: no report, because of 1 bad line
+
+      """
+    expect run_command("", input: input) == CommandResult { exit_code: 1, stderr }
+  })
+}
+
 test "amounts that can't be added up give no report" with scenarios {
   with_tool(() => {
     huge = timeout.replace(`"timeout"`, `"approval","charge":"c","amount":9223372036854775807`)

@@ -22,6 +22,10 @@ pub fn timeout(second: Int, attempt: Id) -> Event {
   Event { at: noon_plus(second), attempt, detail: :timeout }
 }
 
+pub fn cancel(second: Int, attempt: Id) -> Event {
+  Event { at: noon_plus(second), attempt, detail: :cancel }
+}
+
 // Unless it's given, the charge's id is the attempt's with "c" before it.
 pub fn approval(second: Int, attempt: Id, amount: Amount = 100, charge: Id? = none) -> Event {
   detail = Approval { charge: charge else "c{attempt}", amount }

@@ -30,6 +30,7 @@ fn describe(detail: Detail, checkout: Checkout) -> Text {
   match detail {
     :attempt(start) => describe_start(start, checkout)
     :timeout => "terminal timed out"
+    :cancel => "canceled at the terminal"
     :approval(approval) => "processor approved {reais(approval.amount)} as charge {approval.charge}"
     :decline => "processor declined"
     :reversal => "processor reversed the attempt"
