@@ -49,7 +49,7 @@ pub fn Attempt.is_ruled_new(self) -> Bool { @events.any(event => event.detail is
 // Whether the terminal gave up or printed a refusal, which is what makes a customer try again.
 pub fn Attempt.looked_failed(self) -> Bool {
   @events.any(event => match event.detail {
-    :timeout => true
+    :timeout | :cancel => true
     :receipt(receipt) => receipt.says == :declined
     else => false
   })

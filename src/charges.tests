@@ -1,5 +1,7 @@
 import ./events { Event }
-import ./samples { approval, decline, journal_of, receipt, refund, reversal, start, timeout }
+import ./samples {
+  approval, cancel, decline, journal_of, receipt, refund, reversal, start, timeout,
+}
 
 fn ledger_for(reported: [Event]) -> Ledger {
   ledger_of(attempts.of_timeline(journal_of(reported).timeline()), Set())
@@ -40,6 +42,14 @@ test "a receipt that says approved makes up for a timeout, unless a retry had al
   expect not looked_failed(slow)
   expect not looked_failed(slow + [each(start(33, "b"), receipt(40, "a", :reversed, 20))])
   expect looked_failed(slow + [each(start(32, "b"), receipt(40, "a", :declined))])
+}
+
+test "a canceled attempt's charge counts, and looks failed until a receipt says approved" {
+  canceled: List<Event> = [start(0, "a"), cancel(each(-60, 15, 9000), "a"), approval(3, "a")]
+  expect held(canceled) == "ca=100"
+  expect looked_failed(canceled)
+  expect not looked_failed(canceled + [receipt(4, "a", :approved)])
+  expect looked_failed(canceled + [receipt(41, "a", :approved), start(40, "b")])
 }
 
 test "refunds add up by their ids, and a reversal returns the rest" {

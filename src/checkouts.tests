@@ -1,4 +1,6 @@
-import ./samples { approval, decline, journal_of, receipt, refund, reversal, start, timeout }
+import ./samples {
+  approval, cancel, decline, journal_of, receipt, refund, reversal, start, timeout,
+}
 
 fn reviewed(reported: [Event]) -> List<Checkout> { review_all(journal_of(reported).timeline(), 5m) }
 
@@ -161,6 +163,11 @@ fn paid_toward(bill: Amount, second: Int, id: Id, amount: Amount) -> List<Event>
 test "a discount is kept even if some of the other charges add up to the full price" {
   halves = late_toward(100, 0, "a", 50) + late_toward(100, 60, "b", 50)
   expect refunds_of(halves + paid_toward(95, 120, "c", 95)) == ["ca 50", "cb 50"]
+}
+
+test "a canceled card that was charged is refunded, and not the Pix that earned a discount" {
+  canceled = paid_toward(100, 0, "a", 100) + [cancel(each(15, 9000), "a")]
+  expect refunds_of(canceled + paid_toward(95, 60, "b", 95)) == ["ca 100"]
 }
 
 test "a refund can lead to another if it empties the last charge toward the largest bill" {

@@ -1,5 +1,6 @@
 import ./samples {
-  approval, decline, journal_of, new_customer, receipt, reversal, same_customer, start, timeout,
+  approval, cancel, decline, journal_of, new_customer, receipt, reversal, same_customer, start,
+  timeout,
 }
 
 // Writes the groups as "a b | c", with a ~ before each one that was joined by timing.
@@ -27,6 +28,14 @@ test "an attempt after one that looked failed is a retry" {
 test "a retry stays a retry when the attempt before it turns out to be approved" {
   approved = approval(each(2, 35, 9000), "a")
   expect grouped([start(0, "a"), timeout(each(30, 45), "a"), approved, start(40, "b")]) == "~a b"
+}
+
+test "a canceled attempt looks unpaid, whatever the cancel's time, until a receipt says approved" {
+  retried: List<Event> = [start(0, "a"), cancel(each(-60, 15, 9000), "a"), start(40, "b")]
+  expect grouped(retried) == "~a b"
+  expect grouped(retried + [approval(2, "a")]) == "~a b"
+  expect grouped(retried + [receipt(4, "a", :approved)]) == "a | b"
+  expect grouped(retried + [receipt(41, "a", :approved)]) == "~a b"
 }
 
 test "the next customer who pays the same price is another checkout" {

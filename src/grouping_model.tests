@@ -4,7 +4,8 @@ import random
 import ./events { Event, Id, Promise, Start }
 import ./grouping
 import ./samples {
-  approval, decline, journal_of, new_customer, receipt, reversal, same_customer, start, timeout,
+  approval, cancel, decline, journal_of, new_customer, receipt, reversal, same_customer, start,
+  timeout,
 }
 
 data Begun { id: Id, at: Moment, start: Start }
@@ -23,7 +24,7 @@ fn looked_paid(timeline: [Event], begun: Begun, now: Moment) -> Int {
   if own.any(event => event.detail is :decline | :reversal) { paid = 0 }
   if approved > 0 { paid = approved }
   for event in own {
-    if event.detail is :timeout { paid = 0 }
+    if event.detail is :timeout | :cancel { paid = 0 }
     if event.detail is :receipt(printed) and printed.says == :declined { paid = 0 }
   }
 
@@ -168,11 +169,12 @@ fn any_attempt(edit rng: random.Rng, id: Id) -> List<Event> {
 
   for _ in 0..rng.below(4) {
     second = any_second(edit rng)
-    reported.push(match rng.below(8) {
+    reported.push(match rng.below(9) {
       0 => timeout(second, id)
       1 => decline(second, id)
       2 => reversal(second, id)
       3 | 4 => approval(second, id, any_amount(edit rng))
+      5 => cancel(second, id)
       else => receipt(second, id, Promise.all[rng.below(3)], any_amount(edit rng))
     })
   }

@@ -1,7 +1,8 @@
 import random
 import ./events { Event, Id }
 import ./samples {
-  approval, decline, journal_of, new_customer, receipt, refund, same_customer, start, timeout,
+  approval, cancel, decline, journal_of, new_customer, receipt, refund, same_customer, start,
+  timeout,
 }
 
 fn reviewed_from(reported: [Event]) -> List<Checkout> {
@@ -35,6 +36,13 @@ test "a checkout is open while money that looked failed is held, or may be" {
   expect listed(retried + [decline(900, "a")]).is_empty()
   expect listed(retried + [approval(900, "a"), approval(901, "a", 99)]).is_empty()
   expect listed([start(0, "a")] + paid(60, "b")).is_empty()
+}
+
+test "a cancel leaves a checkout open only if it was charged, or also timed out" {
+  retried = [start(0, "a"), cancel(15, "a")] + paid(60, "b")
+  expect listed(retried).is_empty()
+  expect listed(retried + [each(approval(900, "a"), timeout(30, "a"))]) == ["a: b"]
+  expect listed(retried + [approval(3, "a"), receipt(4, "a", :approved)]).is_empty()
 }
 
 test "a checkout isn't open once the payments that went through cover its bill" {
@@ -111,7 +119,7 @@ fn any_attempt(edit rng: random.Rng, id: Id) -> List<Event> {
   merchant: Id = ["bar", "shop", "shop", "shop", "shop", "zoo"][rng.below(6)]
   record = start(second, id, amount, bill, order, "T{rng.below(4)}", merchant)
   approved = approval(second + 2, id, amount)
-  match rng.below(10) {
+  match rng.below(13) {
     0 => [record, timeout(second + 30, id)]
     1 => [record, timeout(second + 30, id), approved]
     2 => [record, receipt(second + 1, id, :declined, amount), approved]
@@ -119,6 +127,9 @@ fn any_attempt(edit rng: random.Rng, id: Id) -> List<Event> {
     4 => [record, approved, new_customer(0, id)]
     5 => [record, approved, same_customer(0, id, "a0")]
     6 => [timeout(second, id), approved]
+    7 => [record, cancel(second + 15, id)]
+    8 => [record, cancel(second + 15, id), approved]
+    9 => [record, cancel(second + 15, id), timeout(second + 30, id)]
     else => [record, approved]
   }
 }
