@@ -39,10 +39,21 @@ pub fn Attempt.start(self) -> read Start? {
 
 pub fn Attempt.has(self, detail: Detail) -> Bool { @events.any(event => event.detail == detail) }
 
-// Only the processor can say what became of an attempt. A receipt, a retry or a long wait can't.
+// Whether the processor has said what became of it. A receipt, a retry or a long wait is no answer.
 pub fn Attempt.is_answered(self) -> Bool {
   @events.any(event => event.detail is :approval(_) | :decline | :reversal)
 }
+
+// Whether it was canceled and has no answer, and nothing suggests that money moved. After a timeout
+// the processor may well have taken it, so a cancel doesn't settle that.
+pub fn Attempt.counts_as_declined(self) -> Bool {
+  @has(:cancel)
+    and not @is_answered()
+    and not @has(:timeout)
+    and not @events.any(event => event.detail is :receipt(receipt) and receipt.says != :declined)
+}
+
+pub fn Attempt.is_waiting(self) -> Bool { not @is_answered() and not @counts_as_declined() }
 
 pub fn Attempt.is_ruled_new(self) -> Bool { @events.any(event => event.detail is :new_customer(_)) }
 

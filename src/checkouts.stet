@@ -24,9 +24,14 @@ pub type Checkout {
 }
   claim not @group.attempts.is_empty()
   claim @is_far_apart == grouping.has_long_gap(@group)
-  // Nobody is told that they paid once, or never, while an attempt could still charge them.
+  // Nobody is told that they paid once, or never, until each attempt is answered or called off.
   claim @verdict is :unresolved | :twice | :overpaid or every attempt in @group.attempts {
-    any event in attempt.events { event.detail is :approval(_) | :decline | :reversal }
+    notices.is_called_off(attempt)
+      or any event in attempt.events { event.detail is :approval(_) | :decline | :reversal }
+  }
+  // Only the processor settles a timeout, even on an attempt that was canceled.
+  claim @verdict is :unresolved | :twice | :overpaid or every attempt in @group.attempts {
+    if notices.says(attempt.events, :timeout) { notices.is_answered(attempt) }
   }
   // The bill is a lower one that the payments that went through have settled. Failing that, it's
   // the largest that any money is held toward, or with none held, the largest of all.
@@ -280,7 +285,7 @@ fn review(take group: Group, contested: Set<Id>) -> Checkout {
   largest = largest_bill(group.attempts, charged)
   discounted = discounted_bill(group.attempts, charged, largest)
   bill = discounted else largest
-  is_waiting = group.attempts.any(attempt => not attempt.is_answered())
+  is_waiting = group.attempts.any(attempt => attempt.is_waiting())
 
   prove held(charged)
     == gone_through(charged) + held(charged.filter(charge => charge.looked_failed))

@@ -23,6 +23,18 @@ test "a retry after a timeout is unresolved until the processor answers" {
   expect verdicts_of(retried() + [reversal(900, "a"), reversal(900, "b")]) == [:never_charged]
 }
 
+test "a cancel settles its own attempt until the processor answers, but never a timeout" {
+  canceled: List<Event> = [start(0, "a"), cancel(15, "a")]
+  paid: List<Event> = [start(40, "b"), approval(42, "b")]
+  expect verdicts_of(canceled) == [:never_charged]
+  expect verdicts_of(canceled + paid) == [:once]
+  expect verdicts_of(canceled + paid + [approval(900, "a")]) == [:twice]
+  expect verdicts_of(canceled + [start(40, "b")]) == [:unresolved]
+  expect verdicts_of(canceled + [timeout(each(10, 30), "a")]) == [:unresolved]
+  expect verdicts_of(retried() + [cancel(each(15, 35), "a")]) == [:unresolved]
+  expect verdicts_of(retried() + [cancel(35, "a"), decline(900, "a")]) == [:once]
+}
+
 test "a retry is caught when a tip takes its amount over the bill" {
   first = each(100, 110)
   waiting: List<Event> = [

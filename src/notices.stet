@@ -14,6 +14,19 @@ pub spec fn is_answered(attempt: Attempt) -> Bool {
   any event in attempt.events { event.detail is :approval(_) | :decline | :reversal }
 }
 
+// Whether a cancel stands in for the processor's answer, if there's none.
+pub spec fn is_called_off(attempt: Attempt) -> Bool {
+  says(attempt.events, :cancel)
+    and not says(attempt.events, :timeout)
+    and not any event in attempt.events {
+      event.detail is :receipt(receipt) and receipt.says is :approved | :reversed
+    }
+}
+
+pub spec fn is_waiting(attempt: Attempt) -> Bool {
+  not (is_answered(attempt) or is_called_off(attempt))
+}
+
 pub spec fn approves(heard: [Event], id: Id) -> Bool {
   any event in heard {
     event.detail is :approval(approval) and approval.charge == id

@@ -6,9 +6,9 @@ import ./events { Event, Id, Receipt }
 import ./notices
 import ./receipts { Finding }
 
-// Whether the processor has answered the attempt, and no charge that it names is in doubt.
+// Whether the attempt is waiting for no answer, and no charge that it names is in doubt.
 pub spec fn is_confirmed(attempt: Attempt, charged: [Charge]) -> Bool {
-  notices.is_answered(attempt) and every id: Id {
+  not notices.is_waiting(attempt) and every id: Id {
     if notices.names(attempt.events, id) {
       any charge in charged { charge.id == id }
     }

@@ -33,7 +33,7 @@ pub spec fn applies(reason: Reason, attempt: Attempt, tried: [Attempt]) -> Bool 
   records = attempt.events.count(event => event.detail is :attempt(_))
   match reason {
     :timed_out => not notices.is_answered(attempt) and notices.says(attempt.events, :timeout)
-    :unanswered => not notices.is_answered(attempt) and not notices.says(attempt.events, :timeout)
+    :unanswered => notices.is_waiting(attempt) and not notices.says(attempt.events, :timeout)
     :no_record => records == 0
     :records_differ => records > 1
     :unusable_ruling => any event in attempt.events {
@@ -73,7 +73,7 @@ fn about_attempt(attempt: Attempt, in_checkout: Set<Id>) -> List<Question> {
   records = attempt.events.count(event => event.detail is :attempt(_))
   if records == 0 { reasons.push(:no_record) }
   if records > 1 { reasons.push(:records_differ) }
-  if not attempt.is_answered() {
+  if attempt.is_waiting() {
     reasons.push(if attempt.has(:timeout) { :timed_out } else { :unanswered })
   }
 

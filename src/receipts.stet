@@ -68,7 +68,7 @@ fn outcome_of(attempt: Attempt, settled: Map<Id, Charge>) -> Outcome? {
     sums_up(outcome, attempt, promises.own(attempt, settled.values()))
   }
 
-  if not attempt.is_answered() { return none }
+  if attempt.is_waiting() { return none }
   own = try charges_of(attempt, settled)
   proof something_is_kept(own)
   Outcome {
@@ -77,7 +77,7 @@ fn outcome_of(attempt: Attempt, settled: Map<Id, Charge>) -> Outcome? {
     charged: own.sum(charge => charge.amount),
     returned: own.sum(charge => charge.returned),
     is_reversed: attempt.has(:reversal) or own.any(charge => charge.is_reversed),
-    is_declined: attempt.has(:decline),
+    is_declined: attempt.has(:decline) or attempt.counts_as_declined(),
   }
 }
 

@@ -1,5 +1,5 @@
 import ./events { Event }
-import ./samples { approval, decline, journal_of, receipt, refund, reversal, timeout }
+import ./samples { approval, cancel, decline, journal_of, receipt, refund, reversal, timeout }
 
 // The problems with the receipts of the attempt that's reported first.
 fn problems(reported: [Event]) -> List<Problem> {
@@ -76,4 +76,19 @@ test "no receipt is believed until the processor's answer is clear" {
   printed = receipt(31, "a", each(Promise.all))
   expect problems([printed, timeout(30, "a")]) == [:unconfirmed]
   expect problems([printed, approval(1, "a"), approval(2, "a", 99)]) == [:unconfirmed]
+}
+
+test "a cancel that counts as a decline bears out a receipt that says declined" {
+  refused: List<Event> = [cancel(15, "a"), receipt(16, "a", :declined)]
+  expect problems(refused).is_empty()
+  expect problems(refused + [each(timeout(30, "a"), refund(30, "a"))]) == [:unconfirmed]
+  expect problems(refused + [receipt(20, "a", each(:approved, :reversed))])
+    == [:unconfirmed, :unconfirmed]
+}
+
+test "once a canceled attempt is approved, its receipts are judged by that" {
+  charged: List<Event> = [cancel(15, "a"), approval(900, "a")]
+  expect problems(charged + [receipt(16, "a", :approved)]).is_empty()
+  expect problems(charged + [receipt(16, "a", :declined)]) == [:was_charged(100)]
+  expect problems(charged + [receipt(16, "a", :reversed)]) == [:not_returned(100)]
 }

@@ -10,7 +10,8 @@ spec fn sums_up(outcome: Outcome, attempt: Attempt, own: [Charge]) -> Bool {
     and outcome.returned == own.sum(charge => charge.returned)
     and outcome.is_reversed
       == (notices.says(attempt.events, :reversal) or any charge in own { charge.is_reversed })
-    and outcome.is_declined == notices.says(attempt.events, :decline)
+    and outcome.is_declined
+      == (notices.says(attempt.events, :decline) or not notices.is_answered(attempt))
 }
 
 proof fn same_charges(a: [Charge], b: [Charge]) {
