@@ -6,7 +6,7 @@ import ./money { Amount }
 import ./report
 import ./retries
 import ./samples {
-  approval, decline, journal_of, new_customer, noon_plus, receipt, same_customer, timeout,
+  approval, cancel, decline, journal_of, new_customer, noon_plus, receipt, same_customer, timeout,
 }
 
 data Try { second: Int, id: Id, start: Start }
@@ -47,6 +47,8 @@ fn charged_late(tried: Try) -> List<Event> { timed_out(tried) + [tried.approved_
 fn declined_late(tried: Try) -> List<Event> {
   timed_out(tried) + [decline(tried.second + 1800, tried.id)]
 }
+
+fn canceled(tried: Try) -> List<Event> { [tried.record(), cancel(tried.second + 15, tried.id)] }
 
 fn exported(reported: [List<Event>]) -> List<Text> {
   known = journal_of(reported.join([]))
@@ -945,4 +947,263 @@ test "a ruling that names a missing attempt, or another merchant's, holds up ref
       2027-01-05 12:11:04  C1  receipt printed: approved, R$ 25,00
 
     """
+}
+
+test "a canceled attempt with no answer counts as declined" {
+  reported = [
+    canceled(begin(0, "A1", :credit, 4000, 4000, "50")),
+    paid(begin(40, "A2", :pix, 4000, 4000, "50")),
+    canceled(begin(600, "B1", :credit, 1500, 1500)),
+    [receipt(616, "B1", :declined, 1500)],
+    canceled(begin(1200, "C1", :credit, 2500, 2500)),
+    paid(begin(1240, "C2", :pix, 2500, 2500)),
+  ]
+
+  expect printed(reported) == """
+    3 checkouts
+      1 never charged
+      2 charged once
+    Known to be charged R$ 65,00, with R$ 0,00 of it to refund.
+
+    REFUNDS TO REVIEW
+      None.
+
+    POSSIBLE RETRIES
+      None.
+
+    RECEIPTS THAT WERE WRONG
+      None.
+
+    WAITING FOR EVIDENCE
+      None.
+
+    STORIES, IN BRASÍLIA TIME
+
+    Checkout A1 (loja, order 50): charged once
+      Bill R$ 40,00. Known to be charged R$ 40,00.
+      2027-01-05 12:00:00  A1  credit attempt for R$ 40,00 at terminal T1
+      2027-01-05 12:00:15  A1  canceled at the terminal
+      2027-01-05 12:00:40  A2  pix attempt for R$ 40,00 at terminal T1
+      2027-01-05 12:00:43  A2  processor approved R$ 40,00 as charge NA2
+      2027-01-05 12:00:44  A2  receipt printed: approved, R$ 40,00
+
+    Checkout B1 (loja): never charged
+      Bill R$ 15,00. Known to be charged R$ 0,00.
+      2027-01-05 12:10:00  B1  credit attempt for R$ 15,00 at terminal T1
+      2027-01-05 12:10:15  B1  canceled at the terminal
+      2027-01-05 12:10:16  B1  receipt printed: declined, R$ 15,00
+
+    Checkout C1 (loja): charged once
+      Bill R$ 25,00. Known to be charged R$ 25,00.
+      2027-01-05 12:20:00  C1  credit attempt for R$ 25,00 at terminal T1
+      2027-01-05 12:20:15  C1  canceled at the terminal
+      2027-01-05 12:20:40  C2  pix attempt for R$ 25,00 at terminal T1
+      2027-01-05 12:20:43  C2  processor approved R$ 25,00 as charge NC2
+      2027-01-05 12:20:44  C2  receipt printed: approved, R$ 25,00
+      Grouped by terminal, bill and time, with no order to confirm it.
+
+    """
+}
+
+test "a canceled attempt that's approved is counted, and its charge looked failed" {
+  reported = [
+    canceled(begin(0, "A1", :credit, 4000, 4000, "51")),
+    [approval(1800, "A1", 4000, "NA1")],
+    paid(begin(40, "A2", :pix, 4000, 4000, "51")),
+    canceled(begin(600, "B1", :credit, 1500, 1500)),
+    [approval(1900, "B1", 1500, "NB1")],
+    paid(begin(660, "C1", :credit, 1500, 1500, terminal: "T2")),
+  ]
+
+  expect printed(reported) == """
+    3 checkouts
+      1 charged twice
+      2 charged once
+    Known to be charged R$ 110,00, with R$ 40,00 of it to refund.
+
+    REFUNDS TO REVIEW
+      A1 (loja, order 51): refund R$ 40,00 on charge NA1, from attempt A1.
+
+    POSSIBLE RETRIES
+      B1 (loja): may have been retried as checkout C1, at terminal T2, on a bill of R$ 15,00.
+
+    RECEIPTS THAT WERE WRONG
+      None.
+
+    WAITING FOR EVIDENCE
+      None.
+
+    STORIES, IN BRASÍLIA TIME
+
+    Checkout A1 (loja, order 51): charged twice
+      Bill R$ 40,00. Known to be charged R$ 80,00.
+      2027-01-05 12:00:00  A1  credit attempt for R$ 40,00 at terminal T1
+      2027-01-05 12:00:15  A1  canceled at the terminal
+      2027-01-05 12:00:40  A2  pix attempt for R$ 40,00 at terminal T1
+      2027-01-05 12:00:43  A2  processor approved R$ 40,00 as charge NA2
+      2027-01-05 12:00:44  A2  receipt printed: approved, R$ 40,00
+      2027-01-05 12:30:00  A1  processor approved R$ 40,00 as charge NA1
+
+    Checkout B1 (loja): charged once
+      Bill R$ 15,00. Known to be charged R$ 15,00.
+      2027-01-05 12:10:00  B1  credit attempt for R$ 15,00 at terminal T1
+      2027-01-05 12:10:15  B1  canceled at the terminal
+      2027-01-05 12:31:40  B1  processor approved R$ 15,00 as charge NB1
+      Charge NB1 looked failed at the terminal. Check that the sale went ahead.
+      May have been retried as checkout C1.
+
+    Checkout C1 (loja): charged once
+      Bill R$ 15,00. Known to be charged R$ 15,00.
+      2027-01-05 12:11:00  C1  credit attempt for R$ 15,00 at terminal T2
+      2027-01-05 12:11:03  C1  processor approved R$ 15,00 as charge NC1
+      2027-01-05 12:11:04  C1  receipt printed: approved, R$ 15,00
+      May be a retry of checkout B1.
+
+    """
+}
+
+test "a receipt that says approved outweighs a cancel" {
+  reported = [
+    canceled(begin(0, "A1", :credit, 4000, 4000)),
+    [receipt(4, "A1", :approved, 4000)],
+    paid(begin(600, "B1", :credit, 1500, 1500)),
+    [cancel(615, "B1")],
+    paid(begin(660, "C1", :credit, 1500, 1500)),
+  ]
+
+  expect printed(reported) == """
+    3 checkouts
+      1 unresolved
+      2 charged once
+    Known to be charged R$ 30,00, with R$ 0,00 of it to refund.
+
+    REFUNDS TO REVIEW
+      None.
+
+    POSSIBLE RETRIES
+      None.
+
+    RECEIPTS THAT WERE WRONG
+      None.
+
+    WAITING FOR EVIDENCE
+      A1 (loja): attempt A1 has no answer from the processor.
+      A1 (loja): the receipt for attempt A1 says approved R$ 40,00, which isn't confirmed yet.
+
+    STORIES, IN BRASÍLIA TIME
+
+    Checkout A1 (loja): unresolved
+      Bill R$ 40,00. Known to be charged R$ 0,00.
+      2027-01-05 12:00:00  A1  credit attempt for R$ 40,00 at terminal T1
+      2027-01-05 12:00:04  A1  receipt printed: approved, R$ 40,00
+      2027-01-05 12:00:15  A1  canceled at the terminal
+      Open: attempt A1 has no answer from the processor.
+
+    Checkout B1 (loja): charged once
+      Bill R$ 15,00. Known to be charged R$ 15,00.
+      2027-01-05 12:10:00  B1  credit attempt for R$ 15,00 at terminal T1
+      2027-01-05 12:10:03  B1  processor approved R$ 15,00 as charge NB1
+      2027-01-05 12:10:04  B1  receipt printed: approved, R$ 15,00
+      2027-01-05 12:10:15  B1  canceled at the terminal
+
+    Checkout C1 (loja): charged once
+      Bill R$ 15,00. Known to be charged R$ 15,00.
+      2027-01-05 12:11:00  C1  credit attempt for R$ 15,00 at terminal T1
+      2027-01-05 12:11:03  C1  processor approved R$ 15,00 as charge NC1
+      2027-01-05 12:11:04  C1  receipt printed: approved, R$ 15,00
+
+    """
+}
+
+test "a cancel settles only its own attempt, which may be a part of a split" {
+  reported = [
+    paid(begin(0, "A1", :credit, 5000, 10000)),
+    canceled(begin(60, "A2", :credit, 5000, 10000)),
+    paid(begin(120, "A3", :debit, 5000, 10000)),
+    paid(begin(600, "B1", :credit, 3000, 6000, "52")),
+    canceled(begin(660, "B2", :credit, 3000, 6000, "52")),
+    canceled(begin(1200, "C1", :credit, 800, 800, "53")),
+    [begin(1260, "C2", :credit, 800, 800, "53").record()],
+  ]
+
+  expect printed(reported) == """
+    3 checkouts
+      1 unresolved
+      1 charged less than the bill
+      1 charged once, as a split bill
+    Known to be charged R$ 130,00, with R$ 0,00 of it to refund.
+
+    REFUNDS TO REVIEW
+      None.
+
+    POSSIBLE RETRIES
+      None.
+
+    RECEIPTS THAT WERE WRONG
+      None.
+
+    WAITING FOR EVIDENCE
+      C1 (loja, order 53): attempt C2 has no answer from the processor.
+
+    STORIES, IN BRASÍLIA TIME
+
+    Checkout A1 (loja): charged once, as a split bill
+      Bill R$ 100,00. Known to be charged R$ 100,00.
+      2027-01-05 12:00:00  A1  credit attempt for R$ 50,00 at terminal T1
+      2027-01-05 12:00:03  A1  processor approved R$ 50,00 as charge NA1
+      2027-01-05 12:00:04  A1  receipt printed: approved, R$ 50,00
+      2027-01-05 12:01:00  A2  credit attempt for R$ 50,00 at terminal T1
+      2027-01-05 12:01:15  A2  canceled at the terminal
+      2027-01-05 12:02:00  A3  debit attempt for R$ 50,00 at terminal T1
+      2027-01-05 12:02:03  A3  processor approved R$ 50,00 as charge NA3
+      2027-01-05 12:02:04  A3  receipt printed: approved, R$ 50,00
+      Grouped by terminal, bill and time, with no order to confirm it.
+
+    Checkout B1 (loja, order 52): charged less than the bill
+      Bill R$ 60,00. Known to be charged R$ 30,00.
+      2027-01-05 12:10:00  B1  credit attempt for R$ 30,00 at terminal T1
+      2027-01-05 12:10:03  B1  processor approved R$ 30,00 as charge NB1
+      2027-01-05 12:10:04  B1  receipt printed: approved, R$ 30,00
+      2027-01-05 12:11:00  B2  credit attempt for R$ 30,00 at terminal T1
+      2027-01-05 12:11:15  B2  canceled at the terminal
+
+    Checkout C1 (loja, order 53): unresolved
+      Bill R$ 8,00. Known to be charged R$ 0,00.
+      2027-01-05 12:20:00  C1  credit attempt for R$ 8,00 at terminal T1
+      2027-01-05 12:20:15  C1  canceled at the terminal
+      2027-01-05 12:21:00  C2  credit attempt for R$ 8,00 at terminal T1
+      Open: attempt C2 has no answer from the processor.
+
+    """
+}
+
+test "the JSON lists a cancel just before an approval of the same time" {
+  reported = [
+    [approval(0, "A1", 3000, "NA1"), cancel(0, "A1"), begin(0, "A1", :credit, 3000, 3000).record()],
+    canceled(begin(60, "B1", :credit, 3000, 3000, terminal: "T2")),
+  ]
+
+  expect exported(reported) == [
+    [
+      `{"checkout":"A1","merchant":"loja","order":null,"verdict":"once","bill":3000,"charged":3000,`,
+      `"grouped_by_timing":false,"far_apart":false,"possible_retries":[],"possible_retry_of":[],`,
+      `"charges":[{"id":"NA1","attempt":"A1","looked_failed":true,"amount":3000,"returned":0,"is_reversed":false}],`,
+      `"refunds":[],"receipts":[],"questions":[],"events":[`,
+      `{"type":"attempt","at":"2027-01-05T15:00:00.000Z","attempt":"A1","repeats":0,`,
+      `"merchant":"loja","terminal":"T1","method":"credit","amount":3000,"bill":3000},`,
+      `{"type":"cancel","at":"2027-01-05T15:00:00.000Z","attempt":"A1","repeats":0},`,
+      `{"type":"approval","at":"2027-01-05T15:00:00.000Z","attempt":"A1","repeats":0,"charge":"NA1","amount":3000}]}`,
+      "\n",
+    ].join(""),
+    [
+      `{"checkout":"B1","merchant":"loja","order":null,"verdict":"never_charged","bill":3000,"charged":0,`,
+      `"grouped_by_timing":false,"far_apart":false,"possible_retries":[],"possible_retry_of":[],`,
+      `"charges":[],`,
+      `"refunds":[],"receipts":[],"questions":[],"events":[`,
+      `{"type":"attempt","at":"2027-01-05T15:01:00.000Z","attempt":"B1","repeats":0,`,
+      `"merchant":"loja","terminal":"T2","method":"credit","amount":3000,"bill":3000},`,
+      `{"type":"cancel","at":"2027-01-05T15:01:15.000Z","attempt":"B1","repeats":0}]}`,
+      "\n",
+    ].join(""),
+  ]
 }
