@@ -3,15 +3,15 @@
 import json
 import random
 import ./checkouts { Checkout }
-import ./events { Event, Id, Promise }
+import ./events { Detail, Event, Id, Promise }
 import ./export
 import ./journal
 import ./money { reais }
 import ./report
 import ./retries
 import ./samples {
-  approval, decline, journal_of, new_customer, receipt, refund, reversal, same_customer, start,
-  timeout,
+  approval, cancel, decline, journal_of, new_customer, receipt, refund, reversal, same_customer,
+  start, timeout,
 }
 import ./verdicts { Verdict }
 
@@ -48,6 +48,10 @@ fn any_ruling(edit rng: random.Rng) -> Event {
   same_customer(second, attempt, other, staff)
 }
 
+fn any_cancel(edit rng: random.Rng) -> Event {
+  cancel([0, 0, 30, 60, 400][rng.below(5)], "a{rng.below(4)}")
+}
+
 // Half of the runs start from a real retry, so that not every checkout ends up in doubt.
 fn any_events(edit rng: random.Rng) -> List<Event> {
   var reported = List<Event>()
@@ -57,6 +61,7 @@ fn any_events(edit rng: random.Rng) -> List<Event> {
 
   for _ in 0..rng.below(12) { reported.push(any_event(edit rng)) }
   for _ in 0..[0, 0, 1, 3][rng.below(4)] { reported.push(any_ruling(edit rng)) }
+  for _ in 0..[0, 0, 1, 3][rng.below(4)] { reported.push(any_cancel(edit rng)) }
   reported
 }
 
@@ -198,6 +203,53 @@ test "a ruling's time or repeats change no verdict or total" (seed: u32) {
   }
 }
 
+test "a cancel's time or repeats change no verdict or total" (seed: u32) {
+  var rng = random.new(seed)
+  for _ in 0..10 {
+    reported = any_events(edit rng)
+    canceled = List.filled_by(3, _ => any_cancel(edit rng))
+    moved = canceled.map(event => Event { ..event, at: event.at + 1s * (rng.below(1000) - 500) })
+    expected = totals(reported + canceled)
+    expect totals(reported + moved) == expected
+    expect totals(reported + canceled + moved) == expected
+  }
+}
+
+// A slow model of when a cancel counts as a decline.
+fn is_called_off(reported: [Event], attempt: Id) -> Bool {
+  own = reported.filter(event => event.attempt == attempt)
+  own.any(event => event.detail == :cancel) and own.all(event => match event.detail {
+    :approval(_) | :decline | :reversal | :timeout => false
+    :receipt(printed) => printed.says == :declined
+    else => true
+  })
+}
+
+test "a cancel decides what a decline would, or else what a timeout would" (seed: u32) {
+  var rng = random.new(seed)
+  for _ in 0..10 {
+    reported = any_events(edit rng) + [any_cancel(edit rng)]
+    reworded = reported.map(event => {
+      if event.detail != :cancel { return event }
+      detail: Detail = if is_called_off(reported, event.attempt) { :decline } else { :timeout }
+      Event { ..event, detail }
+    })
+
+    found = reviewed(reported)
+    expected = reviewed(reworded)
+    expect found.size == expected.size
+    for checkout in found {
+      other =
+        expected.first_where(other => other.id() == checkout.id()) else panic("it's regrouped")
+      expect (checkout.verdict, checkout.bill) == (other.verdict, other.bill)
+      expect checkout.charges == other.charges
+      expect checkout.refunds == other.refunds
+      expect checkout.receipts == other.receipts
+      expect checkout.questions.map(asked => asked.id) == other.questions.map(asked => asked.id)
+    }
+  }
+}
+
 fn merchant_of(timeline: [Event], attempt: Id) -> Id? {
   for event in timeline {
     if event.attempt == attempt and event.detail is :attempt(record) { return record.merchant }
@@ -233,7 +285,7 @@ fn totals(reported: [Event]) -> Set<Text> {
   )
 }
 
-test "nothing is lost or counted twice, and only an answered attempt is settled" (seed: u32) {
+test "nothing is lost or counted twice, and no attempt is settled too soon" (seed: u32) {
   var rng = random.new(seed)
   for _ in 0..10 {
     reported = any_events(edit rng)
@@ -261,7 +313,7 @@ test "nothing is lost or counted twice, and only an answered attempt is settled"
           event.attempt == attempt.id and event.detail is :approval(_) | :decline | :reversal
         })
 
-        expect is_answered or questioned.has(attempt.id)
+        expect is_answered or is_called_off(reported, attempt.id) or questioned.has(attempt.id)
       }
     }
   }

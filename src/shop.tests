@@ -4,7 +4,7 @@
 import random
 import ./checkouts
 import ./events { Event, Id }
-import ./samples { approval, decline, journal_of, receipt, reversal, start, timeout }
+import ./samples { approval, cancel, decline, journal_of, receipt, reversal, start, timeout }
 import ./verdicts { Verdict }
 
 const bill = 100
@@ -20,8 +20,16 @@ table Plan   | parts: List<Int> {
   last_tips  | [50, 55]
 }
 
-// The ways that an attempt can look failed. All but a decline begin with a timeout.
-type Mishap = declined | declined_late | approved_late | approved_and_reversed | never_answered
+// The ways that an attempt can look failed. All but the first three begin with a timeout.
+type Mishap =
+  | declined
+  | canceled
+  | canceled_but_charged
+  | declined_late
+  | approved_late
+  | approved_and_reversed
+  | never_answered
+  | canceled_after_timeout
 
 data Try { mishap: Mishap, part: u8, prints_receipt: Bool }
 
@@ -59,14 +67,17 @@ fn Shop.begin(edit self, edit truth: Truth, payer: Int, amount: Int, order: Id?)
 
 fn Shop.go_wrong(edit self, edit truth: Truth, id: Id, amount: Int, tried: Try) {
   late = @now + 5000
-  @reported.push(
-    if tried.mishap == :declined { decline(@now + 2, id) } else { timeout(@now + 30, id) }
-  )
+  @reported.push(match tried.mishap {
+    :declined => decline(@now + 2, id)
+    :canceled | :canceled_but_charged => cancel(@now + 15, id)
+    else => timeout(@now + 30, id)
+  })
+
   if tried.prints_receipt { @reported.push(receipt(@now + 31, id, :declined, amount)) }
   match tried.mishap {
-    :declined => {}
+    :declined | :canceled => {}
     :declined_late => @reported.push(decline(late, id))
-    :approved_late => {
+    :approved_late | :canceled_but_charged => {
       @reported.push(approval(late, id, amount))
       truth.charges.push(amount)
       if tried.prints_receipt { truth.wrong_receipts += 1 }
@@ -74,6 +85,10 @@ fn Shop.go_wrong(edit self, edit truth: Truth, id: Id, amount: Int, tried: Try) 
     :approved_and_reversed =>
       @reported.extend([reversal(@now + 35, id), approval(late, id, amount)])
     :never_answered => truth.is_waiting = true
+    :canceled_after_timeout => {
+      @reported.push(cancel(@now + 35, id))
+      truth.is_waiting = true
+    }
   }
 }
 

@@ -126,3 +126,25 @@ expect_summary '
   }' \
   '100,001 checkouts' '  100,000 unresolved' '  1 charged once'
 [ "$(grep -c ': may have been retried as checkout hub' report)" = 100000 ]
+
+# A busy day where every card is canceled for a Pix, and one card in three is charged all the same.
+expect_summary '
+  for (i = 0; i < 150000; i++) {
+    second = int(i / 1000) * 120
+    start("a" i, second, i % 1000)
+    event("cancel", "a" i, second + 15, "")
+    event("receipt", "a" i, second + 16, ",\"says\":\"declined\",\"amount\":1001")
+    start("b" i, second + 40, i % 1000)
+    approve("b" i, second + 42, "d" i)
+    event("receipt", "b" i, second + 43, ",\"says\":\"approved\",\"amount\":1001")
+    if (i % 3 == 0) approve("a" i, second + 900, "c" i)
+  }' \
+  '150,000 checkouts' '  50,000 charged twice' '  100,000 charged once'
+
+# One canceled attempt with very many receipts.
+expect_summary '
+  start("a", 0, 1)
+  for (i = 1; i <= 100000; i++) event("receipt", "a", 1, ",\"says\":\"declined\",\"amount\":" i)
+  event("cancel", "a", 2, "")' \
+  '1 checkout' '  1 never charged' \
+  'Known to be charged R$ 0,00, with R$ 0,00 of it to refund.'
