@@ -36,7 +36,7 @@ Every event has a `type`, the id of its `attempt`, and a time `at` in RFC 3339 f
 |-|-|-|
 | `attempt` | terminal | `merchant`, `terminal`, `method` (`credit`, `debit`, `pix`, `voucher` or `cash`), `amount`, `bill`, and `order` if there is one. `bill` is the whole bill, even when `amount` is only a part of it |
 | `timeout` | terminal | None |
-| `cancel` | terminal | None. The cashier canceled the attempt |
+| `cancel` | terminal | None. The cashier [canceled the attempt](#canceled-attempts) |
 | `receipt` | terminal | `says` (`approved`, `declined` or `reversed`) and `amount` |
 | `approval` | processor | `charge`, which is the processor's id for the money that it took, and `amount` |
 | `decline` | processor | None |
@@ -61,10 +61,19 @@ If an order's attempts name different bills, the largest that money is held towa
 | charged twice | `twice` | The bill would be covered without one of the charges |
 | charged more than the bill | `overpaid` | Too much was paid, but no whole charge is spare |
 | charged less than the bill | `short` | Only some of the bill is paid |
-| never charged | `never_charged` | Every attempt was declined, reversed or refunded |
-| unresolved | `unresolved` | The processor hasn't answered an attempt, a record is missing, notices contradict each other, or a ruling is unusable |
+| never charged | `never_charged` | Every attempt was declined, reversed or refunded, or has a cancel that counts as a decline |
+| unresolved | `unresolved` | An attempt is waiting for the processor's answer, a record is missing, notices contradict each other, or a ruling is unusable |
 
 A checkout that's already paid over its bill is flagged even while another of its attempts has no answer, and that attempt is listed as waiting. [NOTES.md](NOTES.md) has the finer rules.
+
+## Canceled attempts
+The processor often never hears of an attempt that the cashier canceled, as when the customer pays by Pix instead. So the terminal reports it, and the story says "canceled at the terminal".
+
+    {"type":"cancel","attempt":"A1","at":"2027-01-05T12:00:15-03:00"}
+
+- **With no answer from the processor,** the attempt counts as declined. It holds up no verdict, and its receipts that say declined are right. But it's still waited for if it also timed out, or if one of its receipts says approved or reversed. A cancel settles only its own attempt.
+- **With an answer,** the processor's word stands. An approval isn't a contradiction, so the charge counts, and the receipts are judged by it.
+- **Either way,** the attempt looks unpaid for grouping, and its charges look failed for bills, refunds and possible retries, whatever the cancel's time. A receipt that says approved puts that right, as it does after a timeout.
 
 ## Possible retries
 A customer who times out and pays again at another terminal shows as charged once in each of two checkouts. POSSIBLE RETRIES points out where that may have happened. **The list is a guess,** from times and bills alone. It can name strangers and miss the real retry, and it never changes a verdict, a total or a refund.
@@ -105,9 +114,10 @@ To undo a ruling, delete its line, and any copies of it. A later ruling doesn't 
 
 ## Limits that staff need to know
 - **Timing can take the next customer for a retry, or for the rest of a split.** A refund that rests on it says so. Check that it's one customer.
-- **With no order, a retry can be missed.** That happens if it comes after the window, at another terminal or with another bill (as with a Pix discount), or if the timeout was never reported. The customer then shows as charged once in each of two checkouts. POSSIBLE RETRIES may point that out, but not if the first payment didn't look failed, or the retry is over 30 minutes later, over 10% off the bill or not among the three closest. A part that's more than 10% over what looks unpaid also starts another checkout, and so does a whole bill after a part.
+- **With no order, a retry can be missed.** That happens if it comes after the window, at another terminal or with another bill (as with a Pix discount), or if the timeout or the cancel was never reported. The customer then shows as charged once in each of two checkouts. POSSIBLE RETRIES may point that out, but not if the first payment didn't look failed, or the retry is over 30 minutes later, over 10% off the bill or not among the three closest. A part that's more than 10% over what looks unpaid also starts another checkout, and so does a whole bill after a part.
 - **An order's id that's used again joins different customers.** Events can't tell that from a customer who came back, so the refund is still proposed. If two of the checkout's attempts in a row start more than an hour apart, whatever `--window` is, its story and each of its refunds say "Attempts are over an hour apart: check that the order's id wasn't reused", and `far_apart` is true in its JSON. An id that's reused within the hour gets no warning. To part the customers, rule the later one's first attempt a `new_customer`.
 - **`same_customer` means one purchase, and is taken on trust.** If it ties two things that one person bought, they share one bill, and the rest is proposed as a refund.
+- **A cancel is believed until the processor answers.** If an approval comes later, the next run can turn never charged into charged once, or once into twice.
 - **Events don't say who paid.** If the parts of a split that went through don't add up to exactly the bill, as when the last payer adds a tip or gives up after a timeout, the refund can go to the wrong person.
 - **A tip counts only if `bill` includes it.** Otherwise it shows as paid over the bill, and is proposed as a refund.
 - **A part that's sent as its own bill is wrong input.** It isn't refused, and the parts can then be flagged as duplicates.
@@ -127,7 +137,8 @@ Proved, from the events as they were parsed:
 - **Repeats and order.** Events can arrive in any order, and again with the same or a later time, and every checkout keeps its verdict, charges, refunds and receipts. A repeat with an earlier time gives the checkouts that it would have given as the only copy.
 - **Nothing lost or doubled.** Every attempt is in exactly one checkout, with all of its events. Every charge that a notice names is either counted once or questioned.
 - **What a charge holds.** It's the amount that was approved, less each of its refunds once, or nothing after a reversal. A charge is counted only if its notices agree, and questioned only if they really conflict or another checkout names it.
-- **Timeouts.** A checkout is called charged once, split, short or never charged only if the processor has approved, declined or reversed every attempt in it. An unresolved one has an open question that's true.
+- **Timeouts.** A checkout is called charged once, split, short or never charged only if the processor has approved, declined or reversed every attempt in it, apart from those whose cancel counts as a decline. One that timed out always needs the processor's answer. An unresolved checkout has an open question that's true.
+- **Cancels.** A canceled attempt with no answer is waited for exactly when it also timed out, or has a receipt that says approved or reversed. A cancel is never a conflict, so a charge on a canceled attempt is counted like any other.
 - **Verdicts.** Unless a record is missing, notices conflict or a ruling is unusable, a checkout is flagged exactly when its charges hold more than the bill, so parts that add up to the bill never are. Each verdict means what the table above says, and the bill is chosen as NOTES.md says.
 - **Refunds.** A flagged checkout's refunds leave exactly the bill that it shows paid, and no other has any. No charge is named in two refunds, or gives back more than it holds.
 - **Discounts.** If the charges that didn't look failed settle a lower bill, none of them is refunded, and a flagged checkout refunds all the others in full. A checkout whose money is all toward one bill, and is exactly that much, has no refunds.
@@ -139,9 +150,9 @@ Proved, from the events as they were parsed:
 
 The proofs cover runs that finish, and don't rule out a crash or running out of memory. These are only tested:
 - Which other attempts belong together, and that they're listed in the order that they started. That includes what `new_customer` cuts, what's confirmed, that an unusable ruling ties nothing, and that rulings regroup no checkout that they don't name. The proofs don't say when attempts must be apart, so a wrong grouping could still flag two customers as one. It's compared with a slow model, and with a simulated shop whose true story has to be recovered.
-- That a processor's notice, a timeout or a ruling changes no verdict or total when it's repeated with an *earlier* time, and that a ruling's own time doesn't either.
+- That a processor's notice, a timeout, a cancel or a ruling changes no verdict or total when it's repeated with an *earlier* time, and that a cancel's or a ruling's own time doesn't either.
 - That the search for possible retries misses none and puts the closest first, which is compared with a slow model, and that the report and the JSON name the ones that it picked.
-- Which charges looked failed, and that a discounted checkout has nothing more to refund when it's run again with its refunds' notices.
+- Which attempts look unpaid and which charges looked failed, as after a cancel, and that a discounted checkout has nothing more to refund when it's run again with its refunds' notices.
 - Which charge is chosen for any other refund, and so which of the people who split a bill gets it. In the simulated shop, each is left paying just their own part, unless the last of them gives up or the parts come to more than the bill.
 - Which reason is given for a wrong receipt.
 - Reading and parsing the lines, `--find`, the summary, the stories, each line's wording and figures, and writing out the report and the JSON. That includes printing the same bytes for any order of arrival.
