@@ -133,27 +133,31 @@ Making a refund can still lead to another, in these ways:
 - **It settles a contradiction.** Once a charge that was both approved and declined has all gone back, any refund that it held up is proposed.
 
 ## What's proved, and what's tested
+Here, a checkout is *flagged* if it's charged twice or more than the bill. A charge is *questioned* if it's left out of the totals and listed in WAITING FOR EVIDENCE. It *looked failed* after a timeout, a cancel or a receipt that says declined, unless a receipt that says approved put that right in time.
+
 Proved, from the events as they were parsed:
 - **Repeats and order.** Events can arrive in any order, and again with the same or a later time, and every checkout keeps its verdict, charges, refunds and receipts. A repeat with an earlier time gives the checkouts that it would have given as the only copy.
 - **Nothing lost or doubled.** Every attempt is in exactly one checkout, with all of its events. Every charge that a notice names is either counted once or questioned.
-- **What a charge holds.** It's the amount that was approved, less each of its refunds once, or nothing after a reversal. A charge is counted only if its notices agree, and questioned only if they really conflict or another checkout names it.
-- **Timeouts.** A checkout is called charged once, split, short or never charged only if the processor has approved, declined or reversed every attempt in it, apart from those whose cancel counts as a decline. One that timed out always needs the processor's answer. An unresolved checkout has an open question that's true.
+- **What a charge holds.** It's the amount that was approved, less each of its refunds once, or nothing after a reversal. A charge that holds money is counted only if its notices agree. A charge is questioned only if they conflict, it has no approval, or another checkout names it.
+- **Timeouts.** A checkout is called charged once, split, short or never charged only if each of its attempts has the processor's answer, or a cancel that counts as a decline. An attempt that timed out always needs the processor's answer. An unresolved checkout always has a true reason.
 - **Cancels.** A canceled attempt with no answer is waited for exactly when it also timed out, or has a receipt that says approved or reversed. A cancel is never a conflict, so a charge on a canceled attempt is counted like any other.
 - **Verdicts.** Unless a record is missing, notices conflict or a ruling is unusable, a checkout is flagged exactly when its charges hold more than the bill, so parts that add up to the bill never are. Each verdict means what the table above says, and the bill is chosen as NOTES.md says.
-- **Refunds.** A flagged checkout's refunds leave exactly the bill that it shows paid, and no other has any. No charge is named in two refunds, or gives back more than it holds.
-- **Discounts.** If the charges that didn't look failed settle a lower bill, none of them is refunded, and a flagged checkout refunds all the others in full. A checkout whose money is all toward one bill, and is exactly that much, has no refunds.
+- **Refunds.** Only a flagged checkout has refunds, and they return exactly what was paid over its bill. No charge is named in two refunds, or gives back more than it holds.
+- **Discounts.** If the charges that didn't look failed settle a lower bill, none of them is refunded, and a flagged checkout refunds all the others in full. A checkout has no refunds once its charges are all toward one bill, and hold exactly that much.
 - **Reused orders.** `far_apart` is true exactly when a checkout has an order, and one of its attempts starts more than an hour after the one that's listed before it. Each of its refund lines then ends with the warning.
 - **Rulings.** Two attempts that a usable `same_customer` names are in one checkout. If a checkout has a `same_customer` whose other attempt isn't in it, it's unresolved and has no refunds.
 - **Possible retries.** The search picks at most three for a checkout, and only ones that meet every condition above. It can only read the checkouts, so it changes no verdict, total or refund.
-- **Receipts.** A checkout lists just the receipts that are unconfirmed, or wrong by the rules in NOTES.md, whether they say approved, declined or reversed.
+- **Receipts.** A checkout lists just the receipts that are unconfirmed, or wrong by the rules in NOTES.md. An attempt's receipts with the same words and amount are judged as one.
 - **The lists.** Each refund and each listed receipt has a line in the text of its section of the report, and an entry in its checkout's row for the JSON.
 
 The proofs cover runs that finish, and don't rule out a crash or running out of memory. These are only tested:
 - Which other attempts belong together, and that they're listed in the order that they started. That includes what `new_customer` cuts, what's confirmed, that an unusable ruling ties nothing, and that rulings regroup no checkout that they don't name. The proofs don't say when attempts must be apart, so a wrong grouping could still flag two customers as one. It's compared with a slow model, and with a simulated shop whose true story has to be recovered.
+- That a checkout gets the right merchant and order from its attempts. The proofs on reused orders and possible retries take those as given.
 - That a processor's notice, a timeout, a cancel or a ruling changes no verdict or total when it's repeated with an *earlier* time, and that a cancel's or a ruling's own time doesn't either.
 - That the search for possible retries misses none and puts the closest first, which is compared with a slow model, and that the report and the JSON name the ones that it picked.
-- Which attempts look unpaid and which charges looked failed, as after a cancel, and that a discounted checkout has nothing more to refund when it's run again with its refunds' notices.
-- Which charge is chosen for any other refund, and so which of the people who split a bill gets it. In the simulated shop, each is left paying just their own part, unless the last of them gives up or the parts come to more than the bill.
+- Which attempts look unpaid, and which charges looked failed. The proofs on bills, discounts and possible retries take that as given.
+- That a discounted checkout has nothing more to refund when it's run again with its refunds' notices.
+- Which charge is chosen for any other refund, and so which of the people who split a bill gets it. In the simulated shop, each is left paying just their own part, unless the last of them gives up or the parts come to more than the bill. The shop has no payment that's reversed only on its receipt. Such a charge doesn't count as looking failed, so **the wrong payment can be refunded, or a discount lost** ([REVIEWS.md](REVIEWS.md), bug 1).
 - Which reason is given for a wrong receipt.
 - Reading and parsing the lines, `--find`, the summary, the stories, each line's wording and figures, and writing out the report and the JSON. That includes printing the same bytes for any order of arrival.
 
