@@ -57,3 +57,66 @@ Each of these follows README.md or NOTES.md, and could hurt someone. I ran them 
 7. **Should two receipts with the same words and amount count as one?** R$ 20,00 that's promised back twice and returned once isn't listed, despite rule 7.
 8. **Should a copy that's dated earlier be able to hide a second payment?** A copy of the first attempt's record, an hour earlier, turns charged twice into two checkouts that are charged once. SPEC.md says that repeated notices never change a total.
 9. **Should one run propose all that's due?** With different bills, making its refunds can lead to more, as README.md describes.
+
+## 2027-01-07, at ff41a43
+The code hasn't changed since the review above, so its bugs stand, and the numbers here carry on from its own. I read the code, and ran the built program on what that review left out:
+- runs that are made before all the notices are in: 26,664 checkouts, with up to three failed tries, then a whole, split or discounted payment, and every choice of approvals missing. That showed both bugs. I then made the proposed refunds in a few, and ran them again.
+- 209,000 random events, against a model of my own from README.md and NOTES.md. It agreed on every grouping, ruling, caution about timing and possible retry.
+- byte order marks, other line endings, UTF-16, repeated fields, amounts with a point or an exponent, the years 0 and 9999, and 25,000 files at once. Each was read or refused properly.
+- 8 more large shapes, of up to a million events, such as one charge, order or attempt id on every sale. None took over 4 s.
+
+### Bug 3: while a split's last approval is late, its other part is proposed as a duplicate
+Ana's card for the whole R$ 100,00 times out, but is charged (A1). Bruno (B1) and Carla (C1) then split the bill, and both get receipts that say approved. Carla's approval hasn't arrived yet.
+
+    {"type":"attempt","attempt":"A1","at":"2027-01-05T12:00:00-03:00","merchant":"loja","terminal":"T1","order":"7","method":"credit","amount":10000,"bill":10000}
+    {"type":"timeout","attempt":"A1","at":"2027-01-05T12:00:30-03:00"}
+    {"type":"approval","attempt":"A1","at":"2027-01-05T12:00:35-03:00","charge":"NA1","amount":10000}
+    {"type":"attempt","attempt":"B1","at":"2027-01-05T12:01:00-03:00","merchant":"loja","terminal":"T1","order":"7","method":"pix","amount":5000,"bill":10000}
+    {"type":"approval","attempt":"B1","at":"2027-01-05T12:01:01-03:00","charge":"NB1","amount":5000}
+    {"type":"receipt","attempt":"B1","at":"2027-01-05T12:01:02-03:00","says":"approved","amount":5000}
+    {"type":"attempt","attempt":"C1","at":"2027-01-05T12:02:00-03:00","merchant":"loja","terminal":"T1","order":"7","method":"debit","amount":5000,"bill":10000}
+    {"type":"receipt","attempt":"C1","at":"2027-01-05T12:02:02-03:00","says":"approved","amount":5000}
+
+**The right answer** is to refund NA1, or to hold the refund until C1 is answered, and never to refund Bruno. SPEC.md says that notices arrive late, and that partial payments that add up to the bill are never flagged as duplicates. NOTES.md says that when the parts that went through at the terminal add up to the bill, they're kept. README.md lets this checkout be flagged while C1 is awaited, but doesn't say that its refund may be the wrong one.
+
+**The program** refunds Bruno. C1 is in WAITING FOR EVIDENCE, but the refund's line has no caution:
+
+    A1 (loja, order 7): refund R$ 50,00 on charge NB1, from attempt B1.
+
+If C1's approval (NC1, R$ 50,00) arrives first, it refunds R$ 100,00 on NA1 instead. But if staff have made Bruno's refund by then, the next run refunds Carla too, and the one after says "charged once". Ana has then paid the whole bill, and the two who meant to pay it have paid nothing.
+
+A late approval does harm in two more ways:
+- **A discount is lost.** If B1 and C1 each pay R$ 47,50 of a bill of R$ 95,00, it refunds R$ 47,50 on NB1, despite rule 8.
+- **Nobody paid twice, and it says that they did.** An order's bill of R$ 100,00 is paid, and then grows to R$ 140,00. One R$ 20,00 toward that times out but is charged, and another has an approved receipt and a late approval. It says "charged twice", and refunds the first R$ 20,00, which would leave the merchant short. With the late approval, it says "charged once, as a split bill".
+
+### Bug 4: the only payment that went through is refunded, and two tries that timed out are kept
+Ana tries to pay her half of R$ 100,00 by card. It times out twice (A1, A2), and is charged both times. Bruno then pays the whole bill by Pix (B1). Every notice is in.
+
+    {"type":"attempt","attempt":"A1","at":"2027-01-05T12:00:00-03:00","merchant":"loja","terminal":"T1","order":"7","method":"credit","amount":5000,"bill":10000}
+    {"type":"timeout","attempt":"A1","at":"2027-01-05T12:00:30-03:00"}
+    {"type":"approval","attempt":"A1","at":"2027-01-05T12:00:35-03:00","charge":"NA1","amount":5000}
+    {"type":"attempt","attempt":"A2","at":"2027-01-05T12:01:00-03:00","merchant":"loja","terminal":"T1","order":"7","method":"credit","amount":5000,"bill":10000}
+    {"type":"timeout","attempt":"A2","at":"2027-01-05T12:01:30-03:00"}
+    {"type":"approval","attempt":"A2","at":"2027-01-05T12:01:35-03:00","charge":"NA2","amount":5000}
+    {"type":"attempt","attempt":"B1","at":"2027-01-05T12:02:00-03:00","merchant":"loja","terminal":"T1","order":"7","method":"pix","amount":10000,"bill":10000}
+    {"type":"approval","attempt":"B1","at":"2027-01-05T12:02:01-03:00","charge":"NB1","amount":10000}
+    {"type":"receipt","attempt":"B1","at":"2027-01-05T12:02:02-03:00","says":"approved","amount":10000}
+
+**The right answer** is to refund NA1 and NA2, which are exactly the excess. Bruno's payment settled the bill, and Ana's second charge is the accidental second payment that SPEC.md wants told apart from a deliberate split. NOTES.md does refund "a charge for the whole bill" before "a part of a split", so a fix changes that rule. But neither of these charges went through, and no owner would want them kept as a split.
+
+**The program** refunds Bruno, with no caution:
+
+    A1 (loja, order 7): refund R$ 100,00 on charge NB1, from attempt B1.
+
+With that refund's notice, it says "charged once, as a split bill". Ana has paid her half twice, and Bruno nothing. Receipts that say declined on A1 and A2 don't change the refund.
+
+With tries of R$ 60,00, it refunds Bruno and R$ 20,00 of NA2. With tries of R$ 49,99, it rightly refunds both of Ana's.
+
+### For the owner to decide
+These also follow README.md or NOTES.md, and could hurt someone. I ran them all.
+
+10. **Should money that's given back for a returned item count against a duplicate?** A card for R$ 100,00 times out and is charged, and a retry pays. R$ 30,00 of the retry is then refunded, with a receipt. Only R$ 70,00 is proposed, so the customer still pays R$ 100,00 and loses the R$ 30,00. Events don't say what a refund is for.
+11. **Should a customer who gave up and was charged be in one of the lists?** A lone attempt times out or is canceled, prints no receipt, and is approved. It's charged once, and none of the four lists has it. Only a remark in its story, or `looked_failed` in the JSON, shows that they may have left with nothing.
+12. **Should refunding a duplicate at the terminal make the bill look unpaid?** With no order, a card times out and is charged, and its retry goes through and is given back with a receipt. The next customer with that bill is then taken for a retry, and the card is proposed as a refund too. It has the caution about timing.
+13. **Should a part that the processor reversed still look paid?** With no order, the second half of a split is approved, reversed with no receipt for that, and paid again. That gives two checkouts that are each charged less than the bill, though it's paid in full.
+14. **Should a friend's only charge be refunded when they gave up after a timeout?** Ana's half times out twice and then goes through, and Bruno's times out once. All four are charged. Each gets R$ 50,00 back, so Ana pays the whole bill.
