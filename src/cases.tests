@@ -1207,3 +1207,140 @@ test "the JSON lists a cancel just before an approval of the same time" {
     ].join(""),
   ]
 }
+
+test "tries that timed out are refunded, and not the whole bill that went through" {
+  reported = [
+    charged_late(begin(0, "A1", :credit, 5000, 10000, "71")),
+    charged_late(begin(60, "A2", :credit, 5000, 10000, "71")),
+    paid(begin(120, "A3", :pix, 10000, 10000, "71")),
+    charged_late(begin(3600, "B1", :credit, 7000, 10000, "72")),
+    charged_late(begin(3660, "B2", :credit, 4000, 10000, "72")),
+    paid(begin(3720, "B3", :pix, 10000, 10000, "72")),
+    charged_late(begin(7200, "C1", :credit, 5000, 10000, "73")),
+    charged_late(begin(7260, "C2", :credit, 5000, 10000, "73")),
+  ]
+
+  expect printed(reported) == """
+    3 checkouts
+      2 charged twice
+      1 charged once, as a split bill
+    Known to be charged R$ 510,00, with R$ 210,00 of it to refund.
+
+    REFUNDS TO REVIEW
+      A1 (loja, order 71): refund R$ 50,00 on charge NA2, from attempt A2.
+      A1 (loja, order 71): refund R$ 50,00 on charge NA1, from attempt A1.
+      B1 (loja, order 72): refund R$ 40,00 on charge NB2, from attempt B2.
+      B1 (loja, order 72): refund R$ 70,00 on charge NB1, from attempt B1.
+
+    POSSIBLE RETRIES
+      None.
+
+    RECEIPTS THAT WERE WRONG
+      A1 (loja, order 71): the receipt for attempt A1 says declined R$ 50,00, but the customer is charged R$ 50,00.
+      A1 (loja, order 71): the receipt for attempt A2 says declined R$ 50,00, but the customer is charged R$ 50,00.
+      B1 (loja, order 72): the receipt for attempt B1 says declined R$ 70,00, but the customer is charged R$ 70,00.
+      B1 (loja, order 72): the receipt for attempt B2 says declined R$ 40,00, but the customer is charged R$ 40,00.
+      C1 (loja, order 73): the receipt for attempt C1 says declined R$ 50,00, but the customer is charged R$ 50,00.
+      C1 (loja, order 73): the receipt for attempt C2 says declined R$ 50,00, but the customer is charged R$ 50,00.
+
+    WAITING FOR EVIDENCE
+      None.
+
+    STORIES, IN BRASÍLIA TIME
+
+    Checkout A1 (loja, order 71): charged twice
+      Bill R$ 100,00. Known to be charged R$ 200,00.
+      2027-01-05 12:00:00  A1  credit attempt for R$ 50,00 at terminal T1
+      2027-01-05 12:00:30  A1  terminal timed out
+      2027-01-05 12:00:31  A1  receipt printed: declined, R$ 50,00
+      2027-01-05 12:01:00  A2  credit attempt for R$ 50,00 at terminal T1
+      2027-01-05 12:01:30  A2  terminal timed out
+      2027-01-05 12:01:31  A2  receipt printed: declined, R$ 50,00
+      2027-01-05 12:02:00  A3  pix attempt for R$ 100,00 at terminal T1
+      2027-01-05 12:02:03  A3  processor approved R$ 100,00 as charge NA3
+      2027-01-05 12:02:04  A3  receipt printed: approved, R$ 100,00
+      2027-01-05 12:30:00  A1  processor approved R$ 50,00 as charge NA1
+      2027-01-05 12:31:00  A2  processor approved R$ 50,00 as charge NA2
+
+    Checkout B1 (loja, order 72): charged twice
+      Bill R$ 100,00. Known to be charged R$ 210,00.
+      2027-01-05 13:00:00  B1  credit attempt for R$ 70,00 at terminal T1
+      2027-01-05 13:00:30  B1  terminal timed out
+      2027-01-05 13:00:31  B1  receipt printed: declined, R$ 70,00
+      2027-01-05 13:01:00  B2  credit attempt for R$ 40,00 at terminal T1
+      2027-01-05 13:01:30  B2  terminal timed out
+      2027-01-05 13:01:31  B2  receipt printed: declined, R$ 40,00
+      2027-01-05 13:02:00  B3  pix attempt for R$ 100,00 at terminal T1
+      2027-01-05 13:02:03  B3  processor approved R$ 100,00 as charge NB3
+      2027-01-05 13:02:04  B3  receipt printed: approved, R$ 100,00
+      2027-01-05 13:30:00  B1  processor approved R$ 70,00 as charge NB1
+      2027-01-05 13:31:00  B2  processor approved R$ 40,00 as charge NB2
+
+    Checkout C1 (loja, order 73): charged once, as a split bill
+      Bill R$ 100,00. Known to be charged R$ 100,00.
+      2027-01-05 14:00:00  C1  credit attempt for R$ 50,00 at terminal T1
+      2027-01-05 14:00:30  C1  terminal timed out
+      2027-01-05 14:00:31  C1  receipt printed: declined, R$ 50,00
+      2027-01-05 14:01:00  C2  credit attempt for R$ 50,00 at terminal T1
+      2027-01-05 14:01:30  C2  terminal timed out
+      2027-01-05 14:01:31  C2  receipt printed: declined, R$ 50,00
+      2027-01-05 14:30:00  C1  processor approved R$ 50,00 as charge NC1
+      2027-01-05 14:31:00  C2  processor approved R$ 50,00 as charge NC2
+      Charge NC1 looked failed at the terminal. Check that the sale went ahead.
+      Charge NC2 looked failed at the terminal. Check that the sale went ahead.
+
+    """
+}
+
+test "a tip is refunded after a charge that looked failed, and a part is if it's all that's over" {
+  reported = [
+    paid(begin(0, "A1", :credit, 11000, 10000, "74")),
+    charged_late(begin(60, "A2", :credit, 10000, 10000, "74")),
+    charged_late(begin(3600, "B1", :credit, 8000, 8000, "75")),
+    paid(begin(3660, "B2", :credit, 4000, 8000, "75")),
+  ]
+
+  expect printed(reported) == """
+    2 checkouts
+      2 charged twice
+    Known to be charged R$ 330,00, with R$ 150,00 of it to refund.
+
+    REFUNDS TO REVIEW
+      A1 (loja, order 74): refund R$ 100,00 on charge NA2, from attempt A2.
+      A1 (loja, order 74): refund R$ 10,00 of R$ 110,00 on charge NA1, from attempt A1.
+      B1 (loja, order 75): refund R$ 40,00 on charge NB2, from attempt B2.
+
+    POSSIBLE RETRIES
+      None.
+
+    RECEIPTS THAT WERE WRONG
+      A1 (loja, order 74): the receipt for attempt A2 says declined R$ 100,00, but the customer is charged R$ 100,00.
+      B1 (loja, order 75): the receipt for attempt B1 says declined R$ 80,00, but the customer is charged R$ 80,00.
+
+    WAITING FOR EVIDENCE
+      None.
+
+    STORIES, IN BRASÍLIA TIME
+
+    Checkout A1 (loja, order 74): charged twice
+      Bill R$ 100,00. Known to be charged R$ 210,00.
+      2027-01-05 12:00:00  A1  credit attempt for R$ 110,00 at terminal T1
+      2027-01-05 12:00:03  A1  processor approved R$ 110,00 as charge NA1
+      2027-01-05 12:00:04  A1  receipt printed: approved, R$ 110,00
+      2027-01-05 12:01:00  A2  credit attempt for R$ 100,00 at terminal T1
+      2027-01-05 12:01:30  A2  terminal timed out
+      2027-01-05 12:01:31  A2  receipt printed: declined, R$ 100,00
+      2027-01-05 12:31:00  A2  processor approved R$ 100,00 as charge NA2
+
+    Checkout B1 (loja, order 75): charged twice
+      Bill R$ 80,00. Known to be charged R$ 120,00.
+      2027-01-05 13:00:00  B1  credit attempt for R$ 80,00 at terminal T1
+      2027-01-05 13:00:30  B1  terminal timed out
+      2027-01-05 13:00:31  B1  receipt printed: declined, R$ 80,00
+      2027-01-05 13:01:00  B2  credit attempt for R$ 40,00 at terminal T1
+      2027-01-05 13:01:03  B2  processor approved R$ 40,00 as charge NB2
+      2027-01-05 13:01:04  B2  receipt printed: approved, R$ 40,00
+      2027-01-05 13:30:00  B1  processor approved R$ 80,00 as charge NB1
+
+    """
+}
