@@ -91,6 +91,14 @@ pub type Checkout {
   } else {
     @refunds.is_empty()
   }
+  // Once the payments that went through cover the bill, nobody is left paying for one that didn't.
+  claim if @verdict is :twice | :overpaid
+      and @bill is some(bill)
+      and gone_through(@charges) >= bill {
+        every charge in @charges {
+          if charge.looked_failed { refunds.is_emptied(charge, @refunds) }
+        }
+      }
   // Nobody loses a discount. If the payments that went through settle a lower bill, none of them is
   // refunded, and every other charge gives back all that it holds.
   claim if settles_lower_bill(@group.attempts, @charges) {

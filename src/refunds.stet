@@ -5,6 +5,13 @@ import ./money { Amount, Centavos }
 
 pub data Proposal { charge: Charge, amount: Amount } where amount <= charge.kept()
 
+// Whether the charge holds nothing once these refunds are made.
+pub spec fn is_emptied(charge: Charge, proposals: [Proposal]) -> Bool {
+  charge.kept() == 0 or any proposal in proposals {
+    proposal.charge == charge and proposal.amount == charge.kept()
+  }
+}
+
 // Spreads `excess` over charges that hold `kept`, favoring the first ones. It refunds whole charges
 // where it can, since those are the easiest to explain to a customer.
 fn share_out(kept: [Centavos], excess: Amount) -> List<Centavos> {

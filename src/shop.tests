@@ -36,18 +36,21 @@ data Try { mishap: Mishap, part: u8, prints_receipt: Bool }
 // The ways that an attempt can end with a receipt that says approved.
 type Ending = smooth | approved_after_timeout | charged_twice
 
+// `false_starts` are someone else's tries at `first_plan`, before the bill is paid by `plan`.
 // `endings` has one for each part.
 data Customer {
+  first_plan: Plan,
+  false_starts: List<Try>,
   plan: Plan,
   tries: List<Try>,
   endings: [Ending; 3],
   names_order: Bool,
   gives_up: Bool,
-} where tries.size <= 5
+} where tries.size <= 5 and false_starts.size <= 3
 
 data Truth {
   attempts: List<Id> = [],
-  payers: Map<Id, Int> = Map(),  // which part each attempt was for
+  payers: Map<Id, Int> = Map(),  // which part each attempt was for, or -1 for a false start
   charges: List<Int> = [],
   gave_up: Bool = false,
   is_waiting: Bool = false,
@@ -109,6 +112,12 @@ fn Shop.go_through(edit self, edit truth: Truth, id: Id, amount: Int, ending: En
 fn Shop.serve(edit self, customer: Customer) -> Truth {
   var truth = Truth {}
   order: Id? = if customer.names_order { "order {@now}" } else { none }
+  for tried in customer.false_starts {
+    amount = customer.first_plan.parts[Int(tried.part) % customer.first_plan.parts.size]
+    id = @begin(edit truth, -1, amount, order)
+    @go_wrong(edit truth, id, amount, tried)
+  }
+
   parts = customer.plan.parts
   for index, amount in parts {
     for tried in customer.tries {
