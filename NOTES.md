@@ -18,6 +18,7 @@
 12. A possible retry never changes a verdict, a total or a refund.
 13. Money that the processor took is always counted, even on a canceled attempt.
 14. A cancel's time or repeats never change a verdict or a total.
+15. When the payments that went through cover the bill, a flagged checkout refunds in full every charge that looked failed.
 
 ## Other rules
 Repeats and contradictions:
@@ -57,10 +58,10 @@ Possible retries:
 - They're found before `--find` is applied, so a line or a story can name a checkout that isn't shown.
 
 Refunds:
-- Where a lower bill was settled, every charge that looked failed is refunded all that it holds.
-- Otherwise, if the parts of a split that went through at the terminal add up to the bill, they're kept, and every other charge is refunded. Where one attempt was charged the same amount twice, only the first is such a part.
-- Failing that, a charge that equals the excess is refunded if there is one. Otherwise whole charges are, as far as they fit, and then a part of one.
-- A charge for the whole bill is refunded before a part of a split. Next comes one that looked failed at the terminal, and then the latest.
+- If the charges that didn't look failed hold at least the bill, as they do where a lower bill was settled, every charge that looked failed is refunded all that it holds. Any further refund is chosen among the rest, as follows.
+- If the parts of a split that went through at the terminal add up to the bill, they're kept, and every other charge is refunded. Where one attempt was charged the same amount twice, only the first is such a part.
+- Failing that, a charge that equals what's still over the bill is refunded if there is one. Otherwise whole charges are, as far as they fit, and then a part of one.
+- In that choice, a charge for the whole bill comes before a part of a split. Next comes one that looked failed at the terminal, and then the latest. A checkout's refunds are always listed in that order.
 - A charge looked failed if its attempt timed out, was canceled or has a receipt that says declined, unless a receipt then said approved before the checkout's next attempt began.
 - A charge that looked failed but isn't over the bill gets no refund. The story asks staff to check that the sale went ahead.
 

@@ -255,7 +255,8 @@ test "a tip on the retry of a last part doesn't hide a double charge" {
     Known to be charged R$ 155,00, with R$ 55,00 of it to refund.
 
     REFUNDS TO REVIEW
-      A1 (loja): refund R$ 55,00 on charge NA3, from attempt A3. Grouped by timing: check that it's one customer.
+      A1 (loja): refund R$ 50,00 on charge NA2, from attempt A2. Grouped by timing: check that it's one customer.
+      A1 (loja): refund R$ 5,00 of R$ 55,00 on charge NA3, from attempt A3. Grouped by timing: check that it's one customer.
 
     POSSIBLE RETRIES
       None.

@@ -291,8 +291,7 @@ fn review(take group: Group, contested: Set<Id>) -> Checkout {
   prove charged.all_distinct(charge => charge.id)
   asked = questions.about_all(group.attempts) + ledger.questions
   largest = largest_bill(group.attempts, charged)
-  discounted = discounted_bill(group.attempts, charged, largest)
-  bill = discounted else largest
+  bill = discounted_bill(group.attempts, charged, largest) else largest
   is_waiting = group.attempts.any(attempt => attempt.is_waiting())
 
   prove held(charged)
@@ -301,11 +300,7 @@ fn review(take group: Group, contested: Set<Id>) -> Checkout {
   var verdict = Verdict.unresolved, proposals = List<Proposal>()
   if bill is some(owed) and not asked.any(question => question.reason.blocks_refunds) {
     verdict = verdicts.decide(owed, charged.map(charge => charge.kept()), is_waiting)
-    proposals = if discounted is none {
-      refunds.propose(charged, owed)
-    } else {
-      refunds.propose_failed(charged, owed)
-    }
+    proposals = refunds.propose(charged, owed)
   }
 
   findings = receipts.check_all(group.attempts, ledger.charges)

@@ -14,7 +14,7 @@ pub spec fn is_emptied(charge: Charge, proposals: [Proposal]) -> Bool {
 
 // Spreads `excess` over charges that hold `kept`, favoring the first ones. It refunds whole charges
 // where it can, since those are the easiest to explain to a customer.
-fn share_out(kept: [Centavos], excess: Amount) -> List<Centavos> {
+fn share_out(kept: [Centavos], excess: Centavos) -> List<Centavos> {
   require excess <= kept.sum()
   claim result.size == kept.size and result.sum() == excess
   claim every at, share in result { share <= kept[at] }
@@ -67,6 +67,10 @@ fn deliberate_parts(charged: [Charge], bill: Amount) -> Set<Id> {
   parts
 }
 
+// Whether the charge is refunded ahead of the rest. `is_covered` says that the charges that didn't
+// look failed hold at least the bill.
+fn goes_first(charge: Charge, is_covered: Bool) -> Bool { is_covered and charge.looked_failed }
+
 pub fn propose(charged: [Charge], bill: Amount) -> List<Proposal> {
   claim result.sum(proposal => proposal.amount)
     == max(charged.sum(charge => charge.kept()) - bill, 0)
@@ -76,41 +80,31 @@ pub fn propose(charged: [Charge], bill: Amount) -> List<Proposal> {
   }
 
   excess = Amount.of(charged.sum(charge => charge.kept()) - bill) else return []
+  is_covered =
+    charged.filter(charge => not charge.looked_failed).sum(charge => charge.kept()) >= bill
 
   // The parts may be different people's, so if they pay the bill, everything else goes back.
   parts = deliberate_parts(charged, bill)
-  others = charged.filter(charge => not parts.has(charge.id))
-  is_split = others.sum(charge => charge.kept()) == excess
-  preferred = by_preference(if is_split { others } else { charged }, bill)
-  shares = share_out(preferred.map(charge => charge.kept()), excess)
+  is_split = charged.filter(charge => parts.has(charge.id)).sum(charge => charge.kept()) == bill
+
+  // What each charge can give back in the first round, and in the second.
+  preferred = by_preference(charged, bill)
+  first = preferred.map(charge => if goes_first(charge, is_covered) { charge.kept() } else { 0 })
+  second: List<Centavos> = preferred.map(charge => {
+    is_spared = is_split and parts.has(charge.id)
+    if goes_first(charge, is_covered) or is_spared { 0 } else { charge.kept() }
+  })
+
+  second_shares = share_out(second, excess - first.sum())
   var proposals = List<Proposal>()
-  for at, share in shares {
+  for at, charge in preferred {
     invariant every proposal in proposals {
       any i in 0..at { proposal.charge == preferred[i] }
     }
 
-    if share > 0 {
-      proposals.push(Proposal { charge: preferred[at], amount: share })
-    }
+    share = first[at] + second_shares[at]
+    if share > 0 { proposals.push(Proposal { charge, amount: share }) }
   }
 
   proposals
-}
-
-// Gives back all that's held by the charges that looked failed, for when the others settle `bill`.
-pub fn propose_failed(charged: [Charge], bill: Amount) -> List<Proposal> {
-  claim result.sum(proposal => proposal.amount)
-    == charged.filter(charge => charge.looked_failed).sum(charge => charge.kept())
-  claim every proposal in result {
-    charged.has(proposal.charge)
-      and proposal.charge.looked_failed
-      and proposal.amount == proposal.charge.kept()
-  }
-
-  claim if charged.all_distinct(charge => charge.id) {
-    result.all_distinct(proposal => proposal.charge.id)
-  }
-
-  failed = charged.filter(charge => charge.looked_failed and charge.kept() > 0)
-  by_preference(failed, bill).map(charge => Proposal { charge, amount: charge.kept() })
 }
