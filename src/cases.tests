@@ -1345,3 +1345,168 @@ test "a tip is refunded after a charge that looked failed, and a part is if it's
 
     """
 }
+
+test "a payment that was reversed on its receipt is refunded, and not the one that replaced it" {
+  reported = [
+    paid(begin(0, "A1", :credit, 5000, 10000, "66")),
+    [receipt(30, "A1", :reversed, 5000)],
+    paid(begin(60, "A2", :pix, 5000, 10000, "66")),
+    paid(begin(120, "A3", :debit, 5000, 10000, "66")),
+    paid(begin(3600, "B1", :credit, 10000, 10000, "67")),
+    [receipt(3630, "B1", :reversed, 10000)],
+    paid(begin(3660, "B2", :pix, 9500, 9500, "67")),
+  ]
+
+  expect printed(reported) == """
+    2 checkouts
+      2 charged twice
+    Known to be charged R$ 345,00, with R$ 150,00 of it to refund.
+
+    REFUNDS TO REVIEW
+      A1 (loja, order 66): refund R$ 50,00 on charge NA1, from attempt A1.
+      B1 (loja, order 67): refund R$ 100,00 on charge NB1, from attempt B1.
+
+    POSSIBLE RETRIES
+      None.
+
+    RECEIPTS THAT WERE WRONG
+      A1 (loja, order 66): the receipt for attempt A1 says reversed R$ 50,00, but R$ 50,00 hasn't been returned.
+      B1 (loja, order 67): the receipt for attempt B1 says reversed R$ 100,00, but R$ 100,00 hasn't been returned.
+
+    WAITING FOR EVIDENCE
+      None.
+
+    STORIES, IN BRASÍLIA TIME
+
+    Checkout A1 (loja, order 66): charged twice
+      Bill R$ 100,00. Known to be charged R$ 150,00.
+      2027-01-05 12:00:00  A1  credit attempt for R$ 50,00 at terminal T1
+      2027-01-05 12:00:03  A1  processor approved R$ 50,00 as charge NA1
+      2027-01-05 12:00:04  A1  receipt printed: approved, R$ 50,00
+      2027-01-05 12:00:30  A1  receipt printed: reversed, R$ 50,00
+      2027-01-05 12:01:00  A2  pix attempt for R$ 50,00 at terminal T1
+      2027-01-05 12:01:03  A2  processor approved R$ 50,00 as charge NA2
+      2027-01-05 12:01:04  A2  receipt printed: approved, R$ 50,00
+      2027-01-05 12:02:00  A3  debit attempt for R$ 50,00 at terminal T1
+      2027-01-05 12:02:03  A3  processor approved R$ 50,00 as charge NA3
+      2027-01-05 12:02:04  A3  receipt printed: approved, R$ 50,00
+
+    Checkout B1 (loja, order 67): charged twice
+      Bill R$ 95,00. Known to be charged R$ 195,00.
+      2027-01-05 13:00:00  B1  credit attempt for R$ 100,00 at terminal T1, on a bill of R$ 100,00
+      2027-01-05 13:00:03  B1  processor approved R$ 100,00 as charge NB1
+      2027-01-05 13:00:04  B1  receipt printed: approved, R$ 100,00
+      2027-01-05 13:00:30  B1  receipt printed: reversed, R$ 100,00
+      2027-01-05 13:01:00  B2  pix attempt for R$ 95,00 at terminal T1
+      2027-01-05 13:01:03  B2  processor approved R$ 95,00 as charge NB2
+      2027-01-05 13:01:04  B2  receipt printed: approved, R$ 95,00
+
+    """
+}
+
+test "a charge that was reversed on its receipt goes back first, unless only a part was" {
+  reported = [
+    paid(begin(0, "A1", :credit, 4000, 4000, "68")),
+    [receipt(30, "A1", :reversed, 4000)],
+    charged_late(begin(60, "A2", :credit, 4000, 4000, "68")),
+    paid(begin(3600, "B1", :credit, 10000, 10000, "69")),
+    [receipt(3630, "B1", :reversed, 10000)],
+    paid(begin(3660, "B2", :pix, 3000, 10000, "69")),
+    paid(begin(7200, "C1", :credit, 2000, 2000, "70")),
+    [receipt(7230, "C1", :reversed, 1999)],
+    paid(begin(7260, "C2", :pix, 2000, 2000, "70")),
+  ]
+
+  expect printed(reported) == """
+    3 checkouts
+      3 charged twice
+    Known to be charged R$ 250,00, with R$ 90,00 of it to refund.
+
+    REFUNDS TO REVIEW
+      A1 (loja, order 68): refund R$ 40,00 on charge NA1, from attempt A1.
+      B1 (loja, order 69): refund R$ 30,00 of R$ 100,00 on charge NB1, from attempt B1.
+      C1 (loja, order 70): refund R$ 20,00 on charge NC2, from attempt C2.
+
+    POSSIBLE RETRIES
+      None.
+
+    RECEIPTS THAT WERE WRONG
+      A1 (loja, order 68): the receipt for attempt A1 says reversed R$ 40,00, but R$ 40,00 hasn't been returned.
+      A1 (loja, order 68): the receipt for attempt A2 says declined R$ 40,00, but the customer is charged R$ 40,00.
+      B1 (loja, order 69): the receipt for attempt B1 says reversed R$ 100,00, but R$ 100,00 hasn't been returned.
+      C1 (loja, order 70): the receipt for attempt C1 says reversed R$ 19,99, but R$ 19,99 hasn't been returned.
+
+    WAITING FOR EVIDENCE
+      None.
+
+    STORIES, IN BRASÍLIA TIME
+
+    Checkout A1 (loja, order 68): charged twice
+      Bill R$ 40,00. Known to be charged R$ 80,00.
+      2027-01-05 12:00:00  A1  credit attempt for R$ 40,00 at terminal T1
+      2027-01-05 12:00:03  A1  processor approved R$ 40,00 as charge NA1
+      2027-01-05 12:00:04  A1  receipt printed: approved, R$ 40,00
+      2027-01-05 12:00:30  A1  receipt printed: reversed, R$ 40,00
+      2027-01-05 12:01:00  A2  credit attempt for R$ 40,00 at terminal T1
+      2027-01-05 12:01:30  A2  terminal timed out
+      2027-01-05 12:01:31  A2  receipt printed: declined, R$ 40,00
+      2027-01-05 12:31:00  A2  processor approved R$ 40,00 as charge NA2
+
+    Checkout B1 (loja, order 69): charged twice
+      Bill R$ 100,00. Known to be charged R$ 130,00.
+      2027-01-05 13:00:00  B1  credit attempt for R$ 100,00 at terminal T1
+      2027-01-05 13:00:03  B1  processor approved R$ 100,00 as charge NB1
+      2027-01-05 13:00:04  B1  receipt printed: approved, R$ 100,00
+      2027-01-05 13:00:30  B1  receipt printed: reversed, R$ 100,00
+      2027-01-05 13:01:00  B2  pix attempt for R$ 30,00 at terminal T1
+      2027-01-05 13:01:03  B2  processor approved R$ 30,00 as charge NB2
+      2027-01-05 13:01:04  B2  receipt printed: approved, R$ 30,00
+
+    Checkout C1 (loja, order 70): charged twice
+      Bill R$ 20,00. Known to be charged R$ 40,00.
+      2027-01-05 14:00:00  C1  credit attempt for R$ 20,00 at terminal T1
+      2027-01-05 14:00:03  C1  processor approved R$ 20,00 as charge NC1
+      2027-01-05 14:00:04  C1  receipt printed: approved, R$ 20,00
+      2027-01-05 14:00:30  C1  receipt printed: reversed, R$ 19,99
+      2027-01-05 14:01:00  C2  pix attempt for R$ 20,00 at terminal T1
+      2027-01-05 14:01:03  C2  processor approved R$ 20,00 as charge NC2
+      2027-01-05 14:01:04  C2  receipt printed: approved, R$ 20,00
+
+    """
+}
+
+test "the JSON says that a charge that was reversed on its receipt looked failed" {
+  reported = [
+    paid(begin(0, "A1", :credit, 3000, 3000)),
+    [receipt(600, "A1", :reversed, 3000)],
+    paid(begin(660, "B1", :credit, 3000, 3000, terminal: "T2")),
+  ]
+
+  expect exported(reported) == [
+    [
+      `{"checkout":"A1","merchant":"loja","order":null,"verdict":"once","bill":3000,"charged":3000,`,
+      `"grouped_by_timing":false,"far_apart":false,"possible_retries":["B1"],"possible_retry_of":[],`,
+      `"charges":[{"id":"NA1","attempt":"A1","looked_failed":true,"amount":3000,"returned":0,"is_reversed":false}],`,
+      `"refunds":[],"receipts":[{"attempt":"A1","at":"2027-01-05T15:10:00.000Z","says":"reversed","amount":3000,"problem":"not_returned"}],`,
+      `"questions":[],"events":[`,
+      `{"type":"attempt","at":"2027-01-05T15:00:00.000Z","attempt":"A1","repeats":0,`,
+      `"merchant":"loja","terminal":"T1","method":"credit","amount":3000,"bill":3000},`,
+      `{"type":"approval","at":"2027-01-05T15:00:03.000Z","attempt":"A1","repeats":0,"charge":"NA1","amount":3000},`,
+      `{"type":"receipt","at":"2027-01-05T15:00:04.000Z","attempt":"A1","repeats":0,"says":"approved","amount":3000},`,
+      `{"type":"receipt","at":"2027-01-05T15:10:00.000Z","attempt":"A1","repeats":0,"says":"reversed","amount":3000}]}`,
+      "\n",
+    ].join(""),
+    [
+      `{"checkout":"B1","merchant":"loja","order":null,"verdict":"once","bill":3000,"charged":3000,`,
+      `"grouped_by_timing":false,"far_apart":false,"possible_retries":[],"possible_retry_of":["A1"],`,
+      `"charges":[{"id":"NB1","attempt":"B1","looked_failed":false,"amount":3000,"returned":0,"is_reversed":false}],`,
+      `"refunds":[],"receipts":[],`,
+      `"questions":[],"events":[`,
+      `{"type":"attempt","at":"2027-01-05T15:11:00.000Z","attempt":"B1","repeats":0,`,
+      `"merchant":"loja","terminal":"T2","method":"credit","amount":3000,"bill":3000},`,
+      `{"type":"approval","at":"2027-01-05T15:11:03.000Z","attempt":"B1","repeats":0,"charge":"NB1","amount":3000},`,
+      `{"type":"receipt","at":"2027-01-05T15:11:04.000Z","attempt":"B1","repeats":0,"says":"approved","amount":3000}]}`,
+      "\n",
+    ].join(""),
+  ]
+}
