@@ -99,6 +99,16 @@ pub type Checkout {
           if charge.looked_failed { refunds.is_emptied(charge, @refunds) }
         }
       }
+  // A charge that receipts promised back never passes for a payment that went through, and no
+  // other is refunded while it's left holding money.
+  claim every charge in @charges {
+    if promises.is_promised_back(@group.attempts, charge.id) {
+      charge.looked_failed
+        and (refunds.is_emptied(charge, @refunds) or every refund in @refunds {
+          promises.is_promised_back(@group.attempts, refund.charge.id)
+        })
+    }
+  }
   // Nobody loses a discount. If the payments that went through settle a lower bill, none of them is
   // refunded, and every other charge gives back all that it holds.
   claim if settles_lower_bill(@group.attempts, @charges) {

@@ -39,6 +39,10 @@ pub spec fn approves_for(heard: [Event], id: Id, amount: Amount) -> Bool {
   }
 }
 
+pub spec fn approved_in_all(heard: [Event]) -> Int {
+  heard.sum(event => if event.detail is :approval(approval) { Int(approval.amount) } else { 0 })
+}
+
 // Whether an approval or a refund names the charge.
 pub spec fn names(heard: [Event], id: Id) -> Bool {
   approves(heard, id)

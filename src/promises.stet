@@ -28,6 +28,15 @@ pub spec fn promised_back(heard: [Event]) -> Int {
   })
 }
 
+// Whether an attempt that the charge was approved for has receipts that say reversed, for at least
+// all that was approved for that attempt.
+pub spec fn is_promised_back(tried: [Attempt], id: Id) -> Bool {
+  any attempt in tried {
+    notices.approves(attempt.events, id)
+      and promised_back(attempt.events) >= notices.approved_in_all(attempt.events)
+  }
+}
+
 // Whether later receipts told the customer that all of the receipt's amount was reversed.
 pub spec fn is_taken_back(receipt: Receipt, attempt: Attempt, at: Int) -> Bool {
   promised_back(attempt.events) - promised_back(attempt.events.first_items(at + 1))

@@ -20,11 +20,12 @@ table Plan   | parts: List<Int> {
   last_tips  | [50, 55]
 }
 
-// The ways that an attempt can look failed. All but the first three begin with a timeout.
+// The ways that an attempt can look failed. All but the first four begin with a timeout.
 type Mishap =
   | declined
   | canceled
   | canceled_but_charged
+  | reversed_on_receipt_only
   | declined_late
   | approved_late
   | approved_and_reversed
@@ -73,10 +74,20 @@ fn Shop.go_wrong(edit self, edit truth: Truth, id: Id, amount: Int, tried: Try) 
   @reported.push(match tried.mishap {
     :declined => decline(@now + 2, id)
     :canceled | :canceled_but_charged => cancel(@now + 15, id)
+    :reversed_on_receipt_only => receipt(@now + 20, id, :reversed, amount)
     else => timeout(@now + 30, id)
   })
 
-  if tried.prints_receipt { @reported.push(receipt(@now + 31, id, :declined, amount)) }
+  if tried.prints_receipt {
+    @reported.push(
+      if tried.mishap == :reversed_on_receipt_only {
+        receipt(@now + 3, id, :approved, amount)
+      } else {
+        receipt(@now + 31, id, :declined, amount)
+      }
+    )
+  }
+
   match tried.mishap {
     :declined | :canceled => {}
     :declined_late => @reported.push(decline(late, id))
@@ -84,6 +95,11 @@ fn Shop.go_wrong(edit self, edit truth: Truth, id: Id, amount: Int, tried: Try) 
       @reported.push(approval(late, id, amount))
       truth.charges.push(amount)
       if tried.prints_receipt { truth.wrong_receipts += 1 }
+    }
+    :reversed_on_receipt_only => {
+      @reported.push(approval(@now + 2, id, amount))
+      truth.charges.push(amount)
+      truth.wrong_receipts += 1
     }
     :approved_and_reversed =>
       @reported.extend([reversal(@now + 35, id), approval(late, id, amount)])
