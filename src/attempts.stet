@@ -1,5 +1,5 @@
 // Everything that's known about one try at taking a payment.
-import ./events { Detail, Event, Id, Promise, Start }
+import ./events { Detail, Event, Id, Promise, Receipt, Start }
 
 // `events` are in order of time. The processor's notices can arrive before the terminal's own
 // record of the attempt, so there may be no start among them.
@@ -63,6 +63,22 @@ pub fn Attempt.looked_failed(self) -> Bool {
     :timeout | :cancel => true
     :receipt(receipt) => receipt.says == :declined
     else => false
+  })
+}
+
+// What its receipts that say reversed add up to.
+pub fn Attempt.promised_back(self) -> Int {
+  @events.sum(event => match event.detail {
+    :receipt(Receipt { says: :reversed, amount }) => Int(amount)
+    else => 0
+  })
+}
+
+// Whether its receipts promised back all that was approved for it, whenever they were printed.
+pub fn Attempt.is_promised_back(self) -> Bool {
+  @promised_back() >= @events.sum(event => match event.detail {
+    :approval(approval) => Int(approval.amount)
+    else => 0
   })
 }
 

@@ -1,6 +1,7 @@
 // Works out what the processor took in a checkout, and how much of it went back.
 part proofs/charges
 
+import json { Json }
 import ./attempts { Attempt }
 import ./events { Detail, Event, Id, Refund }
 import ./grouping { Group }
@@ -9,8 +10,8 @@ import ./notices
 import ./questions { Question, Reason }
 
 // A processor may answer a retry with the charge that it had already made. That's still one charge.
-// `attempt` is the first that it was approved for, and `looked_failed` says that they all were
-// left looking failed.
+// `attempt` is the first that it was approved for. `looked_failed` says that they all were left
+// looking failed, or else that it `is_promised_back` by the receipts of any of them.
 pub data Charge {
   id: Id,
   attempt: Id,
@@ -18,7 +19,10 @@ pub data Charge {
   amount: Amount,
   returned: Centavos,
   is_reversed: Bool = false,
-} where returned <= amount
+  is_promised_back: Bool = false,
+} where returned <= amount and (looked_failed or not is_promised_back)
+
+pub Charge is Json { skip is_promised_back }
 
 pub fn Charge.kept(self) -> Centavos {
   claim result + @returned == @amount
@@ -40,6 +44,7 @@ data Evidence {
   refunds: Set<Refund> = Set(),
   is_reversed: Bool = false,
   is_declined: Bool = false,
+  is_promised_back: Bool = false,
   looked_failed: Bool = true,
 }
 
@@ -112,6 +117,7 @@ fn add_evidence(edit by_charge: Map<Id, Evidence>, attempt: Attempt, looked_fail
 
   is_reversed = attempt.has(:reversal)
   is_declined = attempt.has(:decline)
+  is_promised_back = attempt.is_promised_back()
   for at, event in attempt.events {
     spec heard = attempt.events[..at]
 
@@ -129,6 +135,7 @@ fn add_evidence(edit by_charge: Map<Id, Evidence>, attempt: Attempt, looked_fail
       evidence.amounts.add(approval.amount)
       if is_reversed { evidence.is_reversed = true }
       if is_declined { evidence.is_declined = true }
+      if is_promised_back { evidence.is_promised_back = true }
       if not looked_failed { evidence.looked_failed = false }
     } else if event.detail is :refund(refund) {
       by_charge.get_or_insert(refund.charge, Evidence {}).refunds.add(refund)
@@ -189,10 +196,11 @@ fn settle(id: Id, evidence: Evidence) -> Charge {
   Charge {
     id,
     attempt,
-    looked_failed: evidence.looked_failed,
+    looked_failed: evidence.looked_failed or evidence.is_promised_back,
     amount,
     returned,
     is_reversed: evidence.is_reversed,
+    is_promised_back: evidence.is_promised_back,
   }
 }
 

@@ -52,6 +52,30 @@ test "a canceled attempt's charge counts, and looks failed until a receipt says 
   expect looked_failed(canceled + [receipt(41, "a", :approved), start(40, "b")])
 }
 
+test "receipts that reverse all that was approved make a charge look failed, whatever else they say" {
+  paid: List<Event> = [start(0, "a"), approval(3, "a"), receipt(each(4, 9000), "a", :approved)]
+  at = each(-60, 30, 9999)
+  expect looked_failed(paid + [receipt(at, "a", :reversed, each(100, 101)), start(40, "b")])
+  expect looked_failed(paid + [receipt(at, "a", :reversed, 60), receipt(31, "a", :reversed, 40)])
+  expect not looked_failed(paid + [receipt(at, "a", :reversed, 99)])
+  expect not looked_failed(
+    paid + [receipt(at, "a", :reversed, 50), receipt(31, "a", :reversed, 50)]
+  )
+}
+
+test "an attempt's receipts have to reverse all its charges, and aren't added to another's" {
+  twice: List<Event> = [approval(1, "a"), approval(2, "a", charge: "again")]
+  expect not looked_failed(twice + [receipt(30, "a", :reversed, 199)])
+  expect ledger_for(twice + [receipt(30, "a", :reversed, 200)]).charges
+    .all((_, charge) => charge.looked_failed)
+
+  shared: List<Event> = [approval(1, "a"), approval(9, "b", charge: "ca")]
+  expect looked_failed(shared + [receipt(30, each("a", "b"), :reversed)])
+  expect not looked_failed(
+    shared + [receipt(30, "a", :reversed, 60), receipt(31, "b", :reversed, 40)]
+  )
+}
+
 test "refunds add up by their ids, and a reversal returns the rest" {
   refunded: List<Event> = [approval(0, "a"), refund(5, "a", 30), refund(6, "a", 30)]
   expect held(refunded) == "ca=70"

@@ -116,11 +116,7 @@ pub fn check_attempt(attempt: Attempt, settled: Map<Id, Charge>) -> List<Finding
   claim every finding in result { promises.is_due(finding, attempt, charged) }
 
   known = outcome_of(attempt, settled)
-  promised_in_all = attempt.events.sum(event => match event.detail {
-    :receipt(Receipt { says: :reversed, amount }) => Int(amount)
-    else => 0
-  })
-
+  promised_in_all = attempt.promised_back()
   var findings = List<Finding>(), promised_back = 0
   for index, event in attempt.events {
     invariant promised_back == promises.promised_back(attempt.events[..index])

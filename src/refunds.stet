@@ -69,7 +69,9 @@ fn deliberate_parts(charged: [Charge], bill: Amount) -> Set<Id> {
 
 // Whether the charge is refunded ahead of the rest. `is_covered` says that the charges that didn't
 // look failed hold at least the bill.
-fn goes_first(charge: Charge, is_covered: Bool) -> Bool { is_covered and charge.looked_failed }
+fn goes_first(charge: Charge, is_covered: Bool) -> Bool {
+  charge.is_promised_back or (is_covered and charge.looked_failed)
+}
 
 pub fn propose(charged: [Charge], bill: Amount) -> List<Proposal> {
   claim result.sum(proposal => proposal.amount)
@@ -89,20 +91,23 @@ pub fn propose(charged: [Charge], bill: Amount) -> List<Proposal> {
 
   // What each charge can give back in the first round, and in the second.
   preferred = by_preference(charged, bill)
-  first = preferred.map(charge => if goes_first(charge, is_covered) { charge.kept() } else { 0 })
+  first: List<Centavos> =
+    preferred.map(charge => if goes_first(charge, is_covered) { charge.kept() } else { 0 })
   second: List<Centavos> = preferred.map(charge => {
     is_spared = is_split and parts.has(charge.id)
     if goes_first(charge, is_covered) or is_spared { 0 } else { charge.kept() }
   })
 
-  second_shares = share_out(second, excess - first.sum())
+  from_first = min(excess, first.sum())
+  first_shares = share_out(first, from_first)
+  second_shares = share_out(second, excess - from_first)
   var proposals = List<Proposal>()
   for at, charge in preferred {
     invariant every proposal in proposals {
       any i in 0..at { proposal.charge == preferred[i] }
     }
 
-    share = first[at] + second_shares[at]
+    share = first_shares[at] + second_shares[at]
     if share > 0 { proposals.push(Proposal { charge, amount: share }) }
   }
 

@@ -1,14 +1,15 @@
-// Takes charges toward a bill of 100, as in "60 40? 100", where ? marks one that looked failed.
-// Returns what's refunded from each, in the same order.
+// Takes charges toward a bill of 100, as in "60 40? 100", where ? marks one that looked failed, and
+// ! one that receipts promised back. Returns what's refunded from each, in the same order.
 fn refunded(written: Str) -> Text {
   var charged = List<Charge>()
   for word in written.words() {
-    amount = word.trim_suffix("?").to_int() else panic("that's a number")
+    amount = word.trim_suffix("?").trim_suffix("!").to_int() else panic("that's a number")
     id = "{charged.size}"
     charged.push(Charge {
       id,
       attempt: id,
-      looked_failed: word.ends_with("?"),
+      looked_failed: word.ends_with("?") or word.ends_with("!"),
+      is_promised_back: word.ends_with("!"),
       amount,
       returned: 0,
     })
@@ -43,6 +44,14 @@ test refunded {
   "70? 40? 100"     => "70 40 0"
   "50? 50? 99"      => "0 0 99"
   "50? 100 60 40"   => "50 100 0 0"
+  "50! 50"          => "0 0"
+  "50! 50 50"       => "50 0 0"
+  "100! 100?"       => "100 0"
+  "100! 30"         => "30 0"
+  "60! 30 40?"      => "30 0 0"
+  "20! 100? 30"     => "20 0 30"
+  "30! 60! 40?"     => "30 0 0"
+  "100! 100!"       => "0 100"
 }
 
 test "what was already returned isn't refunded again" {

@@ -119,7 +119,7 @@ fn any_attempt(edit rng: random.Rng, id: Id) -> List<Event> {
   merchant: Id = ["bar", "shop", "shop", "shop", "shop", "zoo"][rng.below(6)]
   record = start(second, id, amount, bill, order, "T{rng.below(4)}", merchant)
   approved = approval(second + 2, id, amount)
-  match rng.below(13) {
+  match rng.below(14) {
     0 => [record, timeout(second + 30, id)]
     1 => [record, timeout(second + 30, id), approved]
     2 => [record, receipt(second + 1, id, :declined, amount), approved]
@@ -130,6 +130,7 @@ fn any_attempt(edit rng: random.Rng, id: Id) -> List<Event> {
     7 => [record, cancel(second + 15, id)]
     8 => [record, cancel(second + 15, id), approved]
     9 => [record, cancel(second + 15, id), timeout(second + 30, id)]
+    10 => [record, approved, receipt(second + 20, id, :reversed, amount)]
     else => [record, approved]
   }
 }
