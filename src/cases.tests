@@ -37,6 +37,10 @@ fn paid(tried: Try) -> List<Event> {
   [tried.record(), tried.approved_after(3), slip]
 }
 
+fn unanswered(tried: Try) -> List<Event> {
+  paid(tried).filter(event => event.detail is not :approval(_))
+}
+
 fn timed_out(tried: Try) -> List<Event> {
   slip = receipt(tried.second + 31, tried.id, :declined, tried.start.amount)
   [tried.record(), timeout(tried.second + 30, tried.id), slip]
@@ -1509,4 +1513,177 @@ test "the JSON says that a charge that was reversed on its receipt looked failed
       "\n",
     ].join(""),
   ]
+}
+
+test "nobody is refunded while the last part of a split has no answer" {
+  reported = [
+    charged_late(begin(0, "A1", :credit, 10000, 10000, "60")),
+    paid(begin(60, "A2", :pix, 5000, 10000, "60")),
+    unanswered(begin(120, "A3", :debit, 5000, 10000, "60")),
+    charged_late(begin(3600, "B1", :credit, 10000, 10000, "61")),
+    paid(begin(3660, "B2", :pix, 4750, 9500, "61")),
+    unanswered(begin(3720, "B3", :pix, 4750, 9500, "61")),
+    paid(begin(7200, "C1", :credit, 10000, 10000, "62")),
+    charged_late(begin(7260, "C2", :credit, 2000, 14000, "62")),
+    unanswered(begin(7320, "C3", :credit, 2000, 14000, "62")),
+  ]
+
+  expect printed(reported) == """
+    3 checkouts
+      3 unresolved
+    Known to be charged R$ 417,50, with R$ 0,00 of it to refund.
+
+    REFUNDS TO REVIEW
+      None.
+
+    POSSIBLE RETRIES
+      None.
+
+    RECEIPTS THAT WERE WRONG
+      A1 (loja, order 60): the receipt for attempt A1 says declined R$ 100,00, but the customer is charged R$ 100,00.
+      B1 (loja, order 61): the receipt for attempt B1 says declined R$ 100,00, but the customer is charged R$ 100,00.
+      C1 (loja, order 62): the receipt for attempt C2 says declined R$ 20,00, but the customer is charged R$ 20,00.
+
+    WAITING FOR EVIDENCE
+      A1 (loja, order 60): attempt A3 has no answer from the processor.
+      A1 (loja, order 60): the receipt for attempt A3 says approved R$ 50,00, which isn't confirmed yet.
+      B1 (loja, order 61): attempt B3 has no answer from the processor.
+      B1 (loja, order 61): the receipt for attempt B3 says approved R$ 47,50, which isn't confirmed yet.
+      C1 (loja, order 62): attempt C3 has no answer from the processor.
+      C1 (loja, order 62): the receipt for attempt C3 says approved R$ 20,00, which isn't confirmed yet.
+
+    STORIES, IN BRASÍLIA TIME
+
+    Checkout A1 (loja, order 60): unresolved
+      Bill R$ 100,00. Known to be charged R$ 150,00.
+      2027-01-05 12:00:00  A1  credit attempt for R$ 100,00 at terminal T1
+      2027-01-05 12:00:30  A1  terminal timed out
+      2027-01-05 12:00:31  A1  receipt printed: declined, R$ 100,00
+      2027-01-05 12:01:00  A2  pix attempt for R$ 50,00 at terminal T1
+      2027-01-05 12:01:03  A2  processor approved R$ 50,00 as charge NA2
+      2027-01-05 12:01:04  A2  receipt printed: approved, R$ 50,00
+      2027-01-05 12:02:00  A3  debit attempt for R$ 50,00 at terminal T1
+      2027-01-05 12:02:04  A3  receipt printed: approved, R$ 50,00
+      2027-01-05 12:30:00  A1  processor approved R$ 100,00 as charge NA1
+      Open: attempt A3 has no answer from the processor.
+
+    Checkout B1 (loja, order 61): unresolved
+      Bill R$ 100,00. Known to be charged R$ 147,50.
+      2027-01-05 13:00:00  B1  credit attempt for R$ 100,00 at terminal T1
+      2027-01-05 13:00:30  B1  terminal timed out
+      2027-01-05 13:00:31  B1  receipt printed: declined, R$ 100,00
+      2027-01-05 13:01:00  B2  pix attempt for R$ 47,50 at terminal T1, on a bill of R$ 95,00
+      2027-01-05 13:01:03  B2  processor approved R$ 47,50 as charge NB2
+      2027-01-05 13:01:04  B2  receipt printed: approved, R$ 47,50
+      2027-01-05 13:02:00  B3  pix attempt for R$ 47,50 at terminal T1, on a bill of R$ 95,00
+      2027-01-05 13:02:04  B3  receipt printed: approved, R$ 47,50
+      2027-01-05 13:30:00  B1  processor approved R$ 100,00 as charge NB1
+      Open: attempt B3 has no answer from the processor.
+
+    Checkout C1 (loja, order 62): unresolved
+      Bill R$ 100,00. Known to be charged R$ 120,00.
+      2027-01-05 14:00:00  C1  credit attempt for R$ 100,00 at terminal T1
+      2027-01-05 14:00:03  C1  processor approved R$ 100,00 as charge NC1
+      2027-01-05 14:00:04  C1  receipt printed: approved, R$ 100,00
+      2027-01-05 14:01:00  C2  credit attempt for R$ 20,00 at terminal T1, on a bill of R$ 140,00
+      2027-01-05 14:01:30  C2  terminal timed out
+      2027-01-05 14:01:31  C2  receipt printed: declined, R$ 20,00
+      2027-01-05 14:02:00  C3  credit attempt for R$ 20,00 at terminal T1, on a bill of R$ 140,00
+      2027-01-05 14:02:04  C3  receipt printed: approved, R$ 20,00
+      2027-01-05 14:31:00  C2  processor approved R$ 20,00 as charge NC2
+      Open: attempt C3 has no answer from the processor.
+
+    """
+}
+
+test "a refund doesn't wait if each attempt is for the bill, or those that went through pay it" {
+  reported = [
+    charged_late(begin(0, "A1", :credit, 4000, 4000, "63")),
+    charged_late(begin(60, "A2", :credit, 4000, 4000, "63")),
+    timed_out(begin(120, "A3", :credit, 4000, 4000, "63")),
+    paid(begin(3600, "B1", :credit, 3000, 6000, "64")),
+    charged_late(begin(3660, "B2", :credit, 3000, 6000, "64")),
+    timed_out(begin(3720, "B3", :credit, 3000, 6000, "64")),
+    paid(begin(3780, "B4", :pix, 3000, 6000, "64")),
+    charged_late(begin(7200, "C1", :credit, 8000, 8000, "65")),
+    paid(begin(7260, "C2", :credit, 4000, 8000, "65")),
+    timed_out(begin(7320, "C3", :credit, 4000, 8000, "65")),
+  ]
+
+  expect printed(reported) == """
+    3 checkouts
+      2 charged twice
+      1 unresolved
+    Known to be charged R$ 290,00, with R$ 70,00 of it to refund.
+
+    REFUNDS TO REVIEW
+      A1 (loja, order 63): refund R$ 40,00 on charge NA2, from attempt A2.
+      B1 (loja, order 64): refund R$ 30,00 on charge NB2, from attempt B2.
+
+    POSSIBLE RETRIES
+      None.
+
+    RECEIPTS THAT WERE WRONG
+      A1 (loja, order 63): the receipt for attempt A1 says declined R$ 40,00, but the customer is charged R$ 40,00.
+      A1 (loja, order 63): the receipt for attempt A2 says declined R$ 40,00, but the customer is charged R$ 40,00.
+      B1 (loja, order 64): the receipt for attempt B2 says declined R$ 30,00, but the customer is charged R$ 30,00.
+      C1 (loja, order 65): the receipt for attempt C1 says declined R$ 80,00, but the customer is charged R$ 80,00.
+
+    WAITING FOR EVIDENCE
+      A1 (loja, order 63): attempt A3 timed out, and the processor hasn't answered.
+      A1 (loja, order 63): the receipt for attempt A3 says declined R$ 40,00, which isn't confirmed yet.
+      B1 (loja, order 64): attempt B3 timed out, and the processor hasn't answered.
+      B1 (loja, order 64): the receipt for attempt B3 says declined R$ 30,00, which isn't confirmed yet.
+      C1 (loja, order 65): attempt C3 timed out, and the processor hasn't answered.
+      C1 (loja, order 65): the receipt for attempt C3 says declined R$ 40,00, which isn't confirmed yet.
+
+    STORIES, IN BRASÍLIA TIME
+
+    Checkout A1 (loja, order 63): charged twice
+      Bill R$ 40,00. Known to be charged R$ 80,00.
+      2027-01-05 12:00:00  A1  credit attempt for R$ 40,00 at terminal T1
+      2027-01-05 12:00:30  A1  terminal timed out
+      2027-01-05 12:00:31  A1  receipt printed: declined, R$ 40,00
+      2027-01-05 12:01:00  A2  credit attempt for R$ 40,00 at terminal T1
+      2027-01-05 12:01:30  A2  terminal timed out
+      2027-01-05 12:01:31  A2  receipt printed: declined, R$ 40,00
+      2027-01-05 12:02:00  A3  credit attempt for R$ 40,00 at terminal T1
+      2027-01-05 12:02:30  A3  terminal timed out
+      2027-01-05 12:02:31  A3  receipt printed: declined, R$ 40,00
+      2027-01-05 12:30:00  A1  processor approved R$ 40,00 as charge NA1
+      2027-01-05 12:31:00  A2  processor approved R$ 40,00 as charge NA2
+      Open: attempt A3 timed out, and the processor hasn't answered.
+
+    Checkout B1 (loja, order 64): charged twice
+      Bill R$ 60,00. Known to be charged R$ 90,00.
+      2027-01-05 13:00:00  B1  credit attempt for R$ 30,00 at terminal T1
+      2027-01-05 13:00:03  B1  processor approved R$ 30,00 as charge NB1
+      2027-01-05 13:00:04  B1  receipt printed: approved, R$ 30,00
+      2027-01-05 13:01:00  B2  credit attempt for R$ 30,00 at terminal T1
+      2027-01-05 13:01:30  B2  terminal timed out
+      2027-01-05 13:01:31  B2  receipt printed: declined, R$ 30,00
+      2027-01-05 13:02:00  B3  credit attempt for R$ 30,00 at terminal T1
+      2027-01-05 13:02:30  B3  terminal timed out
+      2027-01-05 13:02:31  B3  receipt printed: declined, R$ 30,00
+      2027-01-05 13:03:00  B4  pix attempt for R$ 30,00 at terminal T1
+      2027-01-05 13:03:03  B4  processor approved R$ 30,00 as charge NB4
+      2027-01-05 13:03:04  B4  receipt printed: approved, R$ 30,00
+      2027-01-05 13:31:00  B2  processor approved R$ 30,00 as charge NB2
+      Open: attempt B3 timed out, and the processor hasn't answered.
+
+    Checkout C1 (loja, order 65): unresolved
+      Bill R$ 80,00. Known to be charged R$ 120,00.
+      2027-01-05 14:00:00  C1  credit attempt for R$ 80,00 at terminal T1
+      2027-01-05 14:00:30  C1  terminal timed out
+      2027-01-05 14:00:31  C1  receipt printed: declined, R$ 80,00
+      2027-01-05 14:01:00  C2  credit attempt for R$ 40,00 at terminal T1
+      2027-01-05 14:01:03  C2  processor approved R$ 40,00 as charge NC2
+      2027-01-05 14:01:04  C2  receipt printed: approved, R$ 40,00
+      2027-01-05 14:02:00  C3  credit attempt for R$ 40,00 at terminal T1
+      2027-01-05 14:02:30  C3  terminal timed out
+      2027-01-05 14:02:31  C3  receipt printed: declined, R$ 40,00
+      2027-01-05 14:30:00  C1  processor approved R$ 80,00 as charge NC1
+      Open: attempt C3 timed out, and the processor hasn't answered.
+
+    """
 }
