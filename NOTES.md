@@ -1,6 +1,7 @@
 # Notes
 
 ## Open questions
+- **Is an answer that names another attempt's charge one more exception to rule 16?** A card times out and is charged, a Pix pays, and a third try for the whole bill has no answer, so the card is proposed. If the processor then answers the third try with the card's charge, that charge no longer looked failed, and the Pix is proposed in its place. The amount is the same, and if the card was refunded by then, nothing more is proposed. Any missing answer could do this, so ruling it out would mean holding up refunds that the ticket wants made. It's taken as an exception.
 - **Should a cancel settle an attempt that also timed out?** The ticket on cancels counts a canceled attempt with no answer as declined, and doesn't mention timeouts. Rule 3 says that only the processor settles a timeout, and the processor may well have taken the money. So rule 3 is kept: that attempt stays in WAITING FOR EVIDENCE, whichever of the two events came first. If a cancel should settle it, rule 3 has to change.
 
 ## Rules that must always hold
@@ -19,6 +20,7 @@
 13. Money that the processor took is always counted, even on a canceled attempt.
 14. A cancel's time or repeats never change a verdict or a total.
 15. When the payments that went through cover the bill, a flagged checkout refunds in full every charge that looked failed.
+16. A refund that's proposed while waiting is still due once every answer is in, barring regrouping, contradictions, earlier refunds or approvals for other amounts.
 
 ## Other rules
 Repeats and contradictions:
@@ -58,6 +60,7 @@ Possible retries:
 - They're found before `--find` is applied, so a line or a story can name a checkout that isn't shown.
 
 Refunds:
+- While any attempt is waited for, a checkout is flagged only if all its attempts name one bill, and either every attempt is for exactly that bill, or the charges that didn't look failed hold exactly that bill. Attempts that were declined, reversed or canceled count here too.
 - Charges that were reversed on their receipts are refunded before any other. If they hold more than is over the bill, the refunds are chosen among them alone, by the rules below.
 - If the charges that didn't look failed hold at least the bill, as they do where a lower bill was settled, every charge that looked failed is refunded all that it holds. Any further refund is chosen among the rest, as follows.
 - If the parts of a split that went through at the terminal add up to the bill, they're kept, and every other charge is refunded. Where one attempt was charged the same amount twice, only the first is such a part.

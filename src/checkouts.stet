@@ -76,10 +76,13 @@ pub type Checkout {
   }
   // No verdict is given while the money is in doubt.
   claim if is_in_doubt(@questions) { @verdict is :unresolved }
-  // Otherwise one that's over its bill is always flagged. Payments that add up to the bill, or to
-  // less, never are.
+  // Otherwise one that's over its bill is flagged, unless it has to wait for an answer. Payments
+  // that add up to the bill, or to less, never are.
   claim (@verdict is :twice | :overpaid)
-    == (@bill is some(bill) and held(@charges) > bill and not is_in_doubt(@questions))
+    == (@bill is some(bill)
+      and held(@charges) > bill
+      and not is_in_doubt(@questions)
+      and not has_to_wait(@group.attempts, @charges, bill))
   // It's "twice" if the bill would be covered without one of the charges.
   claim if @verdict is :twice | :overpaid and @bill is some(bill) {
     (@verdict is :twice)
@@ -146,6 +149,14 @@ spec fn held(charged: [Charge]) -> Int { charged.sum(charge => charge.kept()) }
 // Whether anything is wrong, other than that an answer hasn't come yet.
 spec fn is_in_doubt(asked: [Question]) -> Bool {
   any question in asked { question.reason is not :timed_out | :unanswered }
+}
+
+// Whether an attempt is waited for, and its answer could change who's refunded.
+spec fn has_to_wait(tried: [Attempt], charged: [Charge], bill: Int) -> Bool {
+  has_one_bill = every attempt in tried { attempt.start() is some(start) and start.bill == bill }
+  has_no_parts = every attempt in tried { attempt.start() is some(start) and start.amount == bill }
+  (any attempt in tried { notices.is_waiting(attempt) })
+    and not (has_one_bill and (has_no_parts or gone_through(charged) == bill))
 }
 
 spec fn is_questioned(asked: [Question], charge: Id) -> Bool {
@@ -288,6 +299,16 @@ fn discounted_bill(tried: [Attempt], charged: [Charge], largest: Amount?) -> Amo
   if is_settled { paid } else { none }
 }
 
+// Whether the refunds that are due now would stay due, whatever the missing answers say. One more
+// charge could complete a split or settle another bill, but it's only spare if each attempt is for
+// the whole bill, or if the payments that went through have already paid it.
+fn can_refund_early(tried: [Attempt], charged: [Charge], bill: Amount) -> Bool {
+  paid = charged.filter(charge => not charge.looked_failed).sum(charge => charge.kept())
+  tried.all(attempt => {
+    attempt.start() is some(start) and start.bill == bill and (start.amount == bill or paid == bill)
+  })
+}
+
 fn review(take group: Group, contested: Set<Id>) -> Checkout {
   proved require not group.attempts.is_empty()
   claim result.group == old group
@@ -308,7 +329,9 @@ fn review(take group: Group, contested: Set<Id>) -> Checkout {
     == gone_through(charged) + held(charged.filter(charge => charge.looked_failed))
 
   var verdict = Verdict.unresolved, proposals = List<Proposal>()
-  if bill is some(owed) and not asked.any(question => question.reason.blocks_refunds) {
+  if bill is some(owed)
+      and not asked.any(question => question.reason.blocks_refunds)
+      and (not is_waiting or can_refund_early(group.attempts, charged, owed)) {
     verdict = verdicts.decide(owed, charged.map(charge => charge.kept()), is_waiting)
     proposals = refunds.propose(charged, owed)
   }

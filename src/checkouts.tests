@@ -201,3 +201,28 @@ test "a sure second payment is refunded while a third is awaited, but not while 
   expect proposed == ["ca 100"]
   expect reviewed(waiting + [refund(950, "c")])[0].refunds.is_empty()
 }
+
+test "a refund waits for an answer if a part or another bill could still change it" {
+  twice = late_toward(100, 0, "a", 100) + late_toward(100, 60, "b", 100)
+  expect refunds_of(twice + [start(120, "c", 100, 100, "7")]) == ["cb 100"]
+
+  (amount, bill) = each((99, 100), (101, 100), (100, 101), (95, 95))
+  other = start(120, "c", amount, bill, "7")
+  expect verdicts_of(twice + [other]) == [:unresolved]
+  expect refunds_of(twice + [other, each(decline(121, "c"), cancel(121, "c"))]) == ["cb 100"]
+  expect refunds_of(twice + [other, decline(121, "c"), start(180, "d", 100, 100, "7")]).is_empty()
+}
+
+test "a part's answer isn't waited for once the payments that went through hold just the bill" {
+  reported = late_toward(100, 0, "a", 30) + [start(60, "b", 50, 100, "7")]
+  expect refunds_of(reported + paid_toward(100, 120, "c", 100)) == ["ca 30"]
+  expect verdicts_of(reported + paid_toward(100, 120, "c", each(99, 101))) == [:unresolved]
+}
+
+test "a refund can move if the missing answer names a charge that was already made" {
+  waiting =
+    late_toward(100, 0, "a", 100) + paid_toward(100, 60, "b", 100) + [start(120, "c", order: "7")]
+  expect refunds_of(waiting) == ["ca 100"]
+  expect refunds_of(waiting + [approval(999, "c", charge: "ca")]) == ["cb 100"]
+  expect verdicts_of(waiting + [approval(999, "c", charge: "ca"), refund(9000, "a")]) == [:once]
+}

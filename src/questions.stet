@@ -3,7 +3,7 @@ import ./attempts { Attempt }
 import ./events { Id }
 import ./notices
 
-// A missing answer can only add money, so what's already paid over the bill can still be refunded.
+// A missing answer can only add money, so it holds up a refund only if it could change who gets it.
 // Any other question puts the money itself in doubt.
 pub table Reason        | blocks_refunds: Bool | subject: Str | problem: Str {
   timed_out             | false                | "attempt"    | "timed out, and the processor hasn't answered"

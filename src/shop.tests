@@ -53,6 +53,8 @@ data Truth {
   attempts: List<Id> = [],
   payers: Map<Id, Int> = Map(),  // which part each attempt was for, or -1 for a false start
   charges: List<Int> = [],
+  gone_through: Int = 0,      // what's held by the charges that didn't look failed
+  is_all_whole: Bool = true,  // whether each attempt was for exactly the bill
   gave_up: Bool = false,
   is_waiting: Bool = false,
   wrong_receipts: Int = 0,
@@ -65,6 +67,7 @@ fn Shop.begin(edit self, edit truth: Truth, payer: Int, amount: Int, order: Id?)
   id: Id = "A{@now}"
   truth.attempts.push(id)
   truth.payers[id] = payer
+  if amount != bill { truth.is_all_whole = false }
   @reported.push(start(@now, id, amount, bill, order))
   id
 }
@@ -115,12 +118,14 @@ fn Shop.go_through(edit self, edit truth: Truth, id: Id, amount: Int, ending: En
   answered = if ending == :approved_after_timeout { @now + 32 } else { @now + 2 }
   @reported.extend([approval(answered, id, amount), receipt(answered + 1, id, :approved, amount)])
   truth.charges.push(amount)
+  truth.gone_through += amount
   match ending {
     :smooth => {}
     :approved_after_timeout => @reported.push(timeout(@now + 30, id))
     :charged_twice => {
       @reported.push(approval(@now + 5000, id, amount, "c{id} again"))
       truth.charges.push(amount)
+      truth.gone_through += amount
     }
   }
 }
@@ -156,9 +161,13 @@ fn Shop.serve(edit self, customer: Customer) -> Truth {
   truth
 }
 
+fn has_to_wait(truth: Truth) -> Bool {
+  truth.is_waiting and not truth.is_all_whole and truth.gone_through != bill
+}
+
 fn verdict_for(truth: Truth) -> Verdict {
   paid = truth.charges.sum()
-  if paid > bill {
+  if paid > bill and not has_to_wait(truth) {
     return if truth.charges.any(charge => paid - charge >= bill) { :twice } else { :overpaid }
   }
 
@@ -195,9 +204,12 @@ test "each customer's checkout is recovered from late and repeated events" (
     checkout = found[index]
     expect checkout.verdict == verdict_for(truth)
     expect checkout.kept() == truth.charges.sum()
-    expect checkout.to_refund() == max(truth.charges.sum() - bill, 0)
+    expect checkout.to_refund()
+      == if has_to_wait(truth) { 0 } else { max(truth.charges.sum() - bill, 0) }
     expect checkout.receipts.count(finding => finding.problem != :unconfirmed)
       == truth.wrong_receipts
+
+    if has_to_wait(truth) { continue }
 
     // Events don't name the payer. If the last one gives up, their tries could be anyone's.
     // Nor can each pay their own part if a split comes to more than the bill.
