@@ -2,7 +2,6 @@
 
 ## Open questions
 - **Is an answer that names another attempt's charge one more exception to rule 16?** A card times out and is charged, a Pix pays, and a third try for the whole bill has no answer, so the card is proposed. If the processor then answers the third try with the card's charge, that charge no longer looked failed, and the Pix is proposed in its place. The amount is the same, and if the card was refunded by then, nothing more is proposed. Any missing answer could do this, so ruling it out would mean holding up refunds that the ticket wants made. It's taken as an exception.
-- **Should a cancel settle an attempt that also timed out?** The ticket on cancels counts a canceled attempt with no answer as declined, and doesn't mention timeouts. Rule 3 says that only the processor settles a timeout, and the processor may well have taken the money. So rule 3 is kept: that attempt stays in WAITING FOR EVIDENCE, whichever of the two events came first. If a cancel should settle it, rule 3 has to change.
 
 ## Rules that must always hold
 1. A processor's notice or a timeout that arrives again never changes a verdict or a total, whatever its time. Nor does an attempt's record or a receipt that arrives again with the same or a later time. With an earlier time, it gives the checkouts that it would have given as the only copy.
