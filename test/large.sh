@@ -3,6 +3,9 @@
 # any step compared every attempt or notice with every other.
 set -eu
 
+# No shape takes more than a few seconds of processor time, however busy the machine is.
+ulimit -t 30
+
 writers='
   function event(type, attempt, second, rest) {
     printf "{\"type\":\"%s\",\"attempt\":\"%s\",\"at\":\"2027-01-05T%02d:%02d:%02d-03:00\"%s}\n",
@@ -147,4 +150,24 @@ expect_summary '
   for (i = 1; i <= 100000; i++) event("receipt", "a", 1, ",\"says\":\"declined\",\"amount\":" i)
   event("cancel", "a", 2, "")' \
   '1 checkout' '  1 never charged' \
+  'Known to be charged R$ 0,00, with R$ 0,00 of it to refund.'
+
+# Ordinary sales, where a feed put a tenth of the approvals under one id that no terminal reports.
+expect_summary '
+  for (i = 0; i < 333333; i++) {
+    second = int(i / 4)
+    start("a" i, second, i)
+    approve(i % 10 == 0 ? "UNKNOWN" : "a" i, second, "c" i)
+    event("receipt", "a" i, second, ",\"says\":\"approved\",\"amount\":1001")
+  }' \
+  '333,334 checkouts' '  33,335 unresolved' '  299,999 charged once'
+
+# The last attempt is ruled the same customer as every other, before any of their records.
+expect_summary '
+  for (i = 0; i < 299999; i++) {
+    start("a" i, 80001, i)
+    rule_same("last", "a" i)
+  }
+  start("last", 86000, "last")' \
+  '1 checkout' '  1 unresolved' \
   'Known to be charged R$ 0,00, with R$ 0,00 of it to refund.'
