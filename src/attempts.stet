@@ -3,7 +3,18 @@ import ./events { Detail, Event, Id, Promise, Receipt, Start }
 
 // `events` are in order of time. The processor's notices can arrive before the terminal's own
 // record of the attempt, so there may be no start among them.
-pub data Attempt { id: Id, events: List<Event> }
+pub type Attempt {
+  pub readonly id: Id,
+  pub readonly events: List<Event>,
+  // The start's place is found once, since it can come after any number of other events.
+  start_place: Size?,
+}
+  claim @start_place == @events.find_where(event => event.detail is :attempt(_))
+
+pub fn Attempt.new(take id: Id, take reported: List<Event>) -> Attempt {
+  start_place = reported.find_where(event => event.detail is :attempt(_))
+  Attempt { id, events: reported, start_place }
+}
 
 // Whether the attempt has all the timeline's events that name it, and no others.
 pub spec fn is_from(timeline: [Event], attempt: Attempt) -> Bool {
@@ -19,7 +30,7 @@ pub fn of_timeline(timeline: [Event]) -> List<Attempt> {
 
   claim every attempt in result { is_from(timeline, attempt) }
 
-  timeline.group_by(event => event.attempt).map((id, events) => Attempt { id, events })
+  timeline.group_by(event => event.attempt).map((id, events) => Attempt(id, events))
 }
 
 // The terminal's record of the attempt. If it sent several that differ, this is the earliest.
@@ -30,11 +41,8 @@ pub fn Attempt.start(self) -> read Start? {
     result is none
   }
 
-  for event in @events {
-    if event.detail is :attempt(start) { return start }
-  }
-
-  none
+  :attempt(start) = @events[try @start_place].detail else panic("that's the start's place")
+  start
 }
 
 pub fn Attempt.has(self, detail: Detail) -> Bool { @events.any(event => event.detail == detail) }
@@ -83,7 +91,9 @@ pub fn Attempt.is_promised_back(self) -> Bool {
 }
 
 pub fn Attempt.started_at(self) -> Moment? {
-  @events.first_where(event => event.detail is :attempt(_))?.at
+  claim result == @events.first_where(event => event.detail is :attempt(_))?.at
+
+  @events[try @start_place].at
 }
 
 // Whether it looked failed, and no receipt had put that right by the time that the checkout's

@@ -2,7 +2,7 @@ import ./events { Event }
 import ./samples { approval, cancel, decline, receipt, reversal, same_customer, start, timeout }
 
 fn asked(reported: [Event]) -> List<Text> {
-  about_all([Attempt { id: "a", events: reported }]).map(question => question.text())
+  about_all([Attempt("a", reported)]).map(question => question.text())
 }
 
 test "only the processor settles a timeout" {

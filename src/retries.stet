@@ -205,15 +205,14 @@ fn search(reviewed: [Checkout]) -> List<List<Size>> {
 
 // `reviewed` is every checkout, in the report's order.
 pub fn find(reviewed: [Checkout]) -> Retries {
-  // These are found once, since a start can come after any number of other events.
-  starts = reviewed.map(checkout => checkout.group.attempts[0].start())
   var possible = Retries {}
   for place, others in search(reviewed) {
     if others.is_empty() { continue }
     open = reviewed[place]
     retries = others.map(other => Retry {
       id: reviewed[other].id(),
-      terminal: starts[other]?.terminal else panic("a candidate has started"),
+      terminal: reviewed[other].group.attempts[0].start()?.terminal
+        else panic("a candidate has started"),
       bill: reviewed[other].bill else panic("a candidate has a bill"),
     })
 

@@ -37,11 +37,9 @@ fn ruled_ties(tried: [Attempt], place_of: Map<Id, Size>) -> List<Tie> {
   proved require are_places(place_of, tried)
   claim has_ruled_ties(result, tried, tried.size)
 
-  // These are found once, since a start can come after any number of other events.
-  starts = tried.map(attempt => attempt.start())
   var ruled = List<Tie>()
   for place, attempt in tried {
-    start = starts[place] else continue
+    start = attempt.start() else continue
     for at, event in attempt.events {
       invariant has_ruled_ties(ruled, tried, place)
       invariant every other, b in tried {
@@ -52,7 +50,9 @@ fn ruled_ties(tried: [Attempt], place_of: Map<Id, Size>) -> List<Tie> {
 
       :same_customer(ruling) = event.detail else continue
       other = place_of.get(ruling.other) else continue
-      if starts[other]?.merchant == start.merchant { ruled.push(Tie { attempt: place, other }) }
+      if tried[other].start()?.merchant == start.merchant {
+        ruled.push(Tie { attempt: place, other })
+      }
     }
   }
 
