@@ -73,6 +73,21 @@ test "a cancel is shown in a story and in the JSON, and has no other fields" wit
   })
 }
 
+test "a field that isn't allowed is named, with no line but its own" with scenarios {
+  with_tool(() => {
+    input = """
+      \{"type": "attempt", "attempt": "A1", "at": "2027-01-05T12:00:00-03:00", "merchant": "loja", "terminal": "T1", "method": "credit", "amount": 3000, "bill": 3000}
+      \{"type": "timeout", "attempt": "A1", "at": "2027-01-05T12:00:30-03:00", "nsu": "123456"}
+      """
+    stderr = """
+      paid-twice: -:2: "nsu": isn't allowed here
+      paid-twice: no report, because of 1 bad line
+
+      """
+    expect run_command("", input: input) == CommandResult { exit_code: 1, stderr }
+  })
+}
+
 test "amounts that can't be added up give no report" with scenarios {
   with_tool(() => {
     huge = timeout.replace(`"timeout"`, `"approval","charge":"c","amount":9223372036854775807`)
