@@ -88,6 +88,37 @@ test "a field that isn't allowed is named, with no line but its own" with scenar
   })
 }
 
+test "on any type of event, a field that's unknown, misspelled or repeated is named"
+    with scenarios {
+  fields = each(
+    `"attempt","merchant":"m","terminal":"t","method":"pix","amount":5,"bill":5`,
+    `"timeout"`,
+    `"cancel"`,
+    `"receipt","says":"approved","amount":5`,
+    `"approval","charge":"c","amount":5`,
+    `"decline"`,
+    `"reversal"`,
+    `"refund","charge":"c","refund":"r","amount":5`,
+    `"same_customer","other":"b","staff":"ana"`,
+    `"new_customer","staff":"ana"`,
+  )
+
+  // A name is shown as the input spells it.
+  names = ["nsu", "atempt", "amout", "ordr", "type", "at", "", "nº 7", `a\"b`, `\u001b[2J`]
+  with_tool(() => {
+    input = names
+      .map(name => timeout.replace(`"timeout"`, "{fields},\"{name}\":\"2027-01-05T12:00:30Z\""))
+      .join("\n")
+    refused = run_command("", input: input)
+    expect refused.exit_code == 1 and refused.stdout.is_empty()
+    messages = refused.stderr.lines()
+    for at, name in names {
+      expect messages[at].starts_with("paid-twice: -:{at + 1}: \"{name}\": ")
+      expect not messages[at].contains("line")
+    }
+  })
+}
+
 test "amounts that can't be added up give no report" with scenarios {
   with_tool(() => {
     huge = timeout.replace(`"timeout"`, `"approval","charge":"c","amount":9223372036854775807`)
