@@ -80,5 +80,6 @@ Receipts:
 
 Input and output:
 - Input is refused if its distinct events' amounts add up to more than 2^63 - 1 centavos.
+- A field that isn't allowed is named as the input spells it, up to 100 bytes. Only the first fault on a line is reported.
 - The warning about a reused order id comes after any caution about timing. In a story, it's also before any remark about a charge that looked failed.
 - Stories are in Brasília time (UTC-3), and JSON is in UTC. With `--find`, the totals cover only the checkouts shown.

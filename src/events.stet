@@ -76,6 +76,15 @@ pub fn parse(line: [u8]) -> Event {
   Event { at, attempt, detail: detail.value }
 }
 
+// Says why a line was refused, beginning with the field at fault. The library's own text is for a
+// log, so it hides names that came from the input, and gives their place in a text of one line.
+pub fn explain(refusal: json.Error) -> Text {
+  (_, some(hint)) =
+    "{refusal.reason}".cut_text(" isn't allowed here") else return refusal.public_message()
+
+  "\"{refusal.path}\": isn't allowed here{hint}"
+}
+
 // The money that an event names, if any.
 pub fn Detail.amount(self) -> Amount? {
   match self {

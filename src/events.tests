@@ -7,7 +7,7 @@ fn line(fields: Str) -> Text {
 fn detail(fields: Str) -> Detail { parse(line(fields)).detail }
 
 fn problem(text: Str) -> Text {
-  _ = parse(text) catch e { return "{e}" }
+  _ = parse(text) catch e { return explain(e) }
   "no problem"
 }
 
@@ -82,3 +82,6 @@ test "a field that doesn't belong is refused" {
 
   expect detail(`"type":"chargeback"`) fails json.Error { path: "type", .. }
 }
+
+expect problem(line(`"type":"approval","charge":"c","amout":5`))
+  == `"amout": isn't allowed here. Did you mean amount?`

@@ -3,6 +3,7 @@
 // This is the only module that touches files and streams.
 import cli
 import io
+import json
 import system
 import ./checkouts
 import ./events
@@ -32,7 +33,12 @@ fn read_events(take reader: io.Reader, name: Str, edit known: Journal) -> Int {
     line_number += 1
     if line.trim().is_empty() { return }
     known.record(events.parse(line)) catch e {
-      io.print_error("paid-twice: {name}:{line_number}: {e}")
+      problem = match e {
+        json.Error(refusal) => events.explain(refusal)
+        journal.TooMuchMoney(excess) => "{excess}"
+      }
+
+      io.print_error("paid-twice: {name}:{line_number}: {problem}")
       bad_lines += 1
     }
   })

@@ -65,7 +65,7 @@ test "a cancel is shown in a story and in the JSON, and has no other fields" wit
     input =
       [timeout.replace(`"timeout"`, record), cancel.replace("}", `,"amount":1000}`)].join("\n")
     stderr = """
-      paid-twice: -:2: line 1: the name at column 65 isn't allowed here
+      paid-twice: -:2: "amount": isn't allowed here
       paid-twice: no report, because of 1 bad line
 
       """
