@@ -1,5 +1,6 @@
 // Everything that's known about one try at taking a payment.
 import ./events { Detail, Event, Id, Promise, Receipt, Start }
+import ./promises
 
 // `events` are in order of time. The processor's notices can arrive before the terminal's own
 // record of the attempt, so there may be no start among them.
@@ -84,6 +85,8 @@ pub fn Attempt.promised_back(self) -> Int {
 
 // Whether its receipts promised back all that was approved for it, whenever they were printed.
 pub fn Attempt.is_promised_back(self) -> Bool {
+  claim result == promises.takes_all_back(self)
+
   @promised_back() >= @events.sum(event => match event.detail {
     :approval(approval) => Int(approval.amount)
     else => 0

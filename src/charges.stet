@@ -7,6 +7,7 @@ import ./events { Detail, Event, Id, Refund }
 import ./grouping { Group }
 import ./money { Amount, Centavos }
 import ./notices
+import ./promises
 import ./questions { Question, Reason }
 
 // A processor may answer a retry with the charge that it had already made. That's still one charge.
@@ -160,7 +161,10 @@ fn gather(tried: [Attempt]) -> Map<Id, Evidence> {
 }
 
 fn settle(id: Id, evidence: Evidence) -> Charge {
-  claim if succeeds { result.id == id }
+  claim if succeeds {
+    result.id == id and result.is_promised_back == evidence.is_promised_back
+  }
+
   claim every tried: List<Attempt> {
     if sums_up(evidence, tried, id) {
       (if succeeds { notices.bear_out(tried, result) })
@@ -186,6 +190,14 @@ fn settle(id: Id, evidence: Evidence) -> Charge {
   given = evidence.refunds.keys()
   if Set.of(given.map(refund => refund.refund)).size < given.size { fail Reason.refunds_differ }
   refunded = given.sum(refund => refund.amount)
+  prove every tried: List<Attempt> {
+    if sums_up(evidence, tried, id) {
+      notices.is_approved_for(tried, id, amount)
+        and notices.are_refunds_of(tried, id, given)
+        and notices.total(given) == refunded
+    }
+  }
+
   if refunded > amount { fail Reason.refunded_too_much }
 
   // A reversal gives back whatever the refunds haven't.
@@ -208,6 +220,10 @@ pub fn ledger_of(tried: [Attempt], contested: Set<Id>) -> Ledger {
   // What a charge holds follows from its notices, and it's only questioned for a true reason.
   claim every id, charge in result.charges {
     charge.id == id and not contested.has(id) and notices.bear_out(tried, charge)
+  }
+
+  claim every id, charge in result.charges {
+    charge.is_promised_back == promises.is_promised_back(tried, id)
   }
 
   claim every question in result.questions {

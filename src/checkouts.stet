@@ -334,6 +334,10 @@ fn review(take group: Group, contested: Set<Id>) -> Checkout {
       and (not is_waiting or can_refund_early(group.attempts, charged, owed)) {
     verdict = verdicts.decide(owed, charged.map(charge => charge.kept()), is_waiting)
     proposals = refunds.propose(charged, owed)
+    prove if held(charged) <= owed { proposals.is_empty() }
+    prove if settles_lower_bill(group.attempts, charged) {
+      owed == gone_through(charged) or owed == held(charged)
+    }
   }
 
   findings = receipts.check_all(group.attempts, ledger.charges)

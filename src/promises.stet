@@ -28,12 +28,15 @@ pub spec fn promised_back(heard: [Event]) -> Int {
   })
 }
 
-// Whether an attempt that the charge was approved for has receipts that say reversed, for at least
-// all that was approved for that attempt.
+// Whether the attempt's receipts that say reversed add up to at least all that was approved for it.
+pub spec fn takes_all_back(attempt: Attempt) -> Bool {
+  promised_back(attempt.events) >= notices.approved_in_all(attempt.events)
+}
+
+// Whether that's so of an attempt that the charge was approved for.
 pub spec fn is_promised_back(tried: [Attempt], id: Id) -> Bool {
   any attempt in tried {
-    notices.approves(attempt.events, id)
-      and promised_back(attempt.events) >= notices.approved_in_all(attempt.events)
+    notices.approves(attempt.events, id) and takes_all_back(attempt)
   }
 }
 

@@ -46,6 +46,53 @@ fn share_out(kept: [Centavos], excess: Centavos) -> List<Centavos> {
   shares
 }
 
+// Spreads `excess` over what each charge can give `first`, and only then over what it can give
+// `second`.
+fn share_in_turn(first: [Centavos], second: [Centavos], excess: Amount) -> List<Centavos> {
+  require first.size == second.size
+  claim result.size == first.size and result.sum() == excess
+  claim if excess >= first.sum() {
+    every at, share in result { share >= first[at] }
+  }
+
+  claim if excess <= first.sum() {
+    every at, share in result { share <= first[at] }
+  }
+
+  from_first = min(excess, first.sum())
+  var shares = share_out(first, from_first)
+  spec early = shares
+  prove if from_first == first.sum() {
+    every at, share in early { share == first[at] }
+  } by {
+    all_or_less(early, first)
+  }
+
+  later = share_out(second, excess - from_first)
+  for at, share in later {
+    invariant shares.size == first.size and shares.sum() == from_first + later[..at].sum()
+    invariant every i, sum in shares {
+      sum == early[i] + if i < at { later[i] } else { 0 }
+    }
+
+    shares[at] += share
+  }
+
+  shares
+}
+
+proof fn all_or_less(shares: [Centavos], kept: [Centavos]) {
+  require shares.size == kept.size, every at, share in shares { share <= kept[at] }
+  claim shares.sum() <= kept.sum()
+  claim if shares.sum() == kept.sum() {
+    every at, share in shares { share == kept[at] }
+  }
+
+  if shares.size > 0 {
+    all_or_less(shares[..shares.size - 1], kept[..kept.size - 1])
+  }
+}
+
 // Orders charges by how readily they're refunded. A charge for the whole bill goes before a part,
 // so that a split bill is left whole. Next comes one that looked failed, since the customer holds
 // no receipt for it, and then the latest.
@@ -73,6 +120,48 @@ fn goes_first(charge: Charge, is_covered: Bool) -> Bool {
   charge.is_promised_back or (is_covered and charge.looked_failed)
 }
 
+// A proposal for each charge that has a share.
+fn with_shares(charged: [Charge], shares: [Centavos]) -> List<Proposal> {
+  require charged.size == shares.size
+  claim result.sum(proposal => proposal.amount) == shares.sum()
+  claim every proposal in result {
+    any at, charge in charged { proposal.charge == charge and proposal.amount == shares[at] }
+  }
+
+  claim every at, charge in charged {
+    if shares[at] >= charge.kept() { is_emptied(charge, result) }
+  }
+
+  claim if charged.all_distinct(charge => charge.id) {
+    result.all_distinct(proposal => proposal.charge.id)
+  }
+
+  var proposals = List<Proposal>()
+  for at, share in shares {
+    invariant every proposal in proposals {
+      any i in 0..at {
+        proposal.charge == charged[i] and proposal.amount == shares[i]
+      }
+    }
+
+    invariant every i in 0..at {
+      if shares[i] >= charged[i].kept() { is_emptied(charged[i], proposals) }
+    }
+
+    if share > 0 {
+      proposals.push(Proposal { charge: charged[at], amount: share })
+    }
+  }
+
+  proposals
+}
+
+proof fn failed_is_the_rest(charged: [Charge]) {
+  claim charged.sum(charge => if charge.looked_failed { charge.kept() } else { 0 })
+    == charged.sum(charge => charge.kept())
+      - charged.filter(charge => not charge.looked_failed).sum(charge => charge.kept())
+}
+
 pub fn propose(charged: [Charge], bill: Amount) -> List<Proposal> {
   claim result.sum(proposal => proposal.amount)
     == max(charged.sum(charge => charge.kept()) - bill, 0)
@@ -81,9 +170,27 @@ pub fn propose(charged: [Charge], bill: Amount) -> List<Proposal> {
     result.all_distinct(proposal => proposal.charge.id)
   }
 
+  spec gone_through =
+    charged.filter(charge => not charge.looked_failed).sum(charge => charge.kept())
+  claim if gone_through >= bill {
+    every charge in charged {
+      if charge.looked_failed { is_emptied(charge, result) }
+    }
+  }
+
+  claim if gone_through == bill {
+    every proposal in result {
+      proposal.charge.looked_failed and proposal.amount == proposal.charge.kept()
+    }
+  }
+
+  claim (every charge in charged {
+    if charge.is_promised_back { is_emptied(charge, result) }
+  }) or every proposal in result { proposal.charge.is_promised_back }
+
   excess = Amount.of(charged.sum(charge => charge.kept()) - bill) else return []
-  is_covered =
-    charged.filter(charge => not charge.looked_failed).sum(charge => charge.kept()) >= bill
+  paid = charged.filter(charge => not charge.looked_failed).sum(charge => charge.kept())
+  is_covered = paid >= bill
 
   // The parts may be different people's, so if they pay the bill, everything else goes back.
   parts = deliberate_parts(charged, bill)
@@ -98,18 +205,18 @@ pub fn propose(charged: [Charge], bill: Amount) -> List<Proposal> {
     if goes_first(charge, is_covered) or is_spared { 0 } else { charge.kept() }
   })
 
-  from_first = min(excess, first.sum())
-  first_shares = share_out(first, from_first)
-  second_shares = share_out(second, excess - from_first)
-  var proposals = List<Proposal>()
-  for at, charge in preferred {
-    invariant every proposal in proposals {
-      any i in 0..at { proposal.charge == preferred[i] }
-    }
+  shares = share_in_turn(first, second, excess)
+  prove if is_covered { first.sum() == charged.sum(charge => charge.kept()) - paid } by {
+    prove first.sum()
+      == preferred.sum(charge => if charge.looked_failed { charge.kept() } else { 0 })
+    permutation_sum(preferred, charged, charge => if charge.looked_failed {
+      charge.kept()
+    } else {
+      0
+    })
 
-    share = first_shares[at] + second_shares[at]
-    if share > 0 { proposals.push(Proposal { charge, amount: share }) }
+    failed_is_the_rest(charged)
   }
 
-  proposals
+  with_shares(preferred, shares)
 }

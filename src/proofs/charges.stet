@@ -13,6 +13,8 @@ spec fn adds(was: Evidence, now: Evidence, attempt: Attempt, heard: [Event], id:
       == (was.is_reversed or (is_approved and notices.says(attempt.events, :reversal)))
     and now.is_declined
       == (was.is_declined or (is_approved and notices.says(attempt.events, :decline)))
+    and now.is_promised_back
+      == (was.is_promised_back or (is_approved and promises.takes_all_back(attempt)))
     and (every amount: Amount {
       now.amounts.has(amount)
         == (was.amounts.has(amount) or notices.approves_for(heard, id, amount))
@@ -29,6 +31,7 @@ spec fn sums_up(evidence: Evidence, tried: [Attempt], id: Id) -> Bool {
   evidence.attempt == notices.first_approved(tried, id)
     and evidence.is_reversed == notices.is_also(tried, id, :reversal)
     and evidence.is_declined == notices.is_also(tried, id, :decline)
+    and evidence.is_promised_back == promises.is_promised_back(tried, id)
     and (every amount: Amount {
       evidence.amounts.has(amount) == notices.is_approved_for(tried, id, amount)
     })
