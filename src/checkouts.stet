@@ -303,6 +303,10 @@ fn discounted_bill(tried: [Attempt], charged: [Charge], largest: Amount?) -> Amo
 // charge could complete a split or settle another bill, but it's only spare if each attempt is for
 // the whole bill, or if the payments that went through have already paid it.
 fn can_refund_early(tried: [Attempt], charged: [Charge], bill: Amount) -> Bool {
+  claim if any attempt in tried { notices.is_waiting(attempt) } {
+    result == not has_to_wait(tried, charged, bill)
+  }
+
   paid = charged.filter(charge => not charge.looked_failed).sum(charge => charge.kept())
   tried.all(attempt => {
     attempt.start() is some(start) and start.bill == bill and (start.amount == bill or paid == bill)
@@ -325,8 +329,19 @@ fn review(take group: Group, contested: Set<Id>) -> Checkout {
   bill = discounted_bill(group.attempts, charged, largest) else largest
   is_waiting = group.attempts.any(attempt => attempt.is_waiting())
 
+  // Without this step, the proof takes a long search.
+  prove is_waiting == any attempt in group.attempts { notices.is_waiting(attempt) }
   prove held(charged)
     == gone_through(charged) + held(charged.filter(charge => charge.looked_failed))
+
+  // The same goes for this one.
+  prove if are_toward(held(charged), group.attempts, charged) and held(charged) > 0 {
+    bill == held(charged)
+  } by {
+    prove any charge in charged { charge.kept() > 0 }
+    prove any attempt in group.attempts { is_paying(attempt, charged) }
+    prove largest == held(charged)
+  }
 
   var verdict = Verdict.unresolved, proposals = List<Proposal>()
   if bill is some(owed)

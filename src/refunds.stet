@@ -61,36 +61,8 @@ fn share_in_turn(first: [Centavos], second: [Centavos], excess: Amount) -> List<
 
   from_first = min(excess, first.sum())
   var shares = share_out(first, from_first)
-  spec early = shares
-  prove if from_first == first.sum() {
-    every at, share in early { share == first[at] }
-  } by {
-    all_or_less(early, first)
-  }
-
-  later = share_out(second, excess - from_first)
-  for at, share in later {
-    invariant shares.size == first.size and shares.sum() == from_first + later[..at].sum()
-    invariant every i, sum in shares {
-      sum == early[i] + if i < at { later[i] } else { 0 }
-    }
-
-    shares[at] += share
-  }
-
+  for at, share in share_out(second, excess - from_first) { shares[at] += share }
   shares
-}
-
-proof fn all_or_less(shares: [Centavos], kept: [Centavos]) {
-  require shares.size == kept.size, every at, share in shares { share <= kept[at] }
-  claim shares.sum() <= kept.sum()
-  claim if shares.sum() == kept.sum() {
-    every at, share in shares { share == kept[at] }
-  }
-
-  if shares.size > 0 {
-    all_or_less(shares[..shares.size - 1], kept[..kept.size - 1])
-  }
 }
 
 // Orders charges by how readily they're refunded. A charge for the whole bill goes before a part,
@@ -144,10 +116,6 @@ fn with_shares(charged: [Charge], shares: [Centavos]) -> List<Proposal> {
       }
     }
 
-    invariant every i in 0..at {
-      if shares[i] >= charged[i].kept() { is_emptied(charged[i], proposals) }
-    }
-
     if share > 0 {
       proposals.push(Proposal { charge: charged[at], amount: share })
     }
@@ -156,8 +124,10 @@ fn with_shares(charged: [Charge], shares: [Centavos]) -> List<Proposal> {
   proposals
 }
 
-proof fn failed_is_the_rest(charged: [Charge]) {
-  claim charged.sum(charge => if charge.looked_failed { charge.kept() } else { 0 })
+// Gives the prover the sum of the first round, when the bill is covered.
+proof fn failed_is_the_rest(preferred: [Charge], charged: [Charge]) {
+  require is_permutation(preferred, charged)
+  claim preferred.sum(charge => if charge.looked_failed { charge.kept() } else { 0 })
     == charged.sum(charge => charge.kept())
       - charged.filter(charge => not charge.looked_failed).sum(charge => charge.kept())
 }
@@ -205,17 +175,16 @@ pub fn propose(charged: [Charge], bill: Amount) -> List<Proposal> {
     if goes_first(charge, is_covered) or is_spared { 0 } else { charge.kept() }
   })
 
-  shares = share_in_turn(first, second, excess)
-  prove if is_covered { first.sum() == charged.sum(charge => charge.kept()) - paid } by {
-    prove first.sum()
-      == preferred.sum(charge => if charge.looked_failed { charge.kept() } else { 0 })
-    permutation_sum(preferred, charged, charge => if charge.looked_failed {
-      charge.kept()
-    } else {
-      0
-    })
+  proof failed_is_the_rest(preferred, charged)
+  prove if is_covered {
+    first.sum() == preferred.sum(charge => if charge.looked_failed { charge.kept() } else { 0 })
+  }
 
-    failed_is_the_rest(charged)
+  shares = share_in_turn(first, second, excess)
+
+  // Without this step, the proof takes a long search.
+  prove every at, charge in preferred {
+    if is_covered and charge.looked_failed { shares[at] >= charge.kept() }
   }
 
   with_shares(preferred, shares)

@@ -41,7 +41,6 @@ fn ruled_ties(tried: [Attempt], place_of: Map<Id, Size>) -> List<Tie> {
   for place, attempt in tried {
     start = attempt.start() else continue
     for at, event in attempt.events {
-      invariant has_ruled_ties(ruled, tried, place)
       invariant every other, b in tried {
         if names(attempt.events[..at], b.id) and b.start()?.merchant == start.merchant {
           any tie in ruled { tie.attempt == place and tie.other == other }

@@ -74,10 +74,6 @@ pub fn gather(take tried: List<Attempt>, ties: [Tie]) -> List<Group> {
   }
 
   for tie in ties {
-    invariant every id: Id {
-      grouping.places(groups, id) == (old tried).count(done => done.id == id)
-    }
-
     if tie.is_by_timing { groups[by_first[firsts[tie.attempt]]].is_by_timing = true }
   }
 
