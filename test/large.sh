@@ -171,3 +171,15 @@ expect_summary '
   start("last", 86000, "last")' \
   '1 checkout' '  1 unresolved' \
   'Known to be charged R$ 0,00, with R$ 0,00 of it to refund.'
+
+# One order with very many halves that were reversed on their receipts, and one with no answer.
+expect_summary '
+  order = ",\"merchant\":\"m\",\"terminal\":\"1\",\"order\":\"7\",\"method\":\"pix\",\"amount\":1001"
+  for (i = 0; i < 250000; i++) {
+    event("attempt", "a" i, 0, order ",\"bill\":2002")
+    if (i > 0) approve("a" i, 2, "c" i)
+    event("receipt", "a" i, 3, ",\"says\":\"approved\",\"amount\":1001")
+    if (i > 2) event("receipt", "a" i, 30, ",\"says\":\"reversed\",\"amount\":1001")
+  }' \
+  '1 checkout' '  1 charged twice' \
+  'Known to be charged R$ 2.502.489,99, with R$ 2.502.469,97 of it to refund.'
