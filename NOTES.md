@@ -59,14 +59,13 @@ Possible retries:
 - They're found before `--find` is applied, so a line or a story can name a checkout that isn't shown.
 
 Refunds:
-- While any attempt is waited for, a checkout is flagged only if all its attempts name one bill, and either every attempt is for exactly that bill, or the charges that didn't look failed hold exactly that bill. Attempts that were declined, reversed or canceled count here too.
-- Charges that were reversed on their receipts are refunded before any other. If they hold more than is over the bill, the refunds are chosen among them alone, by the rules below.
-- If the charges that didn't look failed hold at least the bill, as they do where a lower bill was settled, every charge that looked failed is refunded all that it holds. Any further refund is chosen among the rest, as follows.
+- The rule on flagging a checkout while an attempt is waited for looks at all its attempts, even those that were declined, reversed or canceled.
+- Charges that were reversed on their receipts go back first. If they hold more than is over the bill, the refunds are chosen among them alone, by the rules below.
+- Next, rule 15 applies, as it always does where a lower bill was settled. Any further refund is chosen among the rest, as follows.
 - If the parts of a split that went through at the terminal add up to the bill, they're kept, and every other charge is refunded. Where one attempt was charged the same amount twice, only the first is such a part.
 - Failing that, a charge that equals what's still over the bill is refunded if there is one. Otherwise whole charges are, as far as they fit, and then a part of one.
-- In that choice, a charge for the whole bill comes before a part of a split. Next comes one that looked failed at the terminal, and then the latest. A checkout's refunds are always listed in that order.
+- In that choice, a charge for the whole bill comes before a part of a split. Next comes one that looked failed at the terminal, and then the latest.
 - A charge looked failed if its attempt timed out, was canceled or has a receipt that says declined, unless a receipt then said approved before the checkout's next attempt began.
-- A charge also looked failed if it was reversed on its receipts: its attempt's receipts that say reversed add up to at least all that was approved for that attempt, whatever their times and its other receipts.
 - A charge that two attempts share looked failed if they both did, or if it was reversed on the receipts of either.
 - A charge that looked failed but isn't over the bill gets no refund. The story asks staff to check that the sale went ahead.
 

@@ -30,7 +30,7 @@ Each line is a JSON object, and the lines can come in any order. Amounts are who
 
     {"type":"approval","attempt":"A1","at":"2027-01-05T12:47:12-03:00","charge":"N501","amount":8990}
 
-Every event has a `type`, the id of its `attempt`, and a time `at` in RFC 3339 form, with its offset. A field that isn't listed here is refused.
+Every event has a `type`, the id of its `attempt`, and a time `at` in RFC 3339 form, with its offset. A field that isn't listed here is refused, and the message names it.
 
 | `type` | From | Other fields |
 |-|-|-|
@@ -64,7 +64,17 @@ If an order's attempts name different bills, the largest that money is held towa
 | never charged | `never_charged` | Every attempt was declined, reversed or refunded, or has a cancel that counts as a decline |
 | unresolved | `unresolved` | An attempt is waiting for the processor's answer, a record is missing, notices contradict each other, or a ruling is unusable |
 
-A checkout that's already paid over its bill is flagged even while another of its attempts has no answer, and that attempt is listed as waiting. [NOTES.md](NOTES.md) has the finer rules.
+While an attempt is waited for, a checkout that's already paid over its bill is flagged only if all its attempts name one bill, and either every attempt is for exactly that bill, or the charges that didn't look failed hold exactly that bill. Otherwise the missing answer could change who's refunded, so it's unresolved and has no refunds. Either way, that attempt is listed as waiting.
+
+## Who's refunded
+A charge *looked failed* after a timeout, a cancel or a receipt that says declined, unless a receipt that says approved put that right in time. It also looked failed if it was *reversed on its receipts*: its attempt's receipts that say reversed add up to at least all that was approved for that attempt, whatever the times and its other receipts. That counts for bills, refunds, possible retries, stories and the JSON, but doesn't change grouping.
+
+Refunds return exactly what was paid over the bill:
+1. Charges that were reversed on their receipts go back before any other, in part if less than that is over the bill.
+2. If the charges that didn't look failed hold at least the bill, every charge that looked failed is refunded in full. So when Ana's half times out twice and is charged both times, and Bruno then pays the whole bill, Ana gets both back.
+3. Any further refund is chosen among the rest, keeping the parts of a split that went through if they add up to the bill.
+
+Charges that together hold exactly the bill are a split, however they looked. A checkout's refunds are listed with charges for the whole bill first, then those that looked failed, and then the latest. [NOTES.md](NOTES.md) has the finer rules.
 
 ## Canceled attempts
 The processor often never hears of an attempt that the cashier canceled, as when the customer pays by Pix instead. So the terminal reports it, and the story says "canceled at the terminal".
@@ -118,11 +128,14 @@ To undo a ruling, delete its line, and any copies of it. A later ruling doesn't 
 - **An order's id that's used again joins different customers.** Events can't tell that from a customer who came back, so the refund is still proposed. If two of the checkout's attempts in a row start more than an hour apart, whatever `--window` is, its story and each of its refunds say "Attempts are over an hour apart: check that the order's id wasn't reused", and `far_apart` is true in its JSON. An id that's reused within the hour gets no warning. To part the customers, rule the later one's first attempt a `new_customer`.
 - **`same_customer` means one purchase, and is taken on trust.** If it ties two things that one person bought, they share one bill, and the rest is proposed as a refund.
 - **A cancel is believed until the processor answers.** If an approval comes later, the next run can turn never charged into charged once, or once into twice.
+- **A refund can wait on an answer that never comes.** The checkout stays unresolved, however much it holds over its bill, and REFUNDS TO REVIEW doesn't have it. WAITING FOR EVIDENCE names the attempt, so ask the processor about that.
+- **A refund that's proposed while waiting can still change,** if attempts are regrouped, notices contradict each other, a charge was refunded earlier, or an approval is for another amount than its attempt. It can also move to another charge if the missing answer names a charge that was already made.
+- **A receipt that reverses only a part doesn't steer a refund.** Until an attempt's receipts reverse all that was approved for it, its charges are treated as if they'd reversed nothing, so someone else may be refunded. The receipt is still listed if its money hasn't gone back.
 - **Events don't say who paid.** If the parts of a split that went through don't add up to exactly the bill, as when the last payer adds a tip or gives up after a timeout, the refund can go to the wrong person.
 - **A tip counts only if `bill` includes it.** Otherwise it shows as paid over the bill, and is proposed as a refund.
 - **A part that's sent as its own bill is wrong input.** It isn't refused, and the parts can then be flagged as duplicates.
 - **Notices that contradict each other hold up a refund.** The checkout is unresolved until the input is corrected or the missing notice arrives.
-- **An attempt's receipts with the same words and amount count as one.** So if R$ 20,00 is promised back twice and returned once, nothing is listed.
+- **An attempt's receipts with the same words and amount count as one.** So if R$ 20,00 is promised back twice and returned once, nothing is listed. Nor do two receipts that each reverse half of a charge add up to all of it.
 - **Of a terminal's two times for one event, the earlier counts.** A copy that's dated earlier can regroup attempts, and so change verdicts and totals.
 
 Making a refund can still lead to another, in these ways:
@@ -133,7 +146,7 @@ Making a refund can still lead to another, in these ways:
 - **It settles a contradiction.** Once a charge that was both approved and declined has all gone back, any refund that it held up is proposed.
 
 ## What's proved, and what's tested
-Here, a checkout is *flagged* if it's charged twice or more than the bill. A charge is *questioned* if it's left out of the totals and listed in WAITING FOR EVIDENCE. It *looked failed* after a timeout, a cancel or a receipt that says declined, unless a receipt that says approved put that right in time.
+Here, a checkout is *flagged* if it's charged twice or more than the bill. A charge is *questioned* if it's left out of the totals and listed in WAITING FOR EVIDENCE.
 
 Proved, from the events as they were parsed:
 - **Repeats and order.** Events can arrive in any order, and again with the same or a later time, and every checkout keeps its verdict, charges, refunds and receipts. A repeat with an earlier time gives the checkouts that it would have given as the only copy.
@@ -141,8 +154,9 @@ Proved, from the events as they were parsed:
 - **What a charge holds.** It's the amount that was approved, less each of its refunds once, or nothing after a reversal. A charge that holds money is counted only if its notices agree. A charge is questioned only if they conflict, it has no approval, or another checkout names it.
 - **Timeouts.** A checkout is called charged once, split, short or never charged only if each of its attempts has the processor's answer, or a cancel that counts as a decline. An attempt that timed out always needs the processor's answer. An unresolved checkout always has a true reason.
 - **Cancels.** A canceled attempt with no answer is waited for exactly when it also timed out, or has a receipt that says approved or reversed. A cancel is never a conflict, so a charge on a canceled attempt is counted like any other.
-- **Verdicts.** Unless a record is missing, notices conflict or a ruling is unusable, a checkout is flagged exactly when its charges hold more than the bill, so parts that add up to the bill never are. Each verdict means what the table above says, and the bill is chosen as NOTES.md says.
+- **Verdicts.** A checkout is flagged exactly when its charges hold more than the bill, unless a record is missing, notices conflict, a ruling is unusable or the rule above has it wait for an answer. So parts that add up to the bill never are. Each verdict means what the table above says, and the bill is chosen as NOTES.md says.
 - **Refunds.** Only a flagged checkout has refunds, and they return exactly what was paid over its bill. No charge is named in two refunds, or gives back more than it holds.
+- **Who's refunded.** If the charges that didn't look failed hold at least the bill, a flagged checkout refunds all the others in full. A charge that was reversed on its receipts always looks failed, and unless every such charge is refunded in full, no other kind is refunded.
 - **Discounts.** If the charges that didn't look failed settle a lower bill, none of them is refunded, and a flagged checkout refunds all the others in full. A checkout has no refunds once its charges are all toward one bill, and hold exactly that much.
 - **Reused orders.** `far_apart` is true exactly when a checkout has an order, and one of its attempts starts more than an hour after the one that's listed before it. Each of its refund lines then ends with the warning.
 - **Rulings.** Two attempts that a usable `same_customer` names are in one checkout. If a checkout has a `same_customer` whose other attempt isn't in it, it's unresolved and has no refunds.
@@ -155,12 +169,13 @@ The proofs cover runs that finish, and don't rule out a crash or running out of 
 - That a checkout gets the right merchant and order from its attempts. The proofs on reused orders and possible retries take those as given.
 - That a processor's notice, a timeout, a cancel or a ruling changes no verdict or total when it's repeated with an *earlier* time, and that a cancel's or a ruling's own time doesn't either.
 - That the search for possible retries misses none and puts the closest first, which is compared with a slow model, and that the report and the JSON name the ones that it picked.
-- Which attempts look unpaid, and which charges looked failed. The proofs on bills, discounts and possible retries take that as given.
+- Which attempts look unpaid, and which charges looked failed, other than those reversed on their receipts. The proofs on bills, waiting, who's refunded, discounts and possible retries take that as given.
+- That a refund that's proposed while waiting is still due once every answer is in. Random orders are run with every choice of answers missing.
 - That a discounted checkout has nothing more to refund when it's run again with its refunds' notices.
-- Which charge is chosen for any other refund, and so which of the people who split a bill gets it. In the simulated shop, each is left paying just their own part, unless the last of them gives up or the parts come to more than the bill. The shop has no payment that's reversed only on its receipt. Such a charge doesn't count as looking failed, so **the wrong payment can be refunded, or a discount lost** ([REVIEWS.md](REVIEWS.md), bug 1).
+- Which charge is chosen for any other refund, and the order that refunds are listed in. In the simulated shop, each of the people who split a bill is left paying just their own part, unless the last of them gives up, the parts come to more than the bill, or the refunds have to wait.
 - Which reason is given for a wrong receipt.
 - Reading and parsing the lines, `--find`, the summary, the stories, each line's wording and figures, and writing out the report and the JSON. That includes printing the same bytes for any order of arrival.
 
-The tests also use random events that contradict each other, and run a million events through the built program. That the amounts are small enough to add up exactly is checked as they're read.
+The tests also use random events that contradict each other, and run a million events through the built program under a time limit, as well as attempts with very many events each. That the amounts are small enough to add up exactly is checked as they're read.
 
 The main claims are on `Checkout` and `review_all` in [src/checkouts.stet](src/checkouts.stet). Their terms are defined in [src/notices.stet](src/notices.stet), [src/promises.stet](src/promises.stet) and [src/rulings.stet](src/rulings.stet). Those on possible retries are on `search` in [src/retries.stet](src/retries.stet).

@@ -120,3 +120,6 @@ These also follow README.md or NOTES.md, and could hurt someone. I ran them all.
 12. **Should refunding a duplicate at the terminal make the bill look unpaid?** With no order, a card times out and is charged, and its retry goes through and is given back with a receipt. The next customer with that bill is then taken for a retry, and the card is proposed as a refund too. It has the caution about timing.
 13. **Should a part that the processor reversed still look paid?** With no order, the second half of a split is approved, reversed with no receipt for that, and paid again. That gives two checkouts that are each charged less than the bill, though it's paid in full.
 14. **Should a friend's only charge be refunded when they gave up after a timeout?** Ana's half times out twice and then goes through, and Bruno's times out once. All four are charged. Each gets R$ 50,00 back, so Ana pays the whole bill.
+
+## Since these reviews
+Bugs 1 to 4 are fixed. The owner has decided that a cancel doesn't settle a timeout (question 1), and that the other questions need no change.
