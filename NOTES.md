@@ -1,25 +1,17 @@
 # Notes
 
-## Open questions
-- **Is an answer that names another attempt's charge one more exception to rule 16?** A card times out and is charged, a Pix pays, and a third try for the whole bill has no answer, so the card is proposed. If the processor then answers the third try with the card's charge, that charge no longer looked failed, and the Pix is proposed in its place. The amount is the same, and if the card was refunded by then, nothing more is proposed. Any missing answer could do this, so ruling it out would mean holding up refunds that the ticket wants made. It's taken as an exception.
-
 ## Rules that must always hold
-1. A processor's notice or a timeout that arrives again never changes a verdict or a total, whatever its time. Nor does an attempt's record or a receipt that arrives again with the same or a later time. With an earlier time, it gives the checkouts that it would have given as the only copy.
-2. The order in which notices arrive never changes the report.
-3. A timeout stays unresolved until the processor says what became of it. Until then, nobody is told that they paid once, or never.
+1. The order in which events arrive never changes the report. A repeat never changes a verdict or a total, whatever its time, and nor does a ruling's or a cancel's own time. The one exception is an attempt's record or a receipt that's repeated with an earlier time, which gives the checkouts that it would have given as the only copy.
+2. A timeout stays unresolved until the processor says what became of it. Until then, nobody is told that they paid once, or never.
+3. Every attempt is in exactly one checkout. Money that the processor took is counted, even on a canceled attempt, unless its charge is questioned. No charge is counted twice.
 4. Partial payments that add up to the bill are never flagged as duplicates.
 5. Refunds return exactly what was paid over the bill, to the centavo, and never more than a charge still holds.
-6. Every attempt is in exactly one checkout, and no charge is counted twice.
-7. A receipt that promised something that didn't happen is always listed.
-8. When the payments that went through settle a lower bill, none of them is proposed for a refund, and once the others are refunded, the next run proposes nothing more.
-9. No refund is proposed without the warning when its checkout has an order, and two attempts in a row that are over an hour apart.
+6. When the payments that went through cover the bill, a flagged checkout refunds in full every charge that looked failed. When they settle a lower bill, none of them is proposed for a refund, and once the others are refunded, the next run proposes nothing more.
+7. A refund that's proposed while waiting is still due once every answer is in, barring regrouping, contradictions, earlier refunds, approvals for other amounts, or an answer that names a charge that was already made.
+8. No refund is proposed without the warning when its checkout has an order, and two attempts in a row that are over an hour apart.
+9. A receipt that promised something that didn't happen is always listed.
 10. Attempts that a usable `same_customer` names are always in one checkout, and rulings regroup no checkout that they don't name.
-11. A ruling's time or repeats never change a verdict or a total.
-12. A possible retry never changes a verdict, a total or a refund.
-13. Money that the processor took is always counted, even on a canceled attempt.
-14. A cancel's time or repeats never change a verdict or a total.
-15. When the payments that went through cover the bill, a flagged checkout refunds in full every charge that looked failed.
-16. A refund that's proposed while waiting is still due once every answer is in, barring regrouping, contradictions, earlier refunds or approvals for other amounts.
+11. A possible retry never changes a verdict, a total or a refund.
 
 ## Other rules
 Repeats and contradictions:
@@ -61,7 +53,7 @@ Possible retries:
 Refunds:
 - The rule on flagging a checkout while an attempt is waited for looks at all its attempts, even those that were declined, reversed or canceled.
 - Charges that were reversed on their receipts go back first. If they hold more than is over the bill, the refunds are chosen among them alone, by the rules below.
-- Next, rule 15 applies, as it always does where a lower bill was settled. Any further refund is chosen among the rest, as follows.
+- Next, rule 6 applies, as it always does where a lower bill was settled. Any further refund is chosen among the rest, as follows.
 - If the parts of a split that went through at the terminal add up to the bill, they're kept, and every other charge is refunded. Where one attempt was charged the same amount twice, only the first is such a part.
 - Failing that, a charge that equals what's still over the bill is refunded if there is one. Otherwise whole charges are, as far as they fit, and then a part of one.
 - In that choice, a charge for the whole bill comes before a part of a split. Next comes one that looked failed at the terminal, and then the latest.
