@@ -1,12 +1,9 @@
 // The owner's cases, each with the whole report that it has to give.
-import ./checkouts
 import ./events { Event, Id, Method, Start }
-import ./export
 import ./money { Amount }
-import ./report
-import ./retries
+import ./runs { exported, printed }
 import ./samples {
-  approval, cancel, decline, journal_of, new_customer, noon_plus, receipt, same_customer, timeout,
+  approval, cancel, decline, new_customer, noon_plus, receipt, same_customer, timeout,
 }
 
 data Try { second: Int, id: Id, start: Start }
@@ -54,28 +51,11 @@ fn declined_late(tried: Try) -> List<Event> {
 
 fn canceled(tried: Try) -> List<Event> { [tried.record(), cancel(tried.second + 15, tried.id)] }
 
-fn exported(reported: [List<Event>]) -> List<Text> {
-  known = journal_of(reported.join([]))
-  reviewed = checkouts.review_all(known.timeline(), 5m)
-  possible = retries.find(reviewed)
-  reviewed.map(checkout => export.line(checkout, possible, known))
-}
-
-fn printed(reported: [List<Event>], find: Str? = none) -> Text {
-  known = journal_of(reported.join([]))
-  var reviewed = checkouts.review_all(known.timeline(), 5m)
-  possible = retries.find(reviewed)
-  if find is some(id) { reviewed.retain(checkout => checkout.mentions(id)) }
-  var text = List<u8>()
-  report.write(reviewed, possible, known, piece => text.extend(piece))
-  text.into_text() else panic("a report is text")
-}
-
 test "a card that timed out is refunded, and not the Pix that earned a discount" {
   reported = [
     charged_late(begin(0, "A1", :credit, 10000, 10000, "7")),
     paid(begin(60, "A2", :pix, 9500, 9500, "7")),
-  ]
+  ].join([])
 
   expect printed(reported) == """
     1 checkout
@@ -114,7 +94,7 @@ test "a split that settles a lower bill is kept" {
     charged_late(begin(0, "A1", :credit, 5500, 11000, "8")),
     paid(begin(60, "A2", :pix, 5000, 10000, "8")),
     paid(begin(120, "A3", :debit, 5000, 10000, "8")),
-  ]
+  ].join([])
 
   expect printed(reported) == """
     1 checkout
@@ -157,7 +137,7 @@ test "the larger bill stands if the charges add up to it, or one toward it went 
     paid(begin(60, "A2", :pix, 5000, 5000, "9")),
     paid(begin(600, "B1", :credit, 10000, 10000, "10")),
     paid(begin(660, "B2", :pix, 9500, 9500, "10")),
-  ]
+  ].join([])
 
   expect printed(reported) == """
     2 checkouts
@@ -209,7 +189,7 @@ test "a split whose parts were rounded up is one checkout" {
     paid(begin(0, "A1", :credit, 3334, 10000)),
     paid(begin(60, "A2", :credit, 3334, 10000)),
     paid(begin(120, "A3", :credit, 3334, 10000)),
-  ]
+  ].join([])
 
   expect printed(reported) == """
     1 checkout
@@ -251,7 +231,7 @@ test "a tip on the retry of a last part doesn't hide a double charge" {
     paid(begin(0, "A1", :credit, 5000, 10000)),
     charged_late(begin(60, "A2", :credit, 5000, 10000)),
     paid(begin(120, "A3", :pix, 5500, 10000)),
-  ]
+  ].join([])
 
   expect printed(reported) == """
     1 checkout
@@ -296,7 +276,7 @@ test "a part that's over by more than a tenth, or a whole bill, starts another c
     paid(begin(60, "A2", :credit, 5501, 10000)),
     paid(begin(600, "B1", :credit, 500, 8000, terminal: "T2")),
     paid(begin(660, "B2", :credit, 8000, 8000, terminal: "T2")),
-  ]
+  ].join([])
 
   expect printed(reported) == """
     4 checkouts
@@ -351,7 +331,7 @@ test "an order's attempts get a warning if they're over an hour apart" {
     paid(begin(3601, "A2", :credit, 4500, 4500, "15")),
     paid(begin(60, "B1", :credit, 2000, 2000, "16")),
     paid(begin(3660, "B2", :credit, 2000, 2000, "16")),
-  ]
+  ].join([])
 
   expect printed(reported) == """
     2 checkouts
@@ -400,7 +380,7 @@ test "the JSON says whether attempts are far apart, whatever the verdict" {
     declined_late(begin(0, "A1", :credit, 3000, 3000, "21")),
     paid(begin(86400, "A2", :pix, 3000, 3000, "21")),
     paid(begin(60, "B1", :credit, 800, 800)),
-  ]
+  ].join([])
 
   expect exported(reported) == [
     [
@@ -439,7 +419,7 @@ test "--find keeps a possible retry's line when it shows only the retry" {
     paid(begin(90, "B1", :pix, 9500, 9500, terminal: "T2")),
     charged_late(begin(600, "C1", :credit, 3000, 3000)),
     paid(begin(690, "D1", :credit, 3000, 3000, terminal: "T2")),
-  ]
+  ].join([])
 
   expect printed(reported, find: "B1") == """
     1 checkout
@@ -480,7 +460,7 @@ test "a possible retry is at the same merchant, within half an hour and a tenth 
     declined_late(begin(240, "F1", :credit, 10000, 10000, terminal: "T3")),
     paid(begin(1800, "G1", :credit, 11000, 11000)),
     paid(begin(1801, "H1", :credit, 10000, 10000)),
-  ]
+  ].join([])
 
   expect printed(reported) == """
     8 checkouts
@@ -568,7 +548,7 @@ test "the three closest bills are listed, and not a new customer's" {
     paid(begin(240, "E1", :credit, 2000, 2000, terminal: "T2")),
     [new_customer(7200, "E1", "ana")],
     paid(begin(400, "F1", :credit, 2000, 2000)),
-  ]
+  ].join([])
 
   expect printed(reported) == """
     6 checkouts
@@ -646,7 +626,7 @@ test "the JSON has possible retries, rulings and the question about an unusable 
     paid(begin(600, "C1", :credit, 800, 800)),
     [new_customer(7200, "C1", "ana")],
     [same_customer(7260, "C1", "X9", "ana")],
-  ]
+  ].join([])
 
   expect exported(reported) == [
     [
@@ -700,7 +680,7 @@ test "a ruling joins checkouts with different orders, bills or terminals" {
     charged_late(begin(660, "C2", :credit, 3000, 6000)),
     paid(begin(750, "D1", :credit, 3000, 6000, terminal: "T2")),
     [same_customer(7260, "C2", "D1", "ana")],
-  ]
+  ].join([])
 
   expect printed(reported) == """
     2 checkouts
@@ -762,7 +742,7 @@ test "a new customer is cut from a checkout, whether joined by timing or by orde
     charged_late(begin(5000, "B2", :credit, 8000, 8000, "15")),
     paid(begin(5060, "B3", :credit, 8000, 8000, "15")),
     [new_customer(7260, "B2", "bia")],
-  ]
+  ].join([])
 
   expect printed(reported) == """
     4 checkouts
@@ -835,7 +815,7 @@ test "a ruling confirms a tie by timing, and both rulings together move an attem
     paid(begin(700, "B2", :credit, 2500, 2500, terminal: "T2")),
     [new_customer(7260, "B2", "ana")],
     [same_customer(7320, "B2", "B1", "ana")],
-  ]
+  ].join([])
 
   expect printed(reported) == """
     3 checkouts
@@ -902,7 +882,7 @@ test "a ruling that names a missing attempt, or another merchant's, holds up ref
     paid(begin(600, "B1", :credit, 2500, 2500)),
     paid(begin(660, "C1", :credit, 2500, 2500, merchant: "bar")),
     [same_customer(7260, "B1", "C1", "ana")],
-  ]
+  ].join([])
 
   expect printed(reported) == """
     3 checkouts
@@ -962,7 +942,7 @@ test "a canceled attempt with no answer counts as declined" {
     [receipt(616, "B1", :declined, 1500)],
     canceled(begin(1200, "C1", :credit, 2500, 2500)),
     paid(begin(1240, "C2", :pix, 2500, 2500)),
-  ]
+  ].join([])
 
   expect printed(reported) == """
     3 checkouts
@@ -1018,7 +998,7 @@ test "a canceled attempt that's approved is counted, and its charge looked faile
     canceled(begin(600, "B1", :credit, 1500, 1500)),
     [approval(1900, "B1", 1500, "NB1")],
     paid(begin(660, "C1", :credit, 1500, 1500, terminal: "T2")),
-  ]
+  ].join([])
 
   expect printed(reported) == """
     3 checkouts
@@ -1074,7 +1054,7 @@ test "a receipt that says approved outweighs a cancel" {
     paid(begin(600, "B1", :credit, 1500, 1500)),
     [cancel(615, "B1")],
     paid(begin(660, "C1", :credit, 1500, 1500)),
-  ]
+  ].join([])
 
   expect printed(reported) == """
     3 checkouts
@@ -1129,7 +1109,7 @@ test "a cancel settles only its own attempt, which may be a part of a split" {
     canceled(begin(660, "B2", :credit, 3000, 6000, "52")),
     canceled(begin(1200, "C1", :credit, 800, 800, "53")),
     [begin(1260, "C2", :credit, 800, 800, "53").record()],
-  ]
+  ].join([])
 
   expect printed(reported) == """
     3 checkouts
@@ -1186,7 +1166,7 @@ test "the JSON lists a cancel just before an approval of the same time" {
   reported = [
     [approval(0, "A1", 3000, "NA1"), cancel(0, "A1"), begin(0, "A1", :credit, 3000, 3000).record()],
     canceled(begin(60, "B1", :credit, 3000, 3000, terminal: "T2")),
-  ]
+  ].join([])
 
   expect exported(reported) == [
     [
@@ -1223,7 +1203,7 @@ test "tries that timed out are refunded, and not the whole bill that went throug
     paid(begin(3720, "B3", :pix, 10000, 10000, "72")),
     charged_late(begin(7200, "C1", :credit, 5000, 10000, "73")),
     charged_late(begin(7260, "C2", :credit, 5000, 10000, "73")),
-  ]
+  ].join([])
 
   expect printed(reported) == """
     3 checkouts
@@ -1303,7 +1283,7 @@ test "a tip is refunded after a charge that looked failed, and a part is if it's
     charged_late(begin(60, "A2", :credit, 10000, 10000, "74")),
     charged_late(begin(3600, "B1", :credit, 8000, 8000, "75")),
     paid(begin(3660, "B2", :credit, 4000, 8000, "75")),
-  ]
+  ].join([])
 
   expect printed(reported) == """
     2 checkouts
@@ -1359,7 +1339,7 @@ test "a payment that was reversed on its receipt is refunded, and not the one th
     paid(begin(3600, "B1", :credit, 10000, 10000, "67")),
     [receipt(3630, "B1", :reversed, 10000)],
     paid(begin(3660, "B2", :pix, 9500, 9500, "67")),
-  ]
+  ].join([])
 
   expect printed(reported) == """
     2 checkouts
@@ -1419,7 +1399,7 @@ test "a charge that was reversed on its receipt goes back first, unless only a p
     paid(begin(7200, "C1", :credit, 2000, 2000, "70")),
     [receipt(7230, "C1", :reversed, 1999)],
     paid(begin(7260, "C2", :pix, 2000, 2000, "70")),
-  ]
+  ].join([])
 
   expect printed(reported) == """
     3 checkouts
@@ -1484,7 +1464,7 @@ test "the JSON says that a charge that was reversed on its receipt looked failed
     paid(begin(0, "A1", :credit, 3000, 3000)),
     [receipt(600, "A1", :reversed, 3000)],
     paid(begin(660, "B1", :credit, 3000, 3000, terminal: "T2")),
-  ]
+  ].join([])
 
   expect exported(reported) == [
     [
@@ -1526,7 +1506,7 @@ test "nobody is refunded while the last part of a split has no answer" {
     paid(begin(7200, "C1", :credit, 10000, 10000, "62")),
     charged_late(begin(7260, "C2", :credit, 2000, 14000, "62")),
     unanswered(begin(7320, "C3", :credit, 2000, 14000, "62")),
-  ]
+  ].join([])
 
   expect printed(reported) == """
     3 checkouts
@@ -1608,7 +1588,7 @@ test "a refund doesn't wait if each attempt is for the bill, or those that went 
     charged_late(begin(7200, "C1", :credit, 8000, 8000, "65")),
     paid(begin(7260, "C2", :credit, 4000, 8000, "65")),
     timed_out(begin(7320, "C3", :credit, 4000, 8000, "65")),
-  ]
+  ].join([])
 
   expect printed(reported) == """
     3 checkouts

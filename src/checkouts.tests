@@ -1,8 +1,5 @@
-import ./samples {
-  approval, cancel, decline, journal_of, receipt, refund, reversal, start, timeout,
-}
-
-fn reviewed(reported: [Event]) -> List<Checkout> { review_all(journal_of(reported).timeline(), 5m) }
+import ./runs { only_checkout, reviewed }
+import ./samples { approval, cancel, decline, receipt, refund, reversal, start, timeout }
 
 fn verdicts_of(reported: [Event]) -> List<Verdict> {
   reviewed(reported).map(checkout => checkout.verdict)
@@ -60,7 +57,7 @@ test "a record that's repeated with an earlier time can turn an attempt into a r
   expect verdicts_of(apart + [start(each(400, 600), "b")]) == [:once, :once]
   expect verdicts_of(apart + [each(approval(200, "b"), timeout(1, "a"))]) == [:once, :once]
 
-  [joined] = reviewed(apart + [start(200, "b")]) else panic("there's one checkout")
+  joined = only_checkout(apart + [start(200, "b")])
   expect (joined.verdict, joined.to_refund()) == (:twice, 100)
 }
 
@@ -137,7 +134,7 @@ test "notices that contradict each other leave the checkout unresolved" {
 }
 
 test "an approval that arrives before its attempt has no bill yet" {
-  [checkout] = reviewed([approval(0, "a")]) else panic("there's one checkout")
+  checkout = only_checkout([approval(0, "a")])
   expect (checkout.id(), checkout.bill, checkout.kept(), checkout.verdict)
     == ("a", none, 100, :unresolved)
 }

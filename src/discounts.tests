@@ -1,9 +1,9 @@
 // Plays out an order whose attempts name different bills, makes the refunds that are proposed, and
 // runs the program again.
 import random
-import ./checkouts { Checkout }
 import ./events { Event, Id }
-import ./samples { approval, journal_of, receipt, refund, start, timeout }
+import ./runs { only_checkout }
+import ./samples { approval, receipt, refund, start, timeout }
 
 // A charge that still holds money, as it really is.
 data Held { charge: Id, bill: Int, amount: Int, went_through: Bool }
@@ -34,12 +34,6 @@ fn Order.add_attempt(edit self, edit rng: random.Rng, number: Int) {
       @held.push(Held { charge, bill, amount: amount - returned, went_through })
     }
   }
-}
-
-fn only_checkout(reported: [Event]) -> Checkout {
-  [checkout] =
-    checkouts.review_all(journal_of(reported).timeline(), 5m) else panic("an order is one checkout")
-  checkout
 }
 
 test "a lower bill that was settled is kept, and its refunds are the last" (seed: u32) {

@@ -2,13 +2,11 @@
 // times that they often tie, repeat and contradict each other.
 import json
 import random
-import ./checkouts { Checkout }
 import ./events { Detail, Event, Id, Promise }
 import ./export
 import ./journal
 import ./money { reais }
-import ./report
-import ./retries
+import ./runs { Run, exported, printed, reviewed }
 import ./samples {
   approval, cancel, decline, journal_of, new_customer, receipt, refund, reversal, same_customer,
   start, timeout,
@@ -65,14 +63,9 @@ fn any_events(edit rng: random.Rng) -> List<Event> {
   reported
 }
 
-fn reviewed(reported: [Event]) -> List<Checkout> {
-  checkouts.review_all(journal_of(reported).timeline(), 5m)
-}
-
 // Everything that was decided, without the counts of repeats.
 fn decided(reported: [Event]) -> List<Text> {
-  found = reviewed(reported)
-  possible = retries.find(found)
+  Run { found, possible, .. } = runs.run(reported)
   found.map(checkout => export.line(checkout, possible, journal.Journal.new()))
 }
 
@@ -90,20 +83,6 @@ test "neither the order of arrival nor a repeat changes anything" (seed: u32) {
     rng.shuffle(edit delivered)
     expect decided(delivered) == decided(reported)
   }
-}
-
-fn printed(reported: [Event]) -> Text {
-  found = reviewed(reported)
-  var text = List<u8>()
-  report.write(found, retries.find(found), journal_of(reported), piece => text.extend(piece))
-  text.into_text() else panic("a report is text")
-}
-
-fn exported(reported: [Event]) -> List<Text> {
-  known = journal_of(reported)
-  found = reviewed(reported)
-  possible = retries.find(found)
-  found.map(checkout => export.line(checkout, possible, known))
 }
 
 test "the order of arrival changes nothing that's printed, even a count of repeats" (seed: u32) {
@@ -220,7 +199,7 @@ fn is_called_off(reported: [Event], attempt: Id) -> Bool {
   own = reported.filter(event => event.attempt == attempt)
   own.any(event => event.detail == :cancel) and own.all(event => match event.detail {
     :approval(_) | :decline | :reversal | :timeout => false
-    :receipt(printed) => printed.says == :declined
+    :receipt(slip) => slip.says == :declined
     else => true
   })
 }

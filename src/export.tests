@@ -1,10 +1,11 @@
 import ./events { Event }
-import ./samples { approval, decline, journal_of, receipt, reversal, start, timeout }
+import ./runs { Run }
+import ./samples { approval, decline, receipt, reversal, start, timeout }
 
 fn only_row(reported: [Event]) -> CheckoutRow {
-  known = journal_of(reported)
-  [checkout] = checkouts.review_all(known.timeline(), 5m) else panic("there's one checkout")
-  checkout_row(checkout, retries.find([checkout]), known)
+  Run { known, found, possible } = runs.run(reported)
+  [checkout] = found else panic("there's one checkout")
+  checkout_row(checkout, possible, known)
 }
 
 fn problems(reported: [Event]) -> List<Text> { only_row(reported).receipts.map(row => row.problem) }

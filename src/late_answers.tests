@@ -1,8 +1,8 @@
 // Runs the program on an order before all of the processor's answers are in, and again after.
 import random
-import ./checkouts { Checkout }
 import ./events { Event, Id }
-import ./samples { approval, cancel, decline, journal_of, receipt, reversal, start, timeout }
+import ./runs { only_checkout }
+import ./samples { approval, cancel, decline, receipt, reversal, start, timeout }
 
 // An attempt's events, by who reports them.
 data Try { at_terminal: List<Event>, answers: List<Event> }
@@ -32,12 +32,6 @@ fn any_try(edit rng: random.Rng, number: Int, bills: [Int], percents: [Int]) -> 
   }
 
   Try { at_terminal: [start(second, id, amount, bill, "7")] + shown, answers }
-}
-
-fn only_checkout(reported: [Event]) -> Checkout {
-  [checkout] =
-    checkouts.review_all(journal_of(reported).timeline(), 5m) else panic("an order is one checkout")
-  checkout
 }
 
 test "a refund that's proposed while waiting is still due once every answer is in" (seed: u32) {

@@ -1,13 +1,5 @@
-import ./events { Event }
-import ./samples { approval, decline, journal_of, receipt, refund, start, timeout }
-
-fn written(reported: [Event]) -> Text {
-  known = journal_of(reported)
-  reviewed = checkouts.review_all(known.timeline(), 5m)
-  var text = List<u8>()
-  write(reviewed, retries.find(reviewed), known, piece => text.extend(piece))
-  text.into_text() else panic("a report is text")
-}
+import ./runs { printed }
+import ./samples { approval, decline, receipt, refund, start, timeout }
 
 test "a refund says when it rests on timing, and when it's only part of a charge" {
   reported = [
@@ -17,7 +9,7 @@ test "a refund says when it rests on timing, and when it's only part of a charge
     approval(41, "b", 60),
     approval(900, "a", 60),
   ]
-  expect written(reported).contains(
+  expect printed(reported).contains(
     "  a (shop): refund R$ 0,20 of R$ 0,60 on charge ca, from attempt a. Grouped by timing: check that it's one customer.\n"
   )
 }
@@ -32,7 +24,7 @@ test "the warning about a reused order follows the caution about timing" {
     start(3641, "c", order: "7"),
     approval(3642, "c"),
   ]
-  expect written(reported).contains(
+  expect printed(reported).contains(
     "from attempt a. Grouped by timing: check that it's one customer. Attempts are over an hour apart: check that the order's id wasn't reused.\n"
   )
 }
@@ -45,11 +37,11 @@ test "a refund of what's left of a charge names the amount that was approved" {
     start(9, "b", order: "7"),
     approval(10, "b"),
   ]
-  expect written(reported).contains("refund R$ 0,70 of R$ 1,00 on charge ca, from attempt a.\n")
+  expect printed(reported).contains("refund R$ 0,70 of R$ 1,00 on charge ca, from attempt a.\n")
 }
 
 test "each kind of wrong receipt is explained" {
-  text = written([
+  text = printed([
     approval(0, "a", 110),
     receipt(1, "a", :approved),
     receipt(2, "a", :reversed, 40),
@@ -74,8 +66,8 @@ test "each kind of wrong receipt is explained" {
 }
 
 test "an attempt's charges aren't passed off as one approval" {
-  text = written([approval(0, "a", 60), approval(1, "a", 40, "c2"), receipt(2, "a", :approved)])
+  text = printed([approval(0, "a", 60), approval(1, "a", 40, "c2"), receipt(2, "a", :approved)])
   expect text.contains("says approved R$ 1,00, but the processor approved R$ 1,00 in 2 charges.\n")
 }
 
-expect written([]) == "0 checkouts\nKnown to be charged R$ 0,00, with R$ 0,00 of it to refund.\n"
+expect printed([]) == "0 checkouts\nKnown to be charged R$ 0,00, with R$ 0,00 of it to refund.\n"

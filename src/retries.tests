@@ -1,17 +1,13 @@
 import random
 import ./events { Event, Id }
+import ./runs
 import ./samples {
-  approval, cancel, decline, journal_of, new_customer, receipt, refund, same_customer, start,
-  timeout,
-}
-
-fn reviewed_from(reported: [Event]) -> List<Checkout> {
-  checkouts.review_all(journal_of(reported).timeline(), 5m)
+  approval, cancel, decline, new_customer, receipt, refund, same_customer, start, timeout,
 }
 
 // Writes each open checkout and its possible retries, as in "a: b c".
 fn listed(reported: [Event]) -> List<Text> {
-  reviewed = reviewed_from(reported)
+  reviewed = runs.reviewed(reported)
   var lines = List<Text>()
   for place, others in search(reviewed) {
     ids = others.map(other => reviewed[other].id()).join(" ")
@@ -140,7 +136,7 @@ test "the search lists what a slow model lists" (seed: u32) {
   for _ in 0..3 {
     var reported = any_attempt(edit rng, "a1") + paid(60, "a0")
     for number in 2..rng.below(60) { reported.append(any_attempt(edit rng, "a{number}")) }
-    reviewed = reviewed_from(reported)
+    reviewed = runs.reviewed(reported)
     expect search(reviewed) == reviewed.map(open => model(reviewed, open))
   }
 }

@@ -1,11 +1,8 @@
 // Tries the warning about a reused order id on one checkout, with every kind of gap between its
 // attempts.
-import ./checkouts
 import ./events { Event, Id }
-import ./export
-import ./report
-import ./retries
-import ./samples { approval, journal_of, start, timeout }
+import ./runs { exported, printed }
+import ./samples { approval, start, timeout }
 
 const warning = "Attempts are over an hour apart: check that the order's id wasn't reused."
 
@@ -34,19 +31,15 @@ test "each refund, the story and the JSON warn just when an order's attempts are
     if tried.is_charged { reported.push(approval(second + 9000, id)) }
   }
 
-  known = journal_of(reported)
-  found = checkouts.review_all(known.timeline(), if visit.has_long_window { 48h } else { 5m })
-  [checkout] = found else panic("there's one checkout")
-  possible = retries.find(found)
-  var text = List<u8>()
-  report.write(found, possible, known, piece => text.extend(piece))
-  printed = text.into_text() else panic("a report is text")
+  window = if visit.has_long_window { 48h } else { 5m }
+  text = printed(reported, window)
+  [row] = exported(reported, window) else panic("there's one checkout")
 
   has_order = not visit.has_long_window or tries.any(tried => tried.names_order)
   is_due = has_order and visit.others.any(tried => tried.gap is :just_over | :next_day)
-  refund_lines = printed.lines().filter(line => line.contains("): refund "))
+  refund_lines = text.lines().filter(line => line.contains("): refund "))
   expect refund_lines.size == max(tries.count(tried => tried.is_charged) - 1, 0)
   for line in refund_lines { expect line.ends_with(". {warning}") == is_due }
-  expect printed.count("\n  {warning}\n") == Int(is_due)
-  expect export.line(checkout, possible, known).contains(`,"far_apart":` + "{is_due},")
+  expect text.count("\n  {warning}\n") == Int(is_due)
+  expect row.contains(`,"far_apart":` + "{is_due},")
 }

@@ -4,7 +4,8 @@
 import random
 import ./checkouts
 import ./events { Event, Id }
-import ./samples { approval, cancel, decline, journal_of, receipt, reversal, start, timeout }
+import ./runs { reviewed }
+import ./samples { approval, cancel, decline, receipt, reversal, start, timeout }
 import ./verdicts { Verdict }
 
 const bill = 100
@@ -197,7 +198,7 @@ test "each customer's checkout is recovered from late and repeated events" (
   }
 
   rng.shuffle(edit delivered)
-  found = checkouts.review_all(journal_of(delivered).timeline(), 5m)
+  found = reviewed(delivered)
   expect found.map(checkout => checkout.group.attempts.map(attempt => attempt.id))
     == truths.map(truth => truth.attempts)
   for index, truth in truths {

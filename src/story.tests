@@ -1,11 +1,10 @@
 import ./events { Event }
-import ./samples { approval, decline, journal_of, receipt, refund, reversal, start, timeout }
+import ./runs { Run }
+import ./samples { approval, decline, receipt, refund, reversal, start, timeout }
 
 fn told(reported: [Event]) -> List<Text> {
-  known = journal_of(reported)
-  reviewed = checkouts.review_all(known.timeline(), 5m)
-  possible = retries.find(reviewed)
-  reviewed.flat_map(checkout => tell(checkout, possible, known).lines().map(line => "{line}"))
+  Run { known, found, possible } = runs.run(reported)
+  found.flat_map(checkout => tell(checkout, possible, known).lines().map(line => "{line}"))
 }
 
 test "a story has each event once, in the order that it happened" {
