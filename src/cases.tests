@@ -1,13 +1,11 @@
 // The owner's cases, each with the whole report that it has to give.
-import ./events { Event, Id, Method, Start }
+import ./events { Id, Method, Start }
 import ./money { Amount }
+import ./payments { Payment, canceled, charged_late, declined_late, paid, timed_out, unanswered }
 import ./runs { exported, printed }
-import ./samples {
-  approval, cancel, decline, new_customer, noon_plus, receipt, same_customer, timeout,
-}
+import ./samples { approval, cancel, new_customer, receipt, same_customer }
 
-data Try { second: Int, id: Id, start: Start }
-
+// In these cases, terminals print receipts, and attempt A1's charge is NA1.
 fn begin(
   second: Int,
   id: Id,
@@ -17,39 +15,10 @@ fn begin(
   order: Id? = none,
   terminal: Id = "T1",
   merchant: Id = "loja",
-) -> Try {
-  Try { second, id, start: Start { merchant, terminal, order, method, amount, bill } }
+) -> Payment {
+  start = Start { merchant, terminal, order, method, amount, bill }
+  Payment { second, id, start, charge: "N{id}", prints_receipt: true }
 }
-
-fn Try.record(self) -> Event {
-  Event { at: noon_plus(@second), attempt: @id, detail: :attempt(@start) }
-}
-
-fn Try.approved_after(self, seconds: Int) -> Event {
-  approval(@second + seconds, @id, @start.amount, "N{@id}")
-}
-
-fn paid(tried: Try) -> List<Event> {
-  slip = receipt(tried.second + 4, tried.id, :approved, tried.start.amount)
-  [tried.record(), tried.approved_after(3), slip]
-}
-
-fn unanswered(tried: Try) -> List<Event> {
-  paid(tried).filter(event => event.detail is not :approval(_))
-}
-
-fn timed_out(tried: Try) -> List<Event> {
-  slip = receipt(tried.second + 31, tried.id, :declined, tried.start.amount)
-  [tried.record(), timeout(tried.second + 30, tried.id), slip]
-}
-
-fn charged_late(tried: Try) -> List<Event> { timed_out(tried) + [tried.approved_after(1800)] }
-
-fn declined_late(tried: Try) -> List<Event> {
-  timed_out(tried) + [decline(tried.second + 1800, tried.id)]
-}
-
-fn canceled(tried: Try) -> List<Event> { [tried.record(), cancel(tried.second + 15, tried.id)] }
 
 test "a card that timed out is refunded, and not the Pix that earned a discount" {
   reported = [

@@ -1,3 +1,4 @@
+import ./payments { charged_late, paid, payment }
 import ./runs { only_checkout, reviewed }
 import ./samples { approval, cancel, decline, receipt, refund, reversal, start, timeout }
 
@@ -22,10 +23,10 @@ test "a retry after a timeout is unresolved until the processor answers" {
 
 test "a cancel settles its own attempt until the processor answers, but never a timeout" {
   canceled: List<Event> = [start(0, "a"), cancel(15, "a")]
-  paid: List<Event> = [start(40, "b"), approval(42, "b")]
+  replaced = paid(payment(40, "b"))
   expect verdicts_of(canceled) == [:never_charged]
-  expect verdicts_of(canceled + paid) == [:once]
-  expect verdicts_of(canceled + paid + [approval(900, "a")]) == [:twice]
+  expect verdicts_of(canceled + replaced) == [:once]
+  expect verdicts_of(canceled + replaced + [approval(900, "a")]) == [:twice]
   expect verdicts_of(canceled + [start(40, "b")]) == [:unresolved]
   expect verdicts_of(canceled + [timeout(each(10, 30), "a")]) == [:unresolved]
   expect verdicts_of(retried() + [cancel(each(15, 35), "a")]) == [:unresolved]
@@ -80,20 +81,6 @@ test "a split bill isn't a second payment, even if its parts are equal and one t
   expect verdicts_of(parts) == [:split]
 }
 
-// A part of a split bill that went through without trouble.
-fn paid_part(second: Int, id: Id, amount: Amount) -> List<Event> {
-  [
-    start(second, id, amount),
-    approval(second + 2, id, amount),
-    receipt(second + 3, id, :approved, amount),
-  ]
-}
-
-// A part that timed out, and was approved long after.
-fn late_part(second: Int, id: Id, amount: Amount) -> List<Event> {
-  [start(second, id, amount), timeout(second + 30, id), approval(second + 900, id, amount)]
-}
-
 fn refunds_of(reported: [Event]) -> List<Text> {
   reviewed(reported)
     .flat_map(checkout => checkout.refunds.map(refund => "{refund.charge.id} {refund.amount}"))
@@ -101,19 +88,20 @@ fn refunds_of(reported: [Event]) -> List<Text> {
 }
 
 test "two friends who each paid twice are refunded, and not a third whose part equals the excess" {
-  ana = late_part(0, "a", 25) + paid_part(40, "b", 25)
-  bia = late_part(80, "c", 25) + paid_part(120, "d", 25)
-  expect refunds_of(ana + bia + paid_part(160, "e", 50)) == ["ca 25", "cc 25"]
+  ana = charged_late(payment(0, "a", 25)) + paid(payment(40, "b", 25, prints_receipt: true))
+  bia = charged_late(payment(80, "c", 25)) + paid(payment(120, "d", 25, prints_receipt: true))
+  expect refunds_of(ana + bia + paid(payment(160, "e", 50, prints_receipt: true)))
+    == ["ca 25", "cc 25"]
 }
 
 test "a friend who was charged twice for one attempt is refunded, and not the next to pay" {
-  ana = paid_part(0, "a", 50) + [approval(4, "a", 50, "again")]
-  expect refunds_of(ana + paid_part(60, "b", 50)) == ["again 50"]
+  ana = paid(payment(0, "a", 50, prints_receipt: true)) + [approval(4, "a", 50, "again")]
+  expect refunds_of(ana + paid(payment(60, "b", 50, prints_receipt: true))) == ["again 50"]
 }
 
 test "a friend who retried is refunded, and not one whose receipt came just after a timeout" {
-  ana = late_part(0, "a", 50) + paid_part(40, "b", 50)
-  bia = late_part(80, "c", 50) + [receipt(113, "c", :approved, 50)]
+  ana = charged_late(payment(0, "a", 50)) + paid(payment(40, "b", 50, prints_receipt: true))
+  bia = charged_late(payment(80, "c", 50)) + [receipt(113, "c", :approved, 50)]
   expect refunds_of(ana + bia) == ["ca 50"]
 }
 
@@ -156,38 +144,27 @@ test "the bill is the largest that anything was paid toward" {
   expect verdicts_of(remainder) == [:split]
 }
 
-// A payment of order 7 that timed out, and was approved long after.
-fn late_toward(bill: Amount, second: Int, id: Id, amount: Amount) -> List<Event> {
-  [
-    start(second, id, amount, bill, "7"),
-    timeout(second + 30, id),
-    approval(second + 900, id, amount),
-  ]
-}
-
-fn paid_toward(bill: Amount, second: Int, id: Id, amount: Amount) -> List<Event> {
-  [start(second, id, amount, bill, "7"), approval(second + 2, id, amount)]
-}
-
 test "a discount is kept even if some of the other charges add up to the full price" {
-  halves = late_toward(100, 0, "a", 50) + late_toward(100, 60, "b", 50)
-  expect refunds_of(halves + paid_toward(95, 120, "c", 95)) == ["ca 50", "cb 50"]
+  halves =
+    charged_late(payment(0, "a", 50, 100, "7")) + charged_late(payment(60, "b", 50, 100, "7"))
+  expect refunds_of(halves + paid(payment(120, "c", 95, 95, "7"))) == ["ca 50", "cb 50"]
 }
 
 test "a canceled card that was charged is refunded, and not the Pix that earned a discount" {
-  canceled = paid_toward(100, 0, "a", 100) + [cancel(each(15, 9000), "a")]
-  expect refunds_of(canceled + paid_toward(95, 60, "b", 95)) == ["ca 100"]
+  canceled = paid(payment(0, "a", 100, 100, "7")) + [cancel(each(15, 9000), "a")]
+  expect refunds_of(canceled + paid(payment(60, "b", 95, 95, "7"))) == ["ca 100"]
 }
 
 test "a refund can lead to another if it empties the last charge toward the largest bill" {
-  both_late = late_toward(100, 0, "a", 100) + late_toward(95, 60, "b", 95)
-  reported = both_late + late_toward(95, 120, "c", 95)
+  both_late =
+    charged_late(payment(0, "a", 100, 100, "7")) + charged_late(payment(60, "b", 95, 95, "7"))
+  reported = both_late + charged_late(payment(120, "c", 95, 95, "7"))
   expect refunds_of(reported) == ["ca 100", "cc 90"]
   expect refunds_of(reported + [refund(9000, "a", 100), refund(9000, "c", 90)]) == ["cc 5"]
 }
 
 test "a refund of a discounted checkout can drop out of the list if it's made in pieces" {
-  reported = late_toward(100, 0, "a", 100) + paid_toward(95, 60, "b", 95)
+  reported = charged_late(payment(0, "a", 100, 100, "7")) + paid(payment(60, "b", 95, 95, "7"))
   expect refunds_of(reported + [refund(9000, "a", 90)]) == ["ca 10"]
   expect verdicts_of(reported + [refund(9000, "a", 95)]) == [:split]
 }
@@ -200,7 +177,8 @@ test "a sure second payment is refunded while a third is awaited, but not while 
 }
 
 test "a refund waits for an answer if a part or another bill could still change it" {
-  twice = late_toward(100, 0, "a", 100) + late_toward(100, 60, "b", 100)
+  twice =
+    charged_late(payment(0, "a", 100, 100, "7")) + charged_late(payment(60, "b", 100, 100, "7"))
   expect refunds_of(twice + [start(120, "c", 100, 100, "7")]) == ["cb 100"]
 
   (amount, bill) = each((99, 100), (101, 100), (100, 101), (95, 95))
@@ -211,14 +189,15 @@ test "a refund waits for an answer if a part or another bill could still change 
 }
 
 test "a part's answer isn't waited for once the payments that went through hold just the bill" {
-  reported = late_toward(100, 0, "a", 30) + [start(60, "b", 50, 100, "7")]
-  expect refunds_of(reported + paid_toward(100, 120, "c", 100)) == ["ca 30"]
-  expect verdicts_of(reported + paid_toward(100, 120, "c", each(99, 101))) == [:unresolved]
+  reported = charged_late(payment(0, "a", 30, 100, "7")) + [start(60, "b", 50, 100, "7")]
+  expect refunds_of(reported + paid(payment(120, "c", 100, 100, "7"))) == ["ca 30"]
+  expect verdicts_of(reported + paid(payment(120, "c", each(99, 101), 100, "7"))) == [:unresolved]
 }
 
 test "a refund can move if the missing answer names a charge that was already made" {
-  waiting =
-    late_toward(100, 0, "a", 100) + paid_toward(100, 60, "b", 100) + [start(120, "c", order: "7")]
+  waiting = charged_late(payment(0, "a", 100, 100, "7"))
+    + paid(payment(60, "b", 100, 100, "7"))
+    + [start(120, "c", order: "7")]
   expect refunds_of(waiting) == ["ca 100"]
   expect refunds_of(waiting + [approval(999, "c", charge: "ca")]) == ["cb 100"]
   expect verdicts_of(waiting + [approval(999, "c", charge: "ca"), refund(9000, "a")]) == [:once]

@@ -5,10 +5,10 @@ import ./runs { only_checkout }
 import ./samples { approval, cancel, decline, receipt, reversal, start, timeout }
 
 // An attempt's events, by who reports them.
-data Try { at_terminal: List<Event>, answers: List<Event> }
+data AttemptEvents { at_terminal: List<Event>, answers: List<Event> }
 
 // What the terminal showed has no bearing on the answer.
-fn any_try(edit rng: random.Rng, number: Int, bills: [Int], percents: [Int]) -> Try {
+fn any_attempt(edit rng: random.Rng, number: Int, bills: [Int], percents: [Int]) -> AttemptEvents {
   id: Id = "a{number}"
   second = number * 60
   bill = bills[rng.below(bills.size)]
@@ -31,14 +31,14 @@ fn any_try(edit rng: random.Rng, number: Int, bills: [Int], percents: [Int]) -> 
     else => [charged]
   }
 
-  Try { at_terminal: [start(second, id, amount, bill, "7")] + shown, answers }
+  AttemptEvents { at_terminal: [start(second, id, amount, bill, "7")] + shown, answers }
 }
 
 test "a refund that's proposed while waiting is still due once every answer is in" (seed: u32) {
   var rng = random.new(seed)
   bills: List<Int> = if rng.below(3) == 0 { [100, 100, 90, 140] } else { [100] }
   percents: List<Int> = if rng.below(3) == 0 { [100] } else { [100, 100, 50, 50, 50, 20, 110] }
-  tries = List.filled_by(2 + rng.below(4), number => any_try(edit rng, number, bills, percents))
+  tries = List.filled_by(2 + rng.below(4), number => any_attempt(edit rng, number, bills, percents))
   due = only_checkout(tries.flat_map(tried => tried.at_terminal + tried.answers)).refunds
 
   // Each bit says whether one attempt's answers are in.

@@ -1,5 +1,6 @@
 import random
 import ./events { Event, Id }
+import ./payments { paid, payment, timed_out }
 import ./runs
 import ./samples {
   approval, cancel, decline, new_customer, receipt, refund, same_customer, start, timeout,
@@ -18,39 +19,39 @@ fn listed(reported: [Event]) -> List<Text> {
 }
 
 // A payment that went through, at a terminal of its own.
-fn paid(second: Int, id: Id, bill: Amount = 100) -> List<Event> {
-  [start(second, id, amount: bill, bill: bill, terminal: id), approval(second, id, bill)]
+fn paid_elsewhere(second: Int, id: Id, bill: Amount = 100) -> List<Event> {
+  paid(payment(second, id, amount: bill, bill: bill, terminal: id))
 }
 
-fn waiting() -> List<Event> { [start(0, "a"), timeout(30, "a")] }
+fn waiting() -> List<Event> { timed_out(payment(0, "a")) }
 
 test "a checkout is open while money that looked failed is held, or may be" {
-  retried = waiting() + paid(60, "b")
+  retried = waiting() + paid_elsewhere(60, "b")
   expect listed(retried) == ["a: b"]
   expect listed(retried + [approval(900, "a"), refund(901, "a", 99)]) == ["a: b"]
   expect listed(retried + [approval(900, "a"), refund(901, "a")]).is_empty()
   expect listed(retried + [decline(900, "a")]).is_empty()
   expect listed(retried + [approval(900, "a"), approval(901, "a", 99)]).is_empty()
-  expect listed([start(0, "a")] + paid(60, "b")).is_empty()
+  expect listed([start(0, "a")] + paid_elsewhere(60, "b")).is_empty()
 }
 
 test "a cancel leaves a checkout open only if it was charged, or also timed out" {
-  retried = [start(0, "a"), cancel(15, "a")] + paid(60, "b")
+  retried = [start(0, "a"), cancel(15, "a")] + paid_elsewhere(60, "b")
   expect listed(retried).is_empty()
   expect listed(retried + [each(approval(900, "a"), timeout(30, "a"))]) == ["a: b"]
   expect listed(retried + [approval(3, "a"), receipt(4, "a", :approved)]).is_empty()
 }
 
 test "a checkout isn't open once the payments that went through cover its bill" {
-  retried = waiting() + [start(40, "c")] + paid(60, "b")
+  retried = waiting() + [start(40, "c")] + paid_elsewhere(60, "b")
   expect listed(retried + [approval(41, "c", 99)]) == ["a: b"]
   expect listed(retried + [approval(41, "c", each(100, 101))]).is_empty()
 }
 
 test "a retry starts after the open checkout's last attempt, by half an hour at most" {
   twice = waiting() + [start(200, "c"), timeout(230, "c")]
-  expect listed(twice + paid(each(201, 2000), "b")) == ["a: b"]
-  expect listed(twice + paid(each(-1, 100, 200, 2001), "b")).is_empty()
+  expect listed(twice + paid_elsewhere(each(201, 2000), "b")) == ["a: b"]
+  expect listed(twice + paid_elsewhere(each(-1, 100, 200, 2001), "b")).is_empty()
 }
 
 test "a tenth of the open checkout's bill is exact, even for a huge one" {
@@ -63,12 +64,14 @@ test "a tenth of the open checkout's bill is exact, even for a huge one" {
 
 test "of many with one bill, the earliest are listed, whether it's higher or lower" {
   bill = each(95, 100, 105)
-  others = ["e", "d", "c", "b"].flat_map(id => paid(if id == "e" { 59 } else { 60 }, id, bill))
+  others =
+    ["e", "d", "c", "b"].flat_map(id => paid_elsewhere(if id == "e" { 59 } else { 60 }, id, bill))
   expect listed(waiting() + others) == ["a: e b c"]
 }
 
 test "only a ruling on its first attempt keeps a checkout off the list" {
-  retried = waiting() + paid(60, "b") + paid(70, "c") + [same_customer(999, "c", "b")]
+  retried =
+    waiting() + paid_elsewhere(60, "b") + paid_elsewhere(70, "c") + [same_customer(999, "c", "b")]
   expect listed(retried + [new_customer(999, each("a", "c"))]) == ["a: b"]
   expect listed(retried + [new_customer(999, "b")]).is_empty()
 }
@@ -134,7 +137,7 @@ fn any_attempt(edit rng: random.Rng, id: Id) -> List<Event> {
 test "the search lists what a slow model lists" (seed: u32) {
   var rng = random.new(seed)
   for _ in 0..3 {
-    var reported = any_attempt(edit rng, "a1") + paid(60, "a0")
+    var reported = any_attempt(edit rng, "a1") + paid_elsewhere(60, "a0")
     for number in 2..rng.below(60) { reported.append(any_attempt(edit rng, "a{number}")) }
     reviewed = runs.reviewed(reported)
     expect search(reviewed) == reviewed.map(open => model(reviewed, open))

@@ -15,8 +15,10 @@ table Gap      | seconds: Int {
 }
 
 // Every attempt times out, so that it can be joined by timing too. `gap` is the time before it.
-data Try { gap: Gap, names_order: Bool, is_charged: Bool }
-data Visit { first: Try, others: List<Try>, has_long_window: Bool } where others.size <= 4
+data SpacedAttempt { gap: Gap, names_order: Bool, is_charged: Bool }
+
+data Visit { first: SpacedAttempt, others: List<SpacedAttempt>, has_long_window: Bool }
+  where others.size <= 4
 
 test "each refund, the story and the JSON warn just when an order's attempts are far apart" (
   visit: Visit,

@@ -33,7 +33,7 @@ type Mishap =
   | never_answered
   | canceled_after_timeout
 
-data Try { mishap: Mishap, part: u8, prints_receipt: Bool }
+data FailedTry { mishap: Mishap, part: u8, prints_receipt: Bool }
 
 // The ways that an attempt can end with a receipt that says approved.
 type Ending = smooth | approved_after_timeout | charged_twice
@@ -42,9 +42,9 @@ type Ending = smooth | approved_after_timeout | charged_twice
 // `endings` has one for each part.
 data Customer {
   first_plan: Plan,
-  false_starts: List<Try>,
+  false_starts: List<FailedTry>,
   plan: Plan,
-  tries: List<Try>,
+  tries: List<FailedTry>,
   endings: [Ending; 3],
   names_order: Bool,
   gives_up: Bool,
@@ -73,7 +73,7 @@ fn Shop.begin(edit self, edit truth: Truth, payer: Int, amount: Int, order: Id?)
   id
 }
 
-fn Shop.go_wrong(edit self, edit truth: Truth, id: Id, amount: Int, tried: Try) {
+fn Shop.go_wrong(edit self, edit truth: Truth, id: Id, amount: Int, tried: FailedTry) {
   late = @now + 5000
   @reported.push(match tried.mishap {
     :declined => decline(@now + 2, id)
