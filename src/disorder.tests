@@ -170,28 +170,24 @@ test "a notice or a timeout changes no total, whatever time it's repeated with" 
   }
 }
 
-test "a ruling's time or repeats change no verdict or total" (seed: u32) {
+fn expect_times_are_ignored(seed: u32, draw: fn(edit random.Rng) -> Event) {
   var rng = random.new(seed)
   for _ in 0..10 {
     reported = any_events(edit rng)
-    ruled = List.filled_by(3, _ => any_ruling(edit rng))
-    moved = ruled.map(event => Event { ..event, at: event.at + 1s * (rng.below(1000) - 500) })
-    expected = totals(reported + ruled)
+    drawn = List.filled_by(3, _ => draw(edit rng))
+    moved = drawn.map(event => Event { ..event, at: event.at + 1s * (rng.below(1000) - 500) })
+    expected = totals(reported + drawn)
     expect totals(reported + moved) == expected
-    expect totals(reported + ruled + moved) == expected
+    expect totals(reported + drawn + moved) == expected
   }
 }
 
+test "a ruling's time or repeats change no verdict or total" (seed: u32) {
+  expect_times_are_ignored(seed, any_ruling)
+}
+
 test "a cancel's time or repeats change no verdict or total" (seed: u32) {
-  var rng = random.new(seed)
-  for _ in 0..10 {
-    reported = any_events(edit rng)
-    canceled = List.filled_by(3, _ => any_cancel(edit rng))
-    moved = canceled.map(event => Event { ..event, at: event.at + 1s * (rng.below(1000) - 500) })
-    expected = totals(reported + canceled)
-    expect totals(reported + moved) == expected
-    expect totals(reported + canceled + moved) == expected
-  }
+  expect_times_are_ignored(seed, any_cancel)
 }
 
 // A slow model of when a cancel counts as a decline.
