@@ -8,34 +8,30 @@ set -eu
 # Each run takes about half a second of processor time, or some 15 if it has that fault.
 ulimit -t 6
 
-write_events='
-  function event(type, attempt, second, rest) {
-    printf "{\"type\":\"%s\",\"attempt\":\"%s\",\"at\":\"2027-01-05T12:00:%02d-03:00\"%s}\n",
-      type, attempt, second, rest
-  }
-  function start(attempt, second, terminal) {
-    event("attempt", attempt, second, ",\"merchant\":\"m\",\"terminal\":\"" terminal "\"" \
-      ",\"method\":\"pix\",\"amount\":1001,\"bill\":1001" (others == "joined" ? ",\"order\":\"7\"" : ""))
-  }
+writers=$(cat "$(dirname "$0")/events.awk")
+shape='
   BEGIN {
-    if (record != "missing") start("crowded", record == "first" ? 0 : 59, "crowded")
+    noon = 12 * 3600
+    order = others == "joined" ? 7 : ""
+    if (record != "missing") {
+      start("crowded", noon + (record == "first" ? 0 : 59), "crowded", 1001, order)
+    }
     for (i = 1; i <= 60000; i++) {
-      start("a" i, 30, i)
-      event("approval", "a" i, 31, ",\"charge\":\"c" i "\",\"amount\":1001")
-      rest["approval"] = ",\"charge\":\"extra" i "\",\"amount\":1001"
-      rest["refund"] = ",\"charge\":\"c" i "\",\"refund\":\"r\",\"amount\":1"
-      rest["receipt"] = ",\"says\":\"reversed\",\"amount\":" i
-      rest["same_customer"] = ",\"other\":\"a" i "\",\"staff\":\"ana\""
-      rest["new_customer"] = ",\"staff\":\"s" i "\""
-      if (type == "attempt") start("crowded", 1, i)
-      else event(type, "crowded", 1, rest[type])
+      start("a" i, noon + 30, i, 1001, order)
+      approve("a" i, noon + 31, "c" i)
+      if (type == "attempt") start("crowded", noon + 1, i, 1001, order)
+      if (type == "approval") approve("crowded", noon + 1, "extra" i)
+      if (type == "refund") refund("crowded", noon + 1, "c" i, 1)
+      if (type == "receipt") receipt("crowded", noon + 1, "reversed", i)
+      if (type == "same_customer") rule_same("crowded", noon + 1, "a" i)
+      if (type == "new_customer") rule_new("crowded", noon + 1, "s" i)
     }
   }
 '
 
 # Takes the type of the crowded attempt's events, where its record is, and where the others are.
 try_shape() {
-  awk -v type="$1" -v record="$2" -v others="$3" "$write_events" > events
+  awk -v type="$1" -v record="$2" -v others="$3" "$writers $shape" > events
   "$PROGRAM" events > report || { echo "too slow, or failed: $*"; exit 1; }
   [ "$(grep -c '^  2027-01-05 ' report)" -eq "$(wc -l < events)" ] || {
     echo "the stories don't have every event: $*"

@@ -6,22 +6,7 @@ set -eu
 # No shape takes more than a few seconds of processor time, however busy the machine is.
 ulimit -t 30
 
-writers='
-  function event(type, attempt, second, rest) {
-    printf "{\"type\":\"%s\",\"attempt\":\"%s\",\"at\":\"2027-01-05T%02d:%02d:%02d-03:00\"%s}\n",
-      type, attempt, second / 3600, second / 60 % 60, second % 60, rest
-  }
-  function start(attempt, second, terminal) {
-    event("attempt", attempt, second, ",\"merchant\":\"m\",\"terminal\":\"" terminal "\"" \
-      ",\"method\":\"pix\",\"amount\":1001,\"bill\":1001")
-  }
-  function approve(attempt, second, charge) {
-    event("approval", attempt, second, ",\"charge\":\"" charge "\",\"amount\":1001")
-  }
-  function rule_same(attempt, other) {
-    event("same_customer", attempt, 80000, ",\"other\":\"" other "\",\"staff\":\"ana\"")
-  }
-'
+writers=$(cat "$(dirname "$0")/events.awk")
 
 # Takes the awk statements that write the events, and the first three lines of the report.
 expect_summary() {
@@ -38,7 +23,7 @@ expect_summary '
     event("timeout", "a" i, second + 30, "")
     start("b" i, second + 40, i % 1000)
     approve("b" i, second + 42, "d" i)
-    event("receipt", "b" i, second + 43, ",\"says\":\"approved\",\"amount\":1001")
+    receipt("b" i, second + 43, "approved", 1001)
     approve("a" i, second + 900, "c" i)
     approve("a" i, second + 1800, "c" i)
   }' \
@@ -57,13 +42,12 @@ expect_summary '
 
 # One order with very many cards that timed out, and then a discount that's paid hours later.
 expect_summary '
-  order = ",\"merchant\":\"m\",\"terminal\":\"1\",\"order\":\"7\",\"method\":\"pix\",\"amount\":1001"
   for (i = 0; i < 50000; i++) {
-    event("attempt", "a" i, 0, order ",\"bill\":1100")
+    start("a" i, 0, 1, 1100, 7)
     event("timeout", "a" i, 30, "")
     approve("a" i, 900, "c" i)
   }
-  event("attempt", "b", 9000, order ",\"bill\":1001")
+  start("b", 9000, 1, 1001, 7)
   approve("b", 9002, "d")' \
   '1 checkout' '  1 charged twice' \
   'Known to be charged R$ 500.510,01, with R$ 500.500,00 of it to refund.'
@@ -72,7 +56,7 @@ expect_summary '
 expect_summary '
   for (i = 1; i <= 50000; i++) {
     approve("a", 0, "c" i)
-    event("receipt", "a", 0, ",\"says\":\"approved\",\"amount\":" i)
+    receipt("a", 0, "approved", i)
   }
   start("a", 1, 1)' \
   '1 checkout' '  1 charged twice' \
@@ -83,12 +67,11 @@ expect_summary '
 expect_summary '
   for (i = 0; i < 250000; i++) {
     second = int(i / 250)
-    event("attempt", "a" i, second, ",\"merchant\":\"m\",\"terminal\":\"" i "\"" \
-      ",\"method\":\"pix\",\"amount\":1001,\"bill\":" 1002 + i % 200)
+    start("a" i, second, i, 1002 + i % 200)
     approve("a" i, second + 2, "c" i)
     approve("a" i, second + 900, "c" i)
     if (i < 125000) event("timeout", "a" i, second + 30, "")
-    event("receipt", "a" i, second + 31, ",\"says\":\"reversed\",\"amount\":1")
+    receipt("a" i, second + 31, "reversed", 1)
   }' \
   '250,000 checkouts' '  250,000 charged less than the bill' \
   'Known to be charged R$ 2.502.500,00, with R$ 0,00 of it to refund.'
@@ -101,8 +84,8 @@ expect_summary '
     start("a" i, 0, 1)
     event("timeout", "a" i, 0, "")
     approve("a" i, 0, "c" i)
-    event("new_customer", "a" i, 80000, ",\"staff\":\"ana\"")
-    if (i > 0) { rule_same("a" i, "a" (i - 1)); rule_same("a0", "a" i) }
+    rule_new("a" i, 80000, "ana")
+    if (i > 0) { rule_same("a" i, 80000, "a" (i - 1)); rule_same("a0", 80000, "a" i) }
   }' \
   '1 checkout' '  1 charged twice' \
   'Known to be charged R$ 500.500,00, with R$ 500.489,99 of it to refund.'
@@ -113,7 +96,7 @@ expect_summary '
   for (i = 0; i < 100000; i++) {
     start("a" i, 0, i)
     approve("a" i, 0, "c" i)
-    rule_same("hub", "a" i)
+    rule_same("hub", 80000, "a" i)
   }' \
   '1 checkout' '  1 charged twice' \
   'Known to be charged R$ 1.001.000,00, with R$ 1.000.989,99 of it to refund.'
@@ -125,7 +108,7 @@ expect_summary '
   for (i = 0; i < 100000; i++) {
     start("a" i, 0, i)
     event("timeout", "a" i, 30, "")
-    event("receipt", "hub", 0, ",\"says\":\"approved\",\"amount\":" (i + 1))
+    receipt("hub", 0, "approved", i + 1)
   }' \
   '100,001 checkouts' '  100,000 unresolved' '  1 charged once'
 [ "$(grep -c ': may have been retried as checkout hub' report)" = 100000 ]
@@ -136,10 +119,10 @@ expect_summary '
     second = int(i / 1000) * 120
     start("a" i, second, i % 1000)
     event("cancel", "a" i, second + 15, "")
-    event("receipt", "a" i, second + 16, ",\"says\":\"declined\",\"amount\":1001")
+    receipt("a" i, second + 16, "declined", 1001)
     start("b" i, second + 40, i % 1000)
     approve("b" i, second + 42, "d" i)
-    event("receipt", "b" i, second + 43, ",\"says\":\"approved\",\"amount\":1001")
+    receipt("b" i, second + 43, "approved", 1001)
     if (i % 3 == 0) approve("a" i, second + 900, "c" i)
   }' \
   '150,000 checkouts' '  50,000 charged twice' '  100,000 charged once'
@@ -147,7 +130,7 @@ expect_summary '
 # One canceled attempt with very many receipts.
 expect_summary '
   start("a", 0, 1)
-  for (i = 1; i <= 100000; i++) event("receipt", "a", 1, ",\"says\":\"declined\",\"amount\":" i)
+  for (i = 1; i <= 100000; i++) receipt("a", 1, "declined", i)
   event("cancel", "a", 2, "")' \
   '1 checkout' '  1 never charged' \
   'Known to be charged R$ 0,00, with R$ 0,00 of it to refund.'
@@ -158,7 +141,7 @@ expect_summary '
     second = int(i / 4)
     start("a" i, second, i)
     approve(i % 10 == 0 ? "UNKNOWN" : "a" i, second, "c" i)
-    event("receipt", "a" i, second, ",\"says\":\"approved\",\"amount\":1001")
+    receipt("a" i, second, "approved", 1001)
   }' \
   '333,334 checkouts' '  33,335 unresolved' '  299,999 charged once'
 
@@ -166,7 +149,7 @@ expect_summary '
 expect_summary '
   for (i = 0; i < 299999; i++) {
     start("a" i, 80001, i)
-    rule_same("last", "a" i)
+    rule_same("last", 80000, "a" i)
   }
   start("last", 86000, "last")' \
   '1 checkout' '  1 unresolved' \
@@ -174,12 +157,11 @@ expect_summary '
 
 # One order with very many halves that were reversed on their receipts, and one with no answer.
 expect_summary '
-  order = ",\"merchant\":\"m\",\"terminal\":\"1\",\"order\":\"7\",\"method\":\"pix\",\"amount\":1001"
   for (i = 0; i < 250000; i++) {
-    event("attempt", "a" i, 0, order ",\"bill\":2002")
+    start("a" i, 0, 1, 2002, 7)
     if (i > 0) approve("a" i, 2, "c" i)
-    event("receipt", "a" i, 3, ",\"says\":\"approved\",\"amount\":1001")
-    if (i > 2) event("receipt", "a" i, 30, ",\"says\":\"reversed\",\"amount\":1001")
+    receipt("a" i, 3, "approved", 1001)
+    if (i > 2) receipt("a" i, 30, "reversed", 1001)
   }' \
   '1 checkout' '  1 charged twice' \
   'Known to be charged R$ 2.502.489,99, with R$ 2.502.469,97 of it to refund.'
