@@ -3,7 +3,9 @@ import ./events { Id, Method, Start }
 import ./money { Amount }
 import ./payments { Payment, canceled, charged_late, declined_late, paid, timed_out, unanswered }
 import ./runs { exported, printed }
-import ./samples { approval, cancel, new_customer, receipt, same_customer }
+import ./samples {
+  approval, cancel, decline, new_customer, receipt, refund, reversal, same_customer,
+}
 
 // In these cases, terminals print receipts, and attempt A1's charge is NA1.
 fn begin(
@@ -1635,4 +1637,368 @@ test "a refund doesn't wait if each attempt is for the bill, or those that went 
       Open: attempt C3 timed out, and the processor hasn't answered.
 
     """
+}
+
+test "a retry that's just outside a shorter window is only a possible retry" {
+  reported = [
+    charged_late(begin(0, "A1", :credit, 4000, 4000)),
+    paid(begin(120, "A2", :credit, 4000, 4000)),
+    charged_late(begin(3600, "B1", :credit, 2500, 2500)),
+    paid(begin(3721, "B2", :credit, 2500, 2500)),
+  ].join([])
+
+  expect printed(reported, window: 2m) == """
+    3 checkouts
+      1 charged twice
+      2 charged once
+    Known to be charged R$ 130,00, with R$ 40,00 of it to refund.
+
+    REFUNDS TO REVIEW
+      A1 (loja): refund R$ 40,00 on charge NA1, from attempt A1. Grouped by timing: check that it's one customer.
+
+    POSSIBLE RETRIES
+      B1 (loja): may have been retried as checkout B2, at terminal T1, on a bill of R$ 25,00.
+
+    RECEIPTS THAT WERE WRONG
+      A1 (loja): the receipt for attempt A1 says declined R$ 40,00, but the customer is charged R$ 40,00.
+      B1 (loja): the receipt for attempt B1 says declined R$ 25,00, but the customer is charged R$ 25,00.
+
+    WAITING FOR EVIDENCE
+      None.
+
+    STORIES, IN BRASÍLIA TIME
+
+    Checkout A1 (loja): charged twice
+      Bill R$ 40,00. Known to be charged R$ 80,00.
+      2027-01-05 12:00:00  A1  credit attempt for R$ 40,00 at terminal T1
+      2027-01-05 12:00:30  A1  terminal timed out
+      2027-01-05 12:00:31  A1  receipt printed: declined, R$ 40,00
+      2027-01-05 12:02:00  A2  credit attempt for R$ 40,00 at terminal T1
+      2027-01-05 12:02:03  A2  processor approved R$ 40,00 as charge NA2
+      2027-01-05 12:02:04  A2  receipt printed: approved, R$ 40,00
+      2027-01-05 12:30:00  A1  processor approved R$ 40,00 as charge NA1
+      Grouped by terminal, bill and time, with no order to confirm it.
+
+    Checkout B1 (loja): charged once
+      Bill R$ 25,00. Known to be charged R$ 25,00.
+      2027-01-05 13:00:00  B1  credit attempt for R$ 25,00 at terminal T1
+      2027-01-05 13:00:30  B1  terminal timed out
+      2027-01-05 13:00:31  B1  receipt printed: declined, R$ 25,00
+      2027-01-05 13:30:00  B1  processor approved R$ 25,00 as charge NB1
+      Charge NB1 looked failed at the terminal. Check that the sale went ahead.
+      May have been retried as checkout B2.
+
+    Checkout B2 (loja): charged once
+      Bill R$ 25,00. Known to be charged R$ 25,00.
+      2027-01-05 13:02:01  B2  credit attempt for R$ 25,00 at terminal T1
+      2027-01-05 13:02:04  B2  processor approved R$ 25,00 as charge NB2
+      2027-01-05 13:02:05  B2  receipt printed: approved, R$ 25,00
+      May be a retry of checkout B1.
+
+    """
+}
+
+test "money that was refunded or reversed isn't proposed again" {
+  reported = [
+    charged_late(begin(0, "A1", :credit, 4000, 4000, "81")),
+    paid(begin(60, "A2", :credit, 4000, 4000, "81")),
+    [refund(9000, "A1", 4000, "R1", "NA1")],
+    charged_late(begin(3600, "B1", :credit, 6000, 6000, "82")),
+    paid(begin(3660, "B2", :credit, 6000, 6000, "82")),
+    [refund(9060, "B1", 2500, "R2", "NB1")],
+    charged_late(begin(7200, "C1", :credit, 1500, 1500, "83")),
+    [reversal(7235, "C1")],
+  ].join([])
+
+  expect printed(reported) == """
+    3 checkouts
+      1 charged twice
+      1 never charged
+      1 charged once
+    Known to be charged R$ 135,00, with R$ 35,00 of it to refund.
+
+    REFUNDS TO REVIEW
+      B1 (loja, order 82): refund R$ 35,00 of R$ 60,00 on charge NB1, from attempt B1.
+
+    POSSIBLE RETRIES
+      None.
+
+    RECEIPTS THAT WERE WRONG
+      B1 (loja, order 82): the receipt for attempt B1 says declined R$ 60,00, but the customer is charged R$ 35,00.
+
+    WAITING FOR EVIDENCE
+      None.
+
+    STORIES, IN BRASÍLIA TIME
+
+    Checkout A1 (loja, order 81): charged once
+      Bill R$ 40,00. Known to be charged R$ 40,00.
+      2027-01-05 12:00:00  A1  credit attempt for R$ 40,00 at terminal T1
+      2027-01-05 12:00:30  A1  terminal timed out
+      2027-01-05 12:00:31  A1  receipt printed: declined, R$ 40,00
+      2027-01-05 12:01:00  A2  credit attempt for R$ 40,00 at terminal T1
+      2027-01-05 12:01:03  A2  processor approved R$ 40,00 as charge NA2
+      2027-01-05 12:01:04  A2  receipt printed: approved, R$ 40,00
+      2027-01-05 12:30:00  A1  processor approved R$ 40,00 as charge NA1
+      2027-01-05 14:30:00  A1  processor returned R$ 40,00 of charge NA1 as refund R1
+
+    Checkout B1 (loja, order 82): charged twice
+      Bill R$ 60,00. Known to be charged R$ 95,00.
+      2027-01-05 13:00:00  B1  credit attempt for R$ 60,00 at terminal T1
+      2027-01-05 13:00:30  B1  terminal timed out
+      2027-01-05 13:00:31  B1  receipt printed: declined, R$ 60,00
+      2027-01-05 13:01:00  B2  credit attempt for R$ 60,00 at terminal T1
+      2027-01-05 13:01:03  B2  processor approved R$ 60,00 as charge NB2
+      2027-01-05 13:01:04  B2  receipt printed: approved, R$ 60,00
+      2027-01-05 13:30:00  B1  processor approved R$ 60,00 as charge NB1
+      2027-01-05 14:31:00  B1  processor returned R$ 25,00 of charge NB1 as refund R2
+
+    Checkout C1 (loja, order 83): never charged
+      Bill R$ 15,00. Known to be charged R$ 0,00.
+      2027-01-05 14:00:00  C1  credit attempt for R$ 15,00 at terminal T1
+      2027-01-05 14:00:30  C1  terminal timed out
+      2027-01-05 14:00:31  C1  receipt printed: declined, R$ 15,00
+      2027-01-05 14:00:35  C1  processor reversed the attempt
+      2027-01-05 14:30:00  C1  processor approved R$ 15,00 as charge NC1
+
+    """
+}
+
+test "a questioned charge is in no total, and leaves its checkout unresolved" {
+  reported = [
+    charged_late(begin(0, "A1", :credit, 4000, 4000, "84")),
+    [decline(900, "A1")],
+    paid(begin(60, "A2", :credit, 4000, 4000, "84")),
+    paid(begin(3600, "B1", :credit, 6000, 6000, "85")),
+    [approval(3700, "B1", 6600, "NB1")],
+    paid(begin(7200, "C1", :credit, 1500, 1500, "86")),
+    [begin(7260, "D1", :credit, 1500, 1500, "87").record(), approval(7263, "D1", 1500, "NC1")],
+  ].join([])
+
+  expect printed(reported) == """
+    4 checkouts
+      4 unresolved
+    Known to be charged R$ 40,00, with R$ 0,00 of it to refund.
+
+    REFUNDS TO REVIEW
+      None.
+
+    POSSIBLE RETRIES
+      None.
+
+    RECEIPTS THAT WERE WRONG
+      None.
+
+    WAITING FOR EVIDENCE
+      A1 (loja, order 84): charge NA1 was approved, but its attempt was also declined.
+      A1 (loja, order 84): the receipt for attempt A1 says declined R$ 40,00, which isn't confirmed yet.
+      B1 (loja, order 85): charge NB1 was approved for different amounts.
+      B1 (loja, order 85): the receipt for attempt B1 says approved R$ 60,00, which isn't confirmed yet.
+      C1 (loja, order 86): charge NC1 is also named in another checkout.
+      C1 (loja, order 86): the receipt for attempt C1 says approved R$ 15,00, which isn't confirmed yet.
+      D1 (loja, order 87): charge NC1 is also named in another checkout.
+
+    STORIES, IN BRASÍLIA TIME
+
+    Checkout A1 (loja, order 84): unresolved
+      Bill R$ 40,00. Known to be charged R$ 40,00.
+      2027-01-05 12:00:00  A1  credit attempt for R$ 40,00 at terminal T1
+      2027-01-05 12:00:30  A1  terminal timed out
+      2027-01-05 12:00:31  A1  receipt printed: declined, R$ 40,00
+      2027-01-05 12:01:00  A2  credit attempt for R$ 40,00 at terminal T1
+      2027-01-05 12:01:03  A2  processor approved R$ 40,00 as charge NA2
+      2027-01-05 12:01:04  A2  receipt printed: approved, R$ 40,00
+      2027-01-05 12:15:00  A1  processor declined
+      2027-01-05 12:30:00  A1  processor approved R$ 40,00 as charge NA1
+      Open: charge NA1 was approved, but its attempt was also declined.
+
+    Checkout B1 (loja, order 85): unresolved
+      Bill R$ 60,00. Known to be charged R$ 0,00.
+      2027-01-05 13:00:00  B1  credit attempt for R$ 60,00 at terminal T1
+      2027-01-05 13:00:03  B1  processor approved R$ 60,00 as charge NB1
+      2027-01-05 13:00:04  B1  receipt printed: approved, R$ 60,00
+      2027-01-05 13:01:40  B1  processor approved R$ 66,00 as charge NB1
+      Open: charge NB1 was approved for different amounts.
+
+    Checkout C1 (loja, order 86): unresolved
+      Bill R$ 15,00. Known to be charged R$ 0,00.
+      2027-01-05 14:00:00  C1  credit attempt for R$ 15,00 at terminal T1
+      2027-01-05 14:00:03  C1  processor approved R$ 15,00 as charge NC1
+      2027-01-05 14:00:04  C1  receipt printed: approved, R$ 15,00
+      Open: charge NC1 is also named in another checkout.
+
+    Checkout D1 (loja, order 87): unresolved
+      Bill R$ 15,00. Known to be charged R$ 0,00.
+      2027-01-05 14:01:00  D1  credit attempt for R$ 15,00 at terminal T1
+      2027-01-05 14:01:03  D1  processor approved R$ 15,00 as charge NC1
+      Open: charge NC1 is also named in another checkout.
+
+    """
+}
+
+test "a receipt is wrong after a decline, a reversal, another amount or too small a refund" {
+  reported = [
+    unanswered(begin(0, "A1", :credit, 4000, 4000)),
+    [decline(900, "A1")],
+    paid(begin(3600, "B1", :credit, 6000, 6000)),
+    [reversal(4500, "B1")],
+    unanswered(begin(7200, "C1", :credit, 1500, 1500)),
+    [approval(7203, "C1", 1650, "NC1")],
+    paid(begin(10800, "D1", :credit, 2000, 2000)),
+    [receipt(10830, "D1", :reversed, 2000), refund(10900, "D1", 500, "R3", "ND1")],
+  ].join([])
+
+  expect printed(reported) == """
+    4 checkouts
+      1 charged more than the bill
+      1 charged less than the bill
+      2 never charged
+    Known to be charged R$ 31,50, with R$ 1,50 of it to refund.
+
+    REFUNDS TO REVIEW
+      C1 (loja): refund R$ 1,50 of R$ 16,50 on charge NC1, from attempt C1.
+
+    POSSIBLE RETRIES
+      None.
+
+    RECEIPTS THAT WERE WRONG
+      A1 (loja): the receipt for attempt A1 says approved R$ 40,00, but the processor declined it.
+      B1 (loja): the receipt for attempt B1 says approved R$ 60,00, but the processor reversed it.
+      C1 (loja): the receipt for attempt C1 says approved R$ 15,00, but the processor approved R$ 16,50.
+      D1 (loja): the receipt for attempt D1 says reversed R$ 20,00, but R$ 15,00 hasn't been returned.
+
+    WAITING FOR EVIDENCE
+      None.
+
+    STORIES, IN BRASÍLIA TIME
+
+    Checkout A1 (loja): never charged
+      Bill R$ 40,00. Known to be charged R$ 0,00.
+      2027-01-05 12:00:00  A1  credit attempt for R$ 40,00 at terminal T1
+      2027-01-05 12:00:04  A1  receipt printed: approved, R$ 40,00
+      2027-01-05 12:15:00  A1  processor declined
+
+    Checkout B1 (loja): never charged
+      Bill R$ 60,00. Known to be charged R$ 0,00.
+      2027-01-05 13:00:00  B1  credit attempt for R$ 60,00 at terminal T1
+      2027-01-05 13:00:03  B1  processor approved R$ 60,00 as charge NB1
+      2027-01-05 13:00:04  B1  receipt printed: approved, R$ 60,00
+      2027-01-05 13:15:00  B1  processor reversed the attempt
+
+    Checkout C1 (loja): charged more than the bill
+      Bill R$ 15,00. Known to be charged R$ 16,50.
+      2027-01-05 14:00:00  C1  credit attempt for R$ 15,00 at terminal T1
+      2027-01-05 14:00:03  C1  processor approved R$ 16,50 as charge NC1
+      2027-01-05 14:00:04  C1  receipt printed: approved, R$ 15,00
+
+    Checkout D1 (loja): charged less than the bill
+      Bill R$ 20,00. Known to be charged R$ 15,00.
+      2027-01-05 15:00:00  D1  credit attempt for R$ 20,00 at terminal T1
+      2027-01-05 15:00:03  D1  processor approved R$ 20,00 as charge ND1
+      2027-01-05 15:00:04  D1  receipt printed: approved, R$ 20,00
+      2027-01-05 15:00:30  D1  receipt printed: reversed, R$ 20,00
+      2027-01-05 15:01:40  D1  processor returned R$ 5,00 of charge ND1 as refund R3
+      Charge ND1 looked failed at the terminal. Check that the sale went ahead.
+
+    """
+}
+
+test "a charge that timed out is kept if another attempt went through with it" {
+  reported = [
+    charged_late(begin(0, "A1", :credit, 10000, 10000, "88")),
+    paid(begin(60, "A2", :pix, 10000, 10000, "88")),
+    [begin(120, "A3", :credit, 10000, 10000, "88").record(), approval(1900, "A3", 10000, "NA1")],
+  ].join([])
+
+  expect printed(reported) == """
+    1 checkout
+      1 charged twice
+    Known to be charged R$ 200,00, with R$ 100,00 of it to refund.
+
+    REFUNDS TO REVIEW
+      A1 (loja, order 88): refund R$ 100,00 on charge NA2, from attempt A2.
+
+    POSSIBLE RETRIES
+      None.
+
+    RECEIPTS THAT WERE WRONG
+      A1 (loja, order 88): the receipt for attempt A1 says declined R$ 100,00, but the customer is charged R$ 100,00.
+
+    WAITING FOR EVIDENCE
+      None.
+
+    STORIES, IN BRASÍLIA TIME
+
+    Checkout A1 (loja, order 88): charged twice
+      Bill R$ 100,00. Known to be charged R$ 200,00.
+      2027-01-05 12:00:00  A1  credit attempt for R$ 100,00 at terminal T1
+      2027-01-05 12:00:30  A1  terminal timed out
+      2027-01-05 12:00:31  A1  receipt printed: declined, R$ 100,00
+      2027-01-05 12:01:00  A2  pix attempt for R$ 100,00 at terminal T1
+      2027-01-05 12:01:03  A2  processor approved R$ 100,00 as charge NA2
+      2027-01-05 12:01:04  A2  receipt printed: approved, R$ 100,00
+      2027-01-05 12:02:00  A3  credit attempt for R$ 100,00 at terminal T1
+      2027-01-05 12:30:00  A1  processor approved R$ 100,00 as charge NA1
+      2027-01-05 12:31:40  A3  processor approved R$ 100,00 as charge NA1
+
+    """
+}
+
+test "the JSON has a shared charge, a reversed one and one whose attempt has no record" {
+  reported = [
+    paid(begin(0, "A1", :credit, 3000, 3000, "89")),
+    [begin(60, "A2", :credit, 3000, 3000, "89").record(), approval(63, "A2", 3000, "NA1")],
+    [receipt(90, "A2", :reversed, 3000)],
+    paid(begin(120, "A3", :pix, 3000, 3000, "89")),
+    charged_late(begin(3600, "B1", :credit, 800, 800)),
+    [reversal(5500, "B1")],
+    [approval(30, "X1", 1200, "NX1")],
+  ].join([])
+
+  expect exported(reported) == [
+    [
+      `{"checkout":"A1","merchant":"loja","order":"89","verdict":"twice","bill":3000,"charged":6000,`,
+      `"grouped_by_timing":false,"far_apart":false,"possible_retries":[],"possible_retry_of":[],`,
+      `"charges":[{"id":"NA1","attempt":"A1","looked_failed":true,"amount":3000,"returned":0,"is_reversed":false},`,
+      `{"id":"NA3","attempt":"A3","looked_failed":false,"amount":3000,"returned":0,"is_reversed":false}],`,
+      `"refunds":[{"charge":"NA1","attempt":"A1","amount":3000}],"receipts":[{"attempt":"A2","at":"2027-01-05T15:01:30.000Z","says":"reversed","amount":3000,"problem":"not_returned"}],`,
+      `"questions":[],"events":[`,
+      `{"type":"attempt","at":"2027-01-05T15:00:00.000Z","attempt":"A1","repeats":0,`,
+      `"merchant":"loja","terminal":"T1","order":"89","method":"credit","amount":3000,"bill":3000},`,
+      `{"type":"approval","at":"2027-01-05T15:00:03.000Z","attempt":"A1","repeats":0,"charge":"NA1","amount":3000},`,
+      `{"type":"receipt","at":"2027-01-05T15:00:04.000Z","attempt":"A1","repeats":0,"says":"approved","amount":3000},`,
+      `{"type":"attempt","at":"2027-01-05T15:01:00.000Z","attempt":"A2","repeats":0,`,
+      `"merchant":"loja","terminal":"T1","order":"89","method":"credit","amount":3000,"bill":3000},`,
+      `{"type":"approval","at":"2027-01-05T15:01:03.000Z","attempt":"A2","repeats":0,"charge":"NA1","amount":3000},`,
+      `{"type":"receipt","at":"2027-01-05T15:01:30.000Z","attempt":"A2","repeats":0,"says":"reversed","amount":3000},`,
+      `{"type":"attempt","at":"2027-01-05T15:02:00.000Z","attempt":"A3","repeats":0,`,
+      `"merchant":"loja","terminal":"T1","order":"89","method":"pix","amount":3000,"bill":3000},`,
+      `{"type":"approval","at":"2027-01-05T15:02:03.000Z","attempt":"A3","repeats":0,"charge":"NA3","amount":3000},`,
+      `{"type":"receipt","at":"2027-01-05T15:02:04.000Z","attempt":"A3","repeats":0,"says":"approved","amount":3000}]}`,
+      "\n",
+    ].join(""),
+    [
+      `{"checkout":"B1","merchant":"loja","order":null,"verdict":"never_charged","bill":800,"charged":0,`,
+      `"grouped_by_timing":false,"far_apart":false,"possible_retries":[],"possible_retry_of":[],`,
+      `"charges":[{"id":"NB1","attempt":"B1","looked_failed":true,"amount":800,"returned":800,"is_reversed":true}],`,
+      `"refunds":[],"receipts":[],`,
+      `"questions":[],"events":[`,
+      `{"type":"attempt","at":"2027-01-05T16:00:00.000Z","attempt":"B1","repeats":0,`,
+      `"merchant":"loja","terminal":"T1","method":"credit","amount":800,"bill":800},`,
+      `{"type":"timeout","at":"2027-01-05T16:00:30.000Z","attempt":"B1","repeats":0},`,
+      `{"type":"receipt","at":"2027-01-05T16:00:31.000Z","attempt":"B1","repeats":0,"says":"declined","amount":800},`,
+      `{"type":"approval","at":"2027-01-05T16:30:00.000Z","attempt":"B1","repeats":0,"charge":"NB1","amount":800},`,
+      `{"type":"reversal","at":"2027-01-05T16:31:40.000Z","attempt":"B1","repeats":0}]}`,
+      "\n",
+    ].join(""),
+    [
+      `{"checkout":"X1","merchant":null,"order":null,"verdict":"unresolved","bill":null,"charged":1200,`,
+      `"grouped_by_timing":false,"far_apart":false,"possible_retries":[],"possible_retry_of":[],`,
+      `"charges":[{"id":"NX1","attempt":"X1","looked_failed":false,"amount":1200,"returned":0,"is_reversed":false}],`,
+      `"refunds":[],"receipts":[],`,
+      `"questions":[{"reason":"no_record","id":"X1"}],"events":[`,
+      `{"type":"approval","at":"2027-01-05T15:00:30.000Z","attempt":"X1","repeats":0,"charge":"NX1","amount":1200}]}`,
+      "\n",
+    ].join(""),
+  ]
 }

@@ -1,5 +1,5 @@
 // These tests run the real main on a simulated machine.
-import server/scenarios { CommandResult, run_command }
+import server/scenarios { CommandResult, run_command, write_file }
 
 const timeout = `{"type":"timeout","attempt":"a","at":"2027-01-05T12:00:30-03:00"}`
 
@@ -144,10 +144,65 @@ fn without_counts(text: Str) -> List<Text> {
   text.lines().map(line => "{line.cut_text(" (reported ").0}")
 }
 
+test "a story counts every copy of a notice, across files and times" with scenarios {
+  at_terminals = """
+    \{"type":"attempt","attempt":"A1","at":"2027-01-05T12:00:00-03:00","merchant":"loja","terminal":"T1","order":"80","method":"credit","amount":8990,"bill":8990}
+    \{"type":"timeout","attempt":"A1","at":"2027-01-05T12:00:30-03:00"}
+    \{"type":"receipt","attempt":"A1","at":"2027-01-05T12:00:31-03:00","says":"declined","amount":8990}
+    \{"type":"attempt","attempt":"A2","at":"2027-01-05T12:01:00-03:00","merchant":"loja","terminal":"T1","order":"80","method":"pix","amount":8990,"bill":8990}
+    \{"type":"receipt","attempt":"A2","at":"2027-01-05T12:01:04-03:00","says":"approved","amount":8990}
+    """
+  notices = """
+    \{"type":"approval","attempt":"A1","at":"2027-01-05T12:30:00-03:00","charge":"NA1","amount":8990}
+    \{"type":"approval","attempt":"A2","at":"2027-01-05T12:01:03-03:00","charge":"NA2","amount":8990}
+    \{"type":"approval","attempt":"A1","at":"2027-01-06T12:00:00-03:00","charge":"NA1","amount":8990}
+    """
+  stdout = """
+    1 checkout
+      1 charged twice
+    Known to be charged R$ 179,80, with R$ 89,90 of it to refund.
+
+    REFUNDS TO REVIEW
+      A1 (loja, order 80): refund R$ 89,90 on charge NA1, from attempt A1.
+
+    POSSIBLE RETRIES
+      None.
+
+    RECEIPTS THAT WERE WRONG
+      A1 (loja, order 80): the receipt for attempt A1 says declined R$ 89,90, but the customer is charged R$ 89,90.
+
+    WAITING FOR EVIDENCE
+      None.
+
+    STORIES, IN BRASÍLIA TIME
+
+    Checkout A1 (loja, order 80): charged twice
+      Bill R$ 89,90. Known to be charged R$ 179,80.
+      2027-01-05 12:00:00  A1  credit attempt for R$ 89,90 at terminal T1
+      2027-01-05 12:00:30  A1  terminal timed out
+      2027-01-05 12:00:31  A1  receipt printed: declined, R$ 89,90
+      2027-01-05 12:01:00  A2  pix attempt for R$ 89,90 at terminal T1
+      2027-01-05 12:01:03  A2  processor approved R$ 89,90 as charge NA2 (reported 2 times)
+      2027-01-05 12:01:04  A2  receipt printed: approved, R$ 89,90
+      2027-01-05 12:30:00  A1  processor approved R$ 89,90 as charge NA1 (reported 4 times)
+
+    """
+  with_tool(() => {
+    write_file("terminals.jsonl", at_terminals)
+    write_file("processor.jsonl", notices)
+    expect run_command("processor.jsonl terminals.jsonl processor.jsonl")
+      == CommandResult { stdout }
+  })
+}
+
 test "a file that can't be read exits with 2" with scenarios {
   with_tool(() => {
     expect run_command("timeout.jsonl x")
       == CommandResult { exit_code: 2, stderr: "paid-twice: \"x\": no such file or folder\n" }
+    expect run_command("missing.jsonl") == CommandResult {
+      exit_code: 2,
+      stderr: "paid-twice: \"missing.jsonl\": no such file or folder\n",
+    }
   })
 }
 
