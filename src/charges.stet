@@ -1,7 +1,6 @@
 // Works out what the processor took in a checkout, and how much of it went back.
 part proofs/charges
 
-import json { Json }
 import ./attempts { Attempt }
 import ./events { Detail, Event, Id, Refund }
 import ./grouping { Group }
@@ -22,8 +21,6 @@ pub data Charge {
   is_reversed: Bool = false,
   is_promised_back: Bool = false,
 } where returned <= amount and (looked_failed or not is_promised_back)
-
-pub Charge is Json { skip is_promised_back }
 
 pub fn Charge.kept(self) -> Centavos {
   claim result + @returned == @amount

@@ -21,7 +21,7 @@ data CheckoutRow {
   far_apart: Bool,
   possible_retries: List<Id>,
   possible_retry_of: List<Id>,
-  charges: List<Charge>,
+  charges: List<ChargeRow>,
   refunds: List<RefundRow>,
   receipts: List<ReceiptRow>,
   questions: List<Question>,
@@ -29,6 +29,15 @@ data CheckoutRow {
 }
 
 CheckoutRow is Json { writes_null = true }
+
+data ChargeRow {
+  id: Text,
+  attempt: Text,
+  looked_failed: Bool,
+  amount: Int,
+  returned: Int,
+  is_reversed: Bool,
+}
 
 data RefundRow { charge: Text, attempt: Text, amount: Int }
 data ReceiptRow { attempt: Text, at: Moment, says: Promise, amount: Int, problem: Text }
@@ -41,6 +50,17 @@ table problem_name(problem: receipts.Problem) -> Str {
   :other_amount(_, _) => "other_amount"
   :was_charged(_)     => "was_charged"
   :not_returned(_)    => "not_returned"
+}
+
+fn charge_row(charge: Charge) -> ChargeRow {
+  ChargeRow {
+    id: charge.id,
+    attempt: charge.attempt,
+    looked_failed: charge.looked_failed,
+    amount: charge.amount,
+    returned: charge.returned,
+    is_reversed: charge.is_reversed,
+  }
 }
 
 fn receipt_row(finding: Finding) -> ReceiptRow {
@@ -78,7 +98,7 @@ fn checkout_row(checkout: Checkout, possible: Retries, known: Journal) -> Checko
     far_apart: checkout.is_far_apart,
     possible_retries: possible.after(checkout),
     possible_retry_of: possible.before(checkout),
-    charges: checkout.charges,
+    charges: checkout.charges.map(charge_row),
     refunds: checkout.refunds.map(proposal => RefundRow {
       charge: proposal.charge.id,
       attempt: proposal.charge.attempt,
