@@ -1,6 +1,5 @@
 // Everything that's known about one try at taking a payment.
-import ./events { Detail, Event, Id, Promise, Receipt, Start }
-import ./promises
+import ./events { Detail, Event, Id, Receipt, Start }
 
 // `events` are in order of time. The processor's notices can arrive before the terminal's own
 // record of the attempt, so there may be no start among them.
@@ -67,7 +66,8 @@ pub fn Attempt.is_waiting(self) -> Bool { not @is_answered() and not @counts_as_
 pub fn Attempt.is_ruled_new(self) -> Bool { @events.any(event => event.detail is :new_customer(_)) }
 
 // Whether the terminal gave up or printed a refusal, which is what makes a customer try again.
-pub fn Attempt.looked_failed(self) -> Bool {
+// It stays true even if a later receipt says approved.
+pub fn Attempt.had_trouble(self) -> Bool {
   @events.any(event => match event.detail {
     :timeout | :cancel => true
     :receipt(receipt) => receipt.says == :declined
@@ -83,30 +83,8 @@ pub fn Attempt.promised_back(self) -> Int {
   })
 }
 
-// Whether its receipts promised back all that was approved for it, whenever they were printed.
-pub fn Attempt.is_promised_back(self) -> Bool {
-  claim result == promises.takes_all_back(self)
-
-  @promised_back() >= @events.sum(event => match event.detail {
-    :approval(approval) => Int(approval.amount)
-    else => 0
-  })
-}
-
 pub fn Attempt.started_at(self) -> Moment? {
   claim result == @events.first_where(event => event.detail is :attempt(_))?.at
 
   @events[try @start_place].at
-}
-
-// Whether it looked failed, and no receipt had put that right by the time that the checkout's
-// `next` attempt began.
-pub fn Attempt.was_left_failed(self, next: Moment?) -> Bool {
-  answers = @events.filter_map(event => {
-    :receipt(receipt) = event.detail else return none
-    is_in_time = event.at <= (next else event.at)
-    if is_in_time and receipt.says != :reversed { receipt.says } else { none }
-  })
-
-  @looked_failed() and answers.last() != Promise.approved
 }

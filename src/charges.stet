@@ -4,23 +4,28 @@ part proofs/charges
 import ./attempts { Attempt }
 import ./events { Detail, Event, Id, Refund }
 import ./grouping { Group }
+import ./looks { Look }
 import ./money { Amount, Centavos }
 import ./notices
 import ./promises
 import ./questions { Question, Reason }
 
 // A processor may answer a retry with the charge that it had already made. That's still one charge.
-// `attempt` is the first that it was approved for. `looked_failed` says that they all were left
-// looking failed, or else that it `is_promised_back` by the receipts of any of them.
+// `attempt` is the first that it was approved for, and `look` combines how they all looked.
 pub data Charge {
   id: Id,
   attempt: Id,
-  looked_failed: Bool,
+  look: Look,
   amount: Amount,
   returned: Centavos,
   is_reversed: Bool = false,
-  is_promised_back: Bool = false,
-} where returned <= amount and (looked_failed or not is_promised_back)
+} where returned <= amount
+
+pub fn Charge.looked_failed(self) -> Bool {
+  claim result == (@look is :left_in_trouble | :reversed_on_receipts)
+
+  @look != :went_through
+}
 
 pub fn Charge.kept(self) -> Centavos {
   claim result + @returned == @amount
@@ -42,8 +47,7 @@ data Evidence {
   refunds: Set<Refund> = Set(),
   is_reversed: Bool = false,
   is_declined: Bool = false,
-  is_promised_back: Bool = false,
-  looked_failed: Bool = true,
+  look: Look = :left_in_trouble,  // Combining this with any look gives that look.
 }
 
 pub fn charge_named_by(detail: Detail) -> Id? {
@@ -104,7 +108,7 @@ pub fn find_contested(groups: [Group]) -> Set<Id> {
   contested
 }
 
-fn add_evidence(edit by_charge: Map<Id, Evidence>, attempt: Attempt, looked_failed: Bool) {
+fn add_evidence(edit by_charge: Map<Id, Evidence>, attempt: Attempt, next: Moment?) {
   claim every id: Id {
     by_charge.has(id) == ((old by_charge).has(id) or notices.names(attempt.events, id))
   }
@@ -115,7 +119,7 @@ fn add_evidence(edit by_charge: Map<Id, Evidence>, attempt: Attempt, looked_fail
 
   is_reversed = attempt.has(:reversal)
   is_declined = attempt.has(:decline)
-  is_promised_back = attempt.is_promised_back()
+  look = looks.of_attempt(attempt, next)
   for at, event in attempt.events {
     spec heard = attempt.events[..at]
 
@@ -133,8 +137,7 @@ fn add_evidence(edit by_charge: Map<Id, Evidence>, attempt: Attempt, looked_fail
       evidence.amounts.add(approval.amount)
       if is_reversed { evidence.is_reversed = true }
       if is_declined { evidence.is_declined = true }
-      if is_promised_back { evidence.is_promised_back = true }
-      if not looked_failed { evidence.looked_failed = false }
+      evidence.look = looks.combine(evidence.look, look)
     } else if event.detail is :refund(refund) {
       by_charge.get_or_insert(refund.charge, Evidence {}).refunds.add(refund)
     }
@@ -150,18 +153,14 @@ fn gather(tried: [Attempt]) -> Map<Id, Evidence> {
     invariant every id: Id { by_charge.has(id) == notices.is_named(tried[..at], id) }
     invariant every id: Id { sums_up(evidence_for(by_charge, id), tried[..at], id) }
 
-    next = tried.get(at + 1)?.started_at()
-    add_evidence(edit by_charge, attempt, attempt.was_left_failed(next))
+    add_evidence(edit by_charge, attempt, tried.get(at + 1)?.started_at())
   }
 
   by_charge
 }
 
 fn settle(id: Id, evidence: Evidence) -> Charge {
-  claim if succeeds {
-    result.id == id and result.is_promised_back == evidence.is_promised_back
-  }
-
+  claim if succeeds { result.id == id and result.look == evidence.look }
   claim every tried: List<Attempt> {
     if sums_up(evidence, tried, id) {
       (if succeeds { notices.bear_out(tried, result) })
@@ -202,15 +201,7 @@ fn settle(id: Id, evidence: Evidence) -> Charge {
 
   // Once the money is back, it no longer matters which of the two answers was right.
   if evidence.is_declined and returned < amount { fail Reason.approved_and_declined }
-  Charge {
-    id,
-    attempt,
-    looked_failed: evidence.looked_failed or evidence.is_promised_back,
-    amount,
-    returned,
-    is_reversed: evidence.is_reversed,
-    is_promised_back: evidence.is_promised_back,
-  }
+  Charge { id, attempt, look: evidence.look, amount, returned, is_reversed: evidence.is_reversed }
 }
 
 pub fn ledger_of(tried: [Attempt], contested: Set<Id>) -> Ledger {
@@ -220,7 +211,7 @@ pub fn ledger_of(tried: [Attempt], contested: Set<Id>) -> Ledger {
   }
 
   claim every id, charge in result.charges {
-    charge.is_promised_back == promises.is_promised_back(tried, id)
+    (charge.look == :reversed_on_receipts) == promises.is_charge_reversed_on_receipts(tried, id)
   }
 
   claim every question in result.questions {

@@ -19,18 +19,18 @@ test "a charge counts once, even when a retry is answered with it" {
   expect held([approval(0, "a"), approval(9, "a", charge: "c2")]) == "ca=100 c2=100"
   retried: List<Event> = [timeout(0, "a"), approval(1, "a"), approval(9, "b", charge: "ca")]
   expect ledger_for(retried).charges.values()
-    == [Charge { id: "ca", attempt: "a", looked_failed: false, amount: 100, returned: 0 }]
+    == [Charge { id: "ca", attempt: "a", look: :went_through, amount: 100, returned: 0 }]
   expect held(retried + [refund(20, "a", 30), refund(21, "b", 30, charge: "ca")]) == "ca=70"
   expect held(retried + [reversal(20, each("a", "b"))]) == "ca=0"
 }
 
 test "a charge looked failed only if every attempt that it was approved for did" {
   retried: List<Event> = [approval(1, "a"), approval(9, "b", charge: "ca"), timeout(30, "b")]
-  expect not ledger_for(retried).charges["ca"].looked_failed
-  expect ledger_for(retried + [timeout(30, "a")]).charges["ca"].looked_failed
+  expect not ledger_for(retried).charges["ca"].looked_failed()
+  expect ledger_for(retried + [timeout(30, "a")]).charges["ca"].looked_failed()
 }
 
-fn looked_failed(reported: [Event]) -> Bool { ledger_for(reported).charges["ca"].looked_failed }
+fn looked_failed(reported: [Event]) -> Bool { ledger_for(reported).charges["ca"].looked_failed() }
 
 test "a receipt that says approved makes up for a timeout, unless a retry had already begun" {
   slow: List<Event> = [
@@ -67,7 +67,7 @@ test "an attempt's receipts have to reverse all its charges, and aren't added to
   twice: List<Event> = [approval(1, "a"), approval(2, "a", charge: "again")]
   expect not looked_failed(twice + [receipt(30, "a", :reversed, 199)])
   expect ledger_for(twice + [receipt(30, "a", :reversed, 200)]).charges
-    .all((_, charge) => charge.looked_failed)
+    .all((_, charge) => charge.looked_failed())
 
   shared: List<Event> = [approval(1, "a"), approval(9, "b", charge: "ca")]
   expect looked_failed(shared + [receipt(30, each("a", "b"), :reversed)])

@@ -99,16 +99,16 @@ pub type Checkout {
       and @bill is some(bill)
       and gone_through(@charges) >= bill {
         every charge in @charges {
-          if charge.looked_failed { refunds.is_emptied(charge, @refunds) }
+          if charge.looked_failed() { refunds.is_emptied(charge, @refunds) }
         }
       }
-  // A charge that receipts promised back never passes for a payment that went through, and no
+  // A charge that was reversed on its receipts never passes for a payment that went through, and no
   // other is refunded while it's left holding money.
   claim every charge in @charges {
-    if promises.is_promised_back(@group.attempts, charge.id) {
-      charge.looked_failed
+    if promises.is_charge_reversed_on_receipts(@group.attempts, charge.id) {
+      charge.looked_failed()
         and (refunds.is_emptied(charge, @refunds) or every refund in @refunds {
-          promises.is_promised_back(@group.attempts, refund.charge.id)
+          promises.is_charge_reversed_on_receipts(@group.attempts, refund.charge.id)
         })
     }
   }
@@ -116,7 +116,7 @@ pub type Checkout {
   // refunded, and every other charge gives back all that it holds.
   claim if settles_lower_bill(@group.attempts, @charges) {
     every refund in @refunds {
-      refund.charge.looked_failed and refund.amount == refund.charge.kept()
+      refund.charge.looked_failed() and refund.amount == refund.charge.kept()
     }
   }
   claim if settles_lower_bill(@group.attempts, @charges) and @verdict is :twice | :overpaid {
@@ -172,7 +172,7 @@ spec fn is_paying(attempt: Attempt, charged: [Charge]) -> Bool {
 
 // What's held by the charges that didn't look failed.
 spec fn gone_through(charged: [Charge]) -> Int {
-  held(charged.filter(charge => not charge.looked_failed))
+  held(charged.filter(charge => not charge.looked_failed()))
 }
 
 // Whether each of the charges that holds money is toward this bill.
@@ -189,7 +189,7 @@ spec fn are_toward(bill: Int, tried: [Attempt], charged: [Charge]) -> Bool {
 spec fn settles_lower_bill(tried: [Attempt], charged: [Charge]) -> Bool {
   paid = gone_through(charged)
   paid > 0
-    and are_toward(paid, tried, charged.filter(charge => not charge.looked_failed))
+    and are_toward(paid, tried, charged.filter(charge => not charge.looked_failed()))
     and any attempt in tried {
       is_paying(attempt, charged) and attempt.start() is some(start) and start.bill > paid
     }
@@ -283,7 +283,7 @@ fn discounted_bill(tried: [Attempt], charged: [Charge], largest: Amount?) -> Amo
   claim result is none or result == gone_through(charged)
 
   full_price = try largest
-  meant = charged.filter(charge => not charge.looked_failed)
+  meant = charged.filter(charge => not charge.looked_failed())
   paid = try Amount.of(meant.sum(charge => charge.kept()))
   is_split = charged.sum(charge => charge.kept()) == full_price
   if paid >= full_price or is_split { return none }
@@ -307,7 +307,7 @@ fn can_refund_early(tried: [Attempt], charged: [Charge], bill: Amount) -> Bool {
     result == not has_to_wait(tried, charged, bill)
   }
 
-  paid = charged.filter(charge => not charge.looked_failed).sum(charge => charge.kept())
+  paid = charged.filter(charge => not charge.looked_failed()).sum(charge => charge.kept())
   tried.all(attempt => {
     attempt.start() is some(start) and start.bill == bill and (start.amount == bill or paid == bill)
   })
@@ -332,7 +332,7 @@ fn review(take group: Group, contested: Set<Id>) -> Checkout {
   // Without this step, the proof takes a long search.
   prove is_waiting == any attempt in group.attempts { notices.is_waiting(attempt) }
   prove held(charged)
-    == gone_through(charged) + held(charged.filter(charge => charge.looked_failed))
+    == gone_through(charged) + held(charged.filter(charge => charge.looked_failed()))
 
   // The same goes for this one.
   prove if are_toward(held(charged), group.attempts, charged) and held(charged) > 0 {
@@ -428,7 +428,7 @@ pub proof fn unlisted_receipt_is_true(
     finding.attempt == attempt.id and finding.receipt == receipt
   }
 
-  claim if receipt.says == :approved and not promises.is_taken_back(receipt, attempt, at) {
+  claim if receipt.says == :approved and not promises.is_withdrawn(receipt, attempt, at) {
     (any id: Id { notices.approves_for(attempt.events, id, receipt.amount) })
       and not (notices.says(attempt.events, :decline) or notices.says(attempt.events, :reversal))
   }

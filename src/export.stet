@@ -56,7 +56,7 @@ fn charge_row(charge: Charge) -> ChargeRow {
   ChargeRow {
     id: charge.id,
     attempt: charge.attempt,
-    looked_failed: charge.looked_failed,
+    looked_failed: charge.looked_failed(),
     amount: charge.amount,
     returned: charge.returned,
     is_reversed: charge.is_reversed,

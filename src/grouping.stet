@@ -87,7 +87,7 @@ type Grouper {
 // What an attempt seems to have paid until a receipt says otherwise. With no sign of trouble it
 // seems to have worked, so that two customers who pay the same price aren't taken for one.
 fn first_impression(attempt: Attempt) -> Int {
-  if attempt.looked_failed() { return 0 }
+  if attempt.had_trouble() { return 0 }
   approved = attempt.events.filter_map(event => {
     if event.detail is :approval(approval) { approval.amount } else { none }
   })

@@ -29,19 +29,19 @@ pub spec fn promised_back(heard: [Event]) -> Int {
 }
 
 // Whether the attempt's receipts that say reversed add up to at least all that was approved for it.
-pub spec fn takes_all_back(attempt: Attempt) -> Bool {
+pub spec fn is_reversed_on_receipts(attempt: Attempt) -> Bool {
   promised_back(attempt.events) >= notices.approved_in_all(attempt.events)
 }
 
 // Whether that's so of an attempt that the charge was approved for.
-pub spec fn is_promised_back(tried: [Attempt], id: Id) -> Bool {
+pub spec fn is_charge_reversed_on_receipts(tried: [Attempt], id: Id) -> Bool {
   any attempt in tried {
-    notices.approves(attempt.events, id) and takes_all_back(attempt)
+    notices.approves(attempt.events, id) and is_reversed_on_receipts(attempt)
   }
 }
 
 // Whether later receipts told the customer that all of the receipt's amount was reversed.
-pub spec fn is_taken_back(receipt: Receipt, attempt: Attempt, at: Int) -> Bool {
+pub spec fn is_withdrawn(receipt: Receipt, attempt: Attempt, at: Int) -> Bool {
   promised_back(attempt.events) - promised_back(attempt.events.first_items(at + 1))
     >= receipt.amount
 }
@@ -54,7 +54,7 @@ pub spec fn is_wrong(receipt: Receipt, attempt: Attempt, at: Int, charged: [Char
   match receipt.says {
     :approved => notices.says(attempt.events, :decline)
       or (taken.size > 0 and every charge in taken { charge.amount != receipt.amount })
-      or (is_reversed and not is_taken_back(receipt, attempt, at))
+      or (is_reversed and not is_withdrawn(receipt, attempt, at))
     :declined => any charge in taken { charge.kept() > 0 }
     :reversed => taken.size > 0
       and taken.sum(charge => charge.returned) < promised_back(attempt.events.first_items(at + 1))

@@ -81,14 +81,14 @@ fn outcome_of(attempt: Attempt, settled: Map<Id, Charge>) -> Outcome? {
   }
 }
 
-// `is_taken_back` says that later receipts told the customer that all of `amount` was reversed.
-fn check_approved(amount: Int, is_taken_back: Bool, outcome: Outcome) -> Problem? {
+// `is_withdrawn` says that later receipts told the customer that all of `amount` was reversed.
+fn check_approved(amount: Int, is_withdrawn: Bool, outcome: Outcome) -> Problem? {
   // A receipt that still stands as proof of payment has a charge of that amount behind it.
-  claim if result is none and not is_taken_back {
+  claim if result is none and not is_withdrawn {
     outcome.amounts.has(amount) and not outcome.is_reversed
   }
 
-  if outcome.is_reversed and not is_taken_back { return :was_reversed }
+  if outcome.is_reversed and not is_withdrawn { return :was_reversed }
   if outcome.charged > 0 and not outcome.amounts.has(amount) {
     return :other_amount(outcome.charged, outcome.charges)
   }
@@ -135,12 +135,12 @@ pub fn check_attempt(attempt: Attempt, settled: Map<Id, Charge>) -> List<Finding
 
     :receipt(receipt) = event.detail else continue
     if receipt.says == :reversed { promised_back += receipt.amount }
-    is_taken_back = promised_in_all - promised_back >= receipt.amount
+    is_withdrawn = promised_in_all - promised_back >= receipt.amount
     prove promised_back == promises.promised_back(attempt.events.first_items(index + 1))
-    prove is_taken_back == promises.is_taken_back(receipt, attempt, index)
+    prove is_withdrawn == promises.is_withdrawn(receipt, attempt, index)
     found: Problem? = if known is some(outcome) {
       match receipt.says {
-        :approved => check_approved(receipt.amount, is_taken_back, outcome)
+        :approved => check_approved(receipt.amount, is_withdrawn, outcome)
         :declined => check_declined(outcome)
         :reversed => check_reversed(promised_back, outcome)
       }

@@ -71,7 +71,7 @@ fn share_in_turn(first: [Centavos], second: [Centavos], excess: Amount) -> List<
 fn by_preference(charged: [Charge], bill: Amount) -> List<Charge> {
   claim is_permutation(result, charged)
 
-  charged.reversed().sorted_by(charge => (charge.kept() < bill, not charge.looked_failed))
+  charged.reversed().sorted_by(charge => (charge.kept() < bill, not charge.looked_failed()))
 }
 
 // The parts of a split bill that went through at the terminal. If one attempt was charged the same
@@ -79,7 +79,7 @@ fn by_preference(charged: [Charge], bill: Amount) -> List<Charge> {
 fn deliberate_parts(charged: [Charge], bill: Amount) -> Set<Id> {
   var parts = Set<Id>(), seen = Set<(Id, Centavos)>()
   for charge in charged {
-    if charge.kept() >= bill or charge.looked_failed { continue }
+    if charge.kept() >= bill or charge.looked_failed() { continue }
     if seen.add((charge.attempt, charge.kept())) { parts.add(charge.id) }
   }
 
@@ -89,7 +89,7 @@ fn deliberate_parts(charged: [Charge], bill: Amount) -> Set<Id> {
 // Whether the charge is refunded ahead of the rest. `is_covered` says that the charges that didn't
 // look failed hold at least the bill.
 fn goes_first(charge: Charge, is_covered: Bool) -> Bool {
-  charge.is_promised_back or (is_covered and charge.looked_failed)
+  charge.look == :reversed_on_receipts or (is_covered and charge.looked_failed())
 }
 
 // A proposal for each charge that has a share.
@@ -127,9 +127,9 @@ fn with_shares(charged: [Charge], shares: [Centavos]) -> List<Proposal> {
 // Gives the prover the sum of the first round, when the bill is covered.
 proof fn failed_is_the_rest(preferred: [Charge], charged: [Charge]) {
   require is_permutation(preferred, charged)
-  claim preferred.sum(charge => if charge.looked_failed { charge.kept() } else { 0 })
+  claim preferred.sum(charge => if charge.looked_failed() { charge.kept() } else { 0 })
     == charged.sum(charge => charge.kept())
-      - charged.filter(charge => not charge.looked_failed).sum(charge => charge.kept())
+      - charged.filter(charge => not charge.looked_failed()).sum(charge => charge.kept())
 }
 
 pub fn propose(charged: [Charge], bill: Amount) -> List<Proposal> {
@@ -141,25 +141,25 @@ pub fn propose(charged: [Charge], bill: Amount) -> List<Proposal> {
   }
 
   spec gone_through =
-    charged.filter(charge => not charge.looked_failed).sum(charge => charge.kept())
+    charged.filter(charge => not charge.looked_failed()).sum(charge => charge.kept())
   claim if gone_through >= bill {
     every charge in charged {
-      if charge.looked_failed { is_emptied(charge, result) }
+      if charge.looked_failed() { is_emptied(charge, result) }
     }
   }
 
   claim if gone_through == bill {
     every proposal in result {
-      proposal.charge.looked_failed and proposal.amount == proposal.charge.kept()
+      proposal.charge.looked_failed() and proposal.amount == proposal.charge.kept()
     }
   }
 
   claim (every charge in charged {
-    if charge.is_promised_back { is_emptied(charge, result) }
-  }) or every proposal in result { proposal.charge.is_promised_back }
+    if charge.look == :reversed_on_receipts { is_emptied(charge, result) }
+  }) or every proposal in result { proposal.charge.look == :reversed_on_receipts }
 
   excess = Amount.of(charged.sum(charge => charge.kept()) - bill) else return []
-  paid = charged.filter(charge => not charge.looked_failed).sum(charge => charge.kept())
+  paid = charged.filter(charge => not charge.looked_failed()).sum(charge => charge.kept())
   is_covered = paid >= bill
 
   // The parts may be different people's, so if they pay the bill, everything else goes back.
@@ -177,14 +177,14 @@ pub fn propose(charged: [Charge], bill: Amount) -> List<Proposal> {
 
   proof failed_is_the_rest(preferred, charged)
   prove if is_covered {
-    first.sum() == preferred.sum(charge => if charge.looked_failed { charge.kept() } else { 0 })
+    first.sum() == preferred.sum(charge => if charge.looked_failed() { charge.kept() } else { 0 })
   }
 
   shares = share_in_turn(first, second, excess)
 
   // Without this step, the proof takes a long search.
   prove every at, charge in preferred {
-    if is_covered and charge.looked_failed { shares[at] >= charge.kept() }
+    if is_covered and charge.looked_failed() { shares[at] >= charge.kept() }
   }
 
   with_shares(preferred, shares)

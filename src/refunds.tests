@@ -1,18 +1,19 @@
-// Takes charges toward a bill of 100, as in "60 40? 100", where ? marks one that looked failed, and
-// ! one that receipts promised back. Returns what's refunded from each, in the same order.
+import ./looks
+
+fn look_of(word: Str) -> looks.Look {
+  if word.ends_with("!") { return :reversed_on_receipts }
+  if word.ends_with("?") { :left_in_trouble } else { :went_through }
+}
+
+// Takes charges toward a bill of 100, as in "60 40? 100", where ? marks one that was left in
+// trouble, and ! one that was reversed on its receipts. Returns what's refunded from each, in the
+// same order.
 fn refunded(written: Str) -> Text {
   var charged = List<Charge>()
   for word in written.words() {
     amount = word.trim_suffix("?").trim_suffix("!").to_int() else panic("that's a number")
     id = "{charged.size}"
-    charged.push(Charge {
-      id,
-      attempt: id,
-      looked_failed: word.ends_with("?") or word.ends_with("!"),
-      is_promised_back: word.ends_with("!"),
-      amount,
-      returned: 0,
-    })
+    charged.push(Charge { id, attempt: id, look: look_of(word), amount, returned: 0 })
   }
 
   proposals = propose(charged, 100)
@@ -55,20 +56,20 @@ test refunded {
 }
 
 test "what was already returned isn't refunded again" {
-  first = Charge { id: "1", attempt: "a", looked_failed: true, amount: 100, returned: 30 }
-  second = Charge { id: "2", attempt: "b", looked_failed: false, amount: 100, returned: 0 }
+  first = Charge { id: "1", attempt: "a", look: :left_in_trouble, amount: 100, returned: 30 }
+  second = Charge { id: "2", attempt: "b", look: :went_through, amount: 100, returned: 0 }
   expect propose([first, second], 100) == [Proposal { charge: first, amount: 70 }]
 }
 
 test "a charge that's partly refunded counts as a part of the bill" {
-  part = Charge { id: "1", attempt: "a", looked_failed: false, amount: 100, returned: 40 }
-  rest = Charge { id: "2", attempt: "b", looked_failed: false, amount: 40, returned: 0 }
-  whole = Charge { id: "3", attempt: "c", looked_failed: false, amount: 100, returned: 0 }
+  part = Charge { id: "1", attempt: "a", look: :went_through, amount: 100, returned: 40 }
+  rest = Charge { id: "2", attempt: "b", look: :went_through, amount: 40, returned: 0 }
+  whole = Charge { id: "3", attempt: "c", look: :went_through, amount: 100, returned: 0 }
   last = Charge { ..rest, id: "4", amount: 10 }
   expect propose([part, rest, whole, last], 100)
       .map(proposal => "{proposal.charge.id} {proposal.amount}")
     == ["3 100", "4 10"]
-  expect propose([Charge { ..part, looked_failed: true }, rest, whole, last], 100)
+  expect propose([Charge { ..part, look: :left_in_trouble }, rest, whole, last], 100)
       .map(proposal => "{proposal.charge.id} {proposal.amount}")
     == ["1 60", "4 10", "2 40"]
 }

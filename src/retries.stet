@@ -34,8 +34,8 @@ pub fn Retries.before(self, checkout: Checkout) -> List<Id> {
 }
 
 spec fn is_left_open(checkout: Checkout) -> Bool {
-  gone_through = checkout.charges.filter(charge => not charge.looked_failed)
-  has_doubt = (any charge in checkout.charges { charge.looked_failed and charge.kept() > 0 })
+  gone_through = checkout.charges.filter(charge => not charge.looked_failed())
+  has_doubt = (any charge in checkout.charges { charge.looked_failed() and charge.kept() > 0 })
     or any attempt in checkout.group.attempts {
       notices.says(attempt.events, :timeout) and not notices.is_answered(attempt)
     }
@@ -83,8 +83,8 @@ fn as_open(checkout: Checkout, place: Size) -> Mark? {
 
   bill = try checkout.bill
   gone_through =
-    checkout.charges.sum(charge => if charge.looked_failed { 0 } else { charge.kept() })
-  has_doubt = checkout.charges.any(charge => charge.looked_failed and charge.kept() > 0)
+    checkout.charges.sum(charge => if charge.looked_failed() { 0 } else { charge.kept() })
+  has_doubt = checkout.charges.any(charge => charge.looked_failed() and charge.kept() > 0)
     or checkout.group.attempts.any(attempt => attempt.has(:timeout) and not attempt.is_answered())
   if gone_through >= bill or not has_doubt { return none }
 

@@ -81,7 +81,7 @@ fn model(reviewed: [Checkout], open: Checkout) -> List<Size> {
   bill = open.bill else return []
   var sure = 0, doubtful = 0
   for charge in open.charges {
-    if charge.looked_failed { doubtful += charge.kept() } else { sure += charge.kept() }
+    if charge.looked_failed() { doubtful += charge.kept() } else { sure += charge.kept() }
   }
 
   is_waiting = open.questions.any(question => question.reason == :timed_out)

@@ -52,7 +52,7 @@ fn remarks(checkout: Checkout, possible: Retries) -> List<Text> {
   // A customer who gave up after a timeout paid only once, but may have left with nothing.
   if checkout.verdict is :once | :split | :short {
     for charge in checkout.charges {
-      if charge.looked_failed and charge.kept() > 0 {
+      if charge.looked_failed() and charge.kept() > 0 {
         said.push(
           "Charge {charge.id} looked failed at the terminal. Check that the sale went ahead."
         )

@@ -13,8 +13,9 @@ spec fn adds(was: Evidence, now: Evidence, attempt: Attempt, heard: [Event], id:
       == (was.is_reversed or (is_approved and notices.says(attempt.events, :reversal)))
     and now.is_declined
       == (was.is_declined or (is_approved and notices.says(attempt.events, :decline)))
-    and now.is_promised_back
-      == (was.is_promised_back or (is_approved and promises.takes_all_back(attempt)))
+    and (now.look == :reversed_on_receipts)
+      == (was.look == :reversed_on_receipts
+        or (is_approved and promises.is_reversed_on_receipts(attempt)))
     and (every amount: Amount {
       now.amounts.has(amount)
         == (was.amounts.has(amount) or notices.approves_for(heard, id, amount))
@@ -31,7 +32,8 @@ spec fn sums_up(evidence: Evidence, tried: [Attempt], id: Id) -> Bool {
   evidence.attempt == notices.first_approved(tried, id)
     and evidence.is_reversed == notices.is_also(tried, id, :reversal)
     and evidence.is_declined == notices.is_also(tried, id, :decline)
-    and evidence.is_promised_back == promises.is_promised_back(tried, id)
+    and (evidence.look == :reversed_on_receipts)
+      == promises.is_charge_reversed_on_receipts(tried, id)
     and (every amount: Amount {
       evidence.amounts.has(amount) == notices.is_approved_for(tried, id, amount)
     })
