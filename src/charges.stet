@@ -9,6 +9,7 @@ import ./money { Amount, Centavos }
 import ./notices
 import ./promises
 import ./questions { Question, Reason }
+import ./totals
 
 // A processor may answer a retry with the charge that it had already made. That's still one charge.
 // `attempt` is the first that it was approved for, and `look` combines how they all looked.
@@ -31,6 +32,19 @@ pub fn Charge.kept(self) -> Centavos {
   claim result + @returned == @amount
 
   @amount - @returned
+}
+
+pub fn total_held(charged: [Charge]) -> Centavos {
+  claim result == totals.held(charged)
+
+  charged.sum(charge => charge.kept())
+}
+
+// What's held by the charges that didn't look failed.
+pub fn total_gone_through(charged: [Charge]) -> Centavos {
+  claim result == totals.gone_through(charged)
+
+  charged.sum(charge => if charge.looked_failed() { 0 } else { charge.kept() })
 }
 
 // A charge that's in doubt has a question instead of an entry, so it's in no total.

@@ -10,6 +10,7 @@ import ./promises
 import ./questions { Question, Reason }
 import ./receipts { Finding }
 import ./refunds { Proposal }
+import ./totals { gone_through, held }
 import ./verdicts { Verdict }
 
 pub type Checkout {
@@ -144,8 +145,6 @@ pub type Checkout {
     any attempt in @group.attempts { promises.is_due(finding, attempt, @charges) }
   }
 
-spec fn held(charged: [Charge]) -> Int { charged.sum(charge => charge.kept()) }
-
 // Whether anything is wrong, other than that an answer hasn't come yet.
 spec fn is_in_doubt(asked: [Question]) -> Bool {
   any question in asked { question.reason is not :timed_out | :unanswered }
@@ -168,11 +167,6 @@ spec fn is_questioned(asked: [Question], charge: Id) -> Bool {
 spec fn is_paying(attempt: Attempt, charged: [Charge]) -> Bool {
   attempt.start() is not none
     and any charge in charged { charge.attempt == attempt.id and charge.kept() > 0 }
-}
-
-// What's held by the charges that didn't look failed.
-spec fn gone_through(charged: [Charge]) -> Int {
-  held(charged.filter(charge => not charge.looked_failed()))
 }
 
 // Whether each of the charges that holds money is toward this bill.
@@ -234,7 +228,7 @@ pub fn Checkout.timeline(self) -> List<Event> {
 pub fn Checkout.kept(self) -> Centavos {
   claim result == held(@charges)
 
-  @charges.sum(charge => charge.kept())
+  charges.total_held(@charges)
 }
 
 pub fn Checkout.to_refund(self) -> Centavos {
@@ -283,11 +277,11 @@ fn discounted_bill(tried: [Attempt], charged: [Charge], largest: Amount?) -> Amo
   claim result is none or result == gone_through(charged)
 
   full_price = try largest
-  meant = charged.filter(charge => not charge.looked_failed())
-  paid = try Amount.of(meant.sum(charge => charge.kept()))
-  is_split = charged.sum(charge => charge.kept()) == full_price
+  paid = try Amount.of(charges.total_gone_through(charged))
+  is_split = charges.total_held(charged) == full_price
   if paid >= full_price or is_split { return none }
 
+  meant = charged.filter(charge => not charge.looked_failed())
   paying = paying_attempts(meant)
   is_settled = tried.all(attempt => not paying.has(attempt.id) or attempt.start()?.bill == paid)
   prove is_settled == are_toward(paid, tried, meant)
@@ -307,7 +301,7 @@ fn can_refund_early(tried: [Attempt], charged: [Charge], bill: Amount) -> Bool {
     result == not has_to_wait(tried, charged, bill)
   }
 
-  paid = charged.filter(charge => not charge.looked_failed()).sum(charge => charge.kept())
+  paid = charges.total_gone_through(charged)
   tried.all(attempt => {
     attempt.start() is some(start) and start.bill == bill and (start.amount == bill or paid == bill)
   })

@@ -2,6 +2,7 @@
 import ./charges { Charge }
 import ./events { Id }
 import ./money { Amount, Centavos }
+import ./totals { gone_through, held }
 
 pub data Proposal { charge: Charge, amount: Amount } where amount <= charge.kept()
 
@@ -128,27 +129,23 @@ fn with_shares(charged: [Charge], shares: [Centavos]) -> List<Proposal> {
 proof fn failed_is_the_rest(preferred: [Charge], charged: [Charge]) {
   require is_permutation(preferred, charged)
   claim preferred.sum(charge => if charge.looked_failed() { charge.kept() } else { 0 })
-    == charged.sum(charge => charge.kept())
-      - charged.filter(charge => not charge.looked_failed()).sum(charge => charge.kept())
+    == held(charged) - gone_through(charged)
 }
 
 pub fn propose(charged: [Charge], bill: Amount) -> List<Proposal> {
-  claim result.sum(proposal => proposal.amount)
-    == max(charged.sum(charge => charge.kept()) - bill, 0)
+  claim result.sum(proposal => proposal.amount) == max(held(charged) - bill, 0)
   claim every proposal in result { charged.has(proposal.charge) }
   claim if charged.all_distinct(charge => charge.id) {
     result.all_distinct(proposal => proposal.charge.id)
   }
 
-  spec gone_through =
-    charged.filter(charge => not charge.looked_failed()).sum(charge => charge.kept())
-  claim if gone_through >= bill {
+  claim if gone_through(charged) >= bill {
     every charge in charged {
       if charge.looked_failed() { is_emptied(charge, result) }
     }
   }
 
-  claim if gone_through == bill {
+  claim if gone_through(charged) == bill {
     every proposal in result {
       proposal.charge.looked_failed() and proposal.amount == proposal.charge.kept()
     }
@@ -158,9 +155,8 @@ pub fn propose(charged: [Charge], bill: Amount) -> List<Proposal> {
     if charge.look == :reversed_on_receipts { is_emptied(charge, result) }
   }) or every proposal in result { proposal.charge.look == :reversed_on_receipts }
 
-  excess = Amount.of(charged.sum(charge => charge.kept()) - bill) else return []
-  paid = charged.filter(charge => not charge.looked_failed()).sum(charge => charge.kept())
-  is_covered = paid >= bill
+  excess = Amount.of(charges.total_held(charged) - bill) else return []
+  is_covered = charges.total_gone_through(charged) >= bill
 
   // The parts may be different people's, so if they pay the bill, everything else goes back.
   parts = deliberate_parts(charged, bill)

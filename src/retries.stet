@@ -1,10 +1,12 @@
 // Guesses where a customer may have paid again after a payment that looked failed. It only reads
 // checkouts that have been reviewed, so it can't change a verdict, a total or a refund.
 import sorted
+import ./charges
 import ./checkouts { Checkout }
 import ./events { Id }
 import ./money { Amount }
 import ./notices
+import ./totals
 
 const longest_wait = 30m
 const most_listed = 3
@@ -34,13 +36,12 @@ pub fn Retries.before(self, checkout: Checkout) -> List<Id> {
 }
 
 spec fn is_left_open(checkout: Checkout) -> Bool {
-  gone_through = checkout.charges.filter(charge => not charge.looked_failed())
   has_doubt = (any charge in checkout.charges { charge.looked_failed() and charge.kept() > 0 })
     or any attempt in checkout.group.attempts {
       notices.says(attempt.events, :timeout) and not notices.is_answered(attempt)
     }
 
-  checkout.bill is some(bill) and gone_through.sum(charge => charge.kept()) < bill and has_doubt
+  checkout.bill is some(bill) and totals.gone_through(checkout.charges) < bill and has_doubt
 }
 
 spec fn can_be_listed(checkout: Checkout) -> Bool {
@@ -82,11 +83,9 @@ fn as_open(checkout: Checkout, place: Size) -> Mark? {
   claim if result is some(mark) { mark.place == place and marks_open(mark, checkout) }
 
   bill = try checkout.bill
-  gone_through =
-    checkout.charges.sum(charge => if charge.looked_failed() { 0 } else { charge.kept() })
   has_doubt = checkout.charges.any(charge => charge.looked_failed() and charge.kept() > 0)
     or checkout.group.attempts.any(attempt => attempt.has(:timeout) and not attempt.is_answered())
-  if gone_through >= bill or not has_doubt { return none }
+  if charges.total_gone_through(checkout.charges) >= bill or not has_doubt { return none }
 
   at = try checkout.group.attempts.last()?.started_at()
   Mark { place, merchant: try checkout.group.merchant, at, bill }
