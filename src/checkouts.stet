@@ -1,5 +1,6 @@
 // Puts together what was decided about each checkout.
 import ./attempts { Attempt }
+import ./bills
 import ./charges { Charge }
 import ./events { Event, Id, Receipt }
 import ./grouping { Group }
@@ -12,6 +13,7 @@ import ./receipts { Finding }
 import ./refunds { Proposal }
 import ./totals { gone_through, held }
 import ./verdicts { Verdict }
+import ./waiting
 
 pub type Checkout {
   pub readonly group: Group,
@@ -36,10 +38,10 @@ pub type Checkout {
   }
   // The bill is a lower one that the payments that went through have settled. Failing that, it's
   // the largest that any money is held toward, or with none held, the largest of all.
-  claim if is_discounted(@group.attempts, @charges) {
+  claim if bills.is_discounted(@group.attempts, @charges) {
     @bill == gone_through(@charges)
   } else {
-    is_largest_bill(@bill, @group.attempts, @charges)
+    bills.is_largest_bill(@bill, @group.attempts, @charges)
   }
   // What they're told agrees with the money.
   claim if @verdict is :once | :split { @bill == held(@charges) }
@@ -83,7 +85,7 @@ pub type Checkout {
     == (@bill is some(bill)
       and held(@charges) > bill
       and not is_in_doubt(@questions)
-      and not has_to_wait(@group.attempts, @charges, bill))
+      and not waiting.has_to_wait(@group.attempts, @charges, bill))
   // It's "twice" if the bill would be covered without one of the charges.
   claim if @verdict is :twice | :overpaid and @bill is some(bill) {
     (@verdict is :twice)
@@ -115,16 +117,16 @@ pub type Checkout {
   }
   // Nobody loses a discount. If the payments that went through settle a lower bill, none of them is
   // refunded, and every other charge gives back all that it holds.
-  claim if settles_lower_bill(@group.attempts, @charges) {
+  claim if bills.settles_lower_bill(@group.attempts, @charges) {
     every refund in @refunds {
       refund.charge.looked_failed() and refund.amount == refund.charge.kept()
     }
   }
-  claim if settles_lower_bill(@group.attempts, @charges) and @verdict is :twice | :overpaid {
+  claim if bills.settles_lower_bill(@group.attempts, @charges) and @verdict is :twice | :overpaid {
     @refunds.sum(refund => refund.amount) == held(@charges) - gone_through(@charges)
   }
   // Once all the money that's held settles the bill that it's toward, nothing more is refunded.
-  claim if are_toward(held(@charges), @group.attempts, @charges) { @refunds.is_empty() }
+  claim if bills.are_toward(held(@charges), @group.attempts, @charges) { @refunds.is_empty() }
   // What a charge holds follows from the notices, and every charge that they name is either counted
   // or questioned.
   claim every charge in @charges { notices.bear_out(@group.attempts, charge) }
@@ -150,62 +152,10 @@ spec fn is_in_doubt(asked: [Question]) -> Bool {
   any question in asked { question.reason is not :timed_out | :unanswered }
 }
 
-// Whether an attempt is waited for, and its answer could change who's refunded.
-spec fn has_to_wait(tried: [Attempt], charged: [Charge], bill: Int) -> Bool {
-  has_one_bill = every attempt in tried { attempt.start() is some(start) and start.bill == bill }
-  has_no_parts = every attempt in tried { attempt.start() is some(start) and start.amount == bill }
-  (any attempt in tried { notices.is_waiting(attempt) })
-    and not (has_one_bill and (has_no_parts or gone_through(charged) == bill))
-}
-
 spec fn is_questioned(asked: [Question], charge: Id) -> Bool {
   any question in asked {
     question.id == charge and not questions.is_about_attempt(question.reason)
   }
-}
-
-spec fn is_paying(attempt: Attempt, charged: [Charge]) -> Bool {
-  attempt.start() is not none
-    and any charge in charged { charge.attempt == attempt.id and charge.kept() > 0 }
-}
-
-// Whether each of the charges that holds money is toward this bill.
-spec fn are_toward(bill: Int, tried: [Attempt], charged: [Charge]) -> Bool {
-  every attempt in tried {
-    if any charge in charged { charge.attempt == attempt.id and charge.kept() > 0 } {
-      attempt.start() is some(start) and start.bill == bill
-    }
-  }
-}
-
-// Whether the charges that went through hold just the bill that they're all toward, while other
-// money is held toward a larger one.
-spec fn settles_lower_bill(tried: [Attempt], charged: [Charge]) -> Bool {
-  paid = gone_through(charged)
-  paid > 0
-    and are_toward(paid, tried, charged.filter(charge => not charge.looked_failed()))
-    and any attempt in tried {
-      is_paying(attempt, charged) and attempt.start() is some(start) and start.bill > paid
-    }
-}
-
-// Charges that together hold just the largest bill are a split of it, and not a discount.
-spec fn is_discounted(tried: [Attempt], charged: [Charge]) -> Bool {
-  settles_lower_bill(tried, charged) and not is_largest_bill(held(charged), tried, charged)
-}
-
-spec fn is_largest_bill(bill: Int?, tried: [Attempt], charged: [Charge]) -> Bool {
-  opaque
-  amount = bill else return every attempt in tried { attempt.start() is none }
-  is_unpaid = not any attempt in tried { is_paying(attempt, charged) }
-  (any attempt in tried {
-    (is_unpaid or is_paying(attempt, charged)) and attempt.start()?.bill == amount
-  })
-    and every attempt in tried {
-      if (is_unpaid or is_paying(attempt, charged)) and attempt.start() is some(start) {
-        start.bill <= amount
-      }
-    }
 }
 
 // A checkout goes by the id of its first attempt.
@@ -242,71 +192,6 @@ pub fn Checkout.mentions(self, id: Str) -> Bool {
   @group.attempts.any(attempt => attempt.events.any(event => event.mentions(id)))
 }
 
-fn paying_attempts(charged: [Charge]) -> Set<Id> {
-  claim every id: Id {
-    result.has(id) == any charge in charged { charge.attempt == id and charge.kept() > 0 }
-  }
-
-  Set.of(charged.filter(charge => charge.kept() > 0).map(charge => charge.attempt))
-}
-
-// Attempts for one order can name different bills, as when Pix earns a discount. Taking the largest
-// errs toward not calling a payment a duplicate. A bill that nothing was paid toward gives way.
-fn largest_bill(tried: [Attempt], charged: [Charge]) -> Amount? {
-  claim is_largest_bill(result, tried, charged)
-
-  paying = paying_attempts(charged)
-  prove every attempt in tried {
-    is_paying(attempt, charged) == (paying.has(attempt.id) and attempt.start() is not none)
-  }
-
-  paid_bills =
-    tried.filter_map(attempt => if paying.has(attempt.id) { attempt.start()?.bill } else { none })
-
-  paid_bills.max() else tried.filter_map(attempt => attempt.start()?.bill).max()
-}
-
-// The bill that the charges that went through have settled, if it's lower than `largest`.
-fn discounted_bill(tried: [Attempt], charged: [Charge], largest: Amount?) -> Amount? {
-  proved require is_largest_bill(largest, tried, charged)
-  proved require every charge in charged {
-    any attempt in tried { attempt.id == charge.attempt }
-  }
-
-  claim (result is not none) == is_discounted(tried, charged)
-  claim result is none or result == gone_through(charged)
-
-  full_price = try largest
-  paid = try Amount.of(charges.total_gone_through(charged))
-  is_split = charges.total_held(charged) == full_price
-  if paid >= full_price or is_split { return none }
-
-  meant = charged.filter(charge => not charge.looked_failed())
-  paying = paying_attempts(meant)
-  is_settled = tried.all(attempt => not paying.has(attempt.id) or attempt.start()?.bill == paid)
-  prove is_settled == are_toward(paid, tried, meant)
-  prove any charge in meant { charge.kept() > 0 }
-  prove if is_settled {
-    any attempt in tried { is_paying(attempt, charged) }
-  }
-
-  if is_settled { paid } else { none }
-}
-
-// Whether the refunds that are due now would stay due, whatever the missing answers say. One more
-// charge could complete a split or settle another bill, but it's only spare if each attempt is for
-// the whole bill, or if the payments that went through have already paid it.
-fn can_refund_early(tried: [Attempt], charged: [Charge], bill: Amount) -> Bool {
-  claim if any attempt in tried { notices.is_waiting(attempt) } {
-    result == not has_to_wait(tried, charged, bill)
-  }
-
-  paid = charges.total_gone_through(charged)
-  tried.all(attempt => {
-    attempt.start() is some(start) and start.bill == bill and (start.amount == bill or paid == bill)
-  })
-}
-
 fn review(take group: Group, contested: Set<Id>) -> Checkout {
   proved require not group.attempts.is_empty()
   claim result.group == old group
@@ -319,8 +204,7 @@ fn review(take group: Group, contested: Set<Id>) -> Checkout {
   charged = ledger.charges.values()
   prove charged.all_distinct(charge => charge.id)
   asked = questions.about_all(group.attempts) + ledger.questions
-  largest = largest_bill(group.attempts, charged)
-  bill = discounted_bill(group.attempts, charged, largest) else largest
+  bill = bills.choose(group.attempts, charged)
   is_waiting = group.attempts.any(attempt => attempt.is_waiting())
 
   // Without this step, the proof takes a long search.
@@ -328,23 +212,14 @@ fn review(take group: Group, contested: Set<Id>) -> Checkout {
   prove held(charged)
     == gone_through(charged) + held(charged.filter(charge => charge.looked_failed()))
 
-  // The same goes for this one.
-  prove if are_toward(held(charged), group.attempts, charged) and held(charged) > 0 {
-    bill == held(charged)
-  } by {
-    prove any charge in charged { charge.kept() > 0 }
-    prove any attempt in group.attempts { is_paying(attempt, charged) }
-    prove largest == held(charged)
-  }
-
   var verdict = Verdict.unresolved, proposals = List<Proposal>()
   if bill is some(owed)
       and not asked.any(question => question.reason.blocks_refunds)
-      and (not is_waiting or can_refund_early(group.attempts, charged, owed)) {
+      and (not is_waiting or waiting.can_refund_early(group.attempts, charged, owed)) {
     verdict = verdicts.decide(owed, charged.map(charge => charge.kept()), is_waiting)
     proposals = refunds.propose(charged, owed)
     prove if held(charged) <= owed { proposals.is_empty() }
-    prove if settles_lower_bill(group.attempts, charged) {
+    prove if bills.settles_lower_bill(group.attempts, charged) {
       owed == gone_through(charged) or owed == held(charged)
     }
   }
