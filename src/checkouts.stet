@@ -1,4 +1,6 @@
 // Puts together what was decided about each checkout.
+part proofs/checkouts
+
 import ./attempts { Attempt }
 import ./bills
 import ./charges { Charge }
@@ -25,33 +27,33 @@ pub type Checkout {
   pub readonly refunds: List<Proposal>,
   pub readonly receipts: List<Finding>,
 }
+  // ATTEMPTS
   claim not @group.attempts.is_empty()
   claim @is_far_apart == grouping.has_long_gap(@group)
-  // Nobody is told that they paid once, or never, until each attempt is answered or called off.
-  claim @verdict is :unresolved | :twice | :overpaid or every attempt in @group.attempts {
-    notices.is_called_off(attempt)
-      or any event in attempt.events { event.detail is :approval(_) | :decline | :reversal }
+  // No ruling that two attempts were one customer's is passed over. Either they're both here, or
+  // there's no verdict and no refund.
+  claim every attempt in @group.attempts {
+    every event in attempt.events {
+      if event.detail is :same_customer(ruling) {
+        (any other in @group.attempts { other.id == ruling.other })
+          or (@verdict is :unresolved and @refunds.is_empty())
+      }
+    }
   }
-  // Only the processor settles a timeout, even on an attempt that was canceled.
-  claim @verdict is :unresolved | :twice | :overpaid or every attempt in @group.attempts {
-    if notices.says(attempt.events, :timeout) { notices.is_answered(attempt) }
+
+  // CHARGES
+  // What a charge holds follows from the notices, and every charge that they name is either counted
+  // or questioned.
+  claim every charge in @charges { notices.bear_out(@group.attempts, charge) }
+  claim every id: Id {
+    notices.is_named(@group.attempts, id)
+      == (@charges.any(charge => charge.id == id) or questions.is_questioned(@questions, id))
   }
-  // The bill is a lower one that the payments that went through have settled. Failing that, it's
-  // the largest that any money is held toward, or with none held, the largest of all.
-  claim if bills.is_discounted(@group.attempts, @charges) {
-    @bill == gone_through(@charges)
-  } else {
-    bills.is_largest_bill(@bill, @group.attempts, @charges)
-  }
-  // What they're told agrees with the money.
-  claim if @verdict is :once | :split { @bill == held(@charges) }
-  claim if @verdict is :short { @bill is some(bill) and 0 < held(@charges) < bill }
-  claim if @verdict is :never_charged { held(@charges) == 0 }
-  // It's "once" if a single charge holds money, and "split" if several do.
-  claim if @verdict is :once { @charges.count(charge => charge.kept() > 0) == 1 }
-  claim if @verdict is :split { @charges.count(charge => charge.kept() > 0) > 1 }
-  // A checkout is only left unresolved with a reason.
-  claim if @verdict is :unresolved { not @questions.is_empty() }
+  claim every charge in @charges { not questions.is_questioned(@questions, charge.id) }
+  // No charge is counted twice.
+  claim @charges.all_distinct(charge => charge.id)
+
+  // QUESTIONS
   // Every question is true, and whatever is missing from an attempt is asked about.
   claim every question in @questions {
     question.reason == :in_two_checkouts
@@ -67,35 +69,61 @@ pub type Checkout {
       }
     }
   }
-  // No ruling that two attempts were one customer's is passed over. Either they're both here, or
-  // there's no verdict and no refund.
-  claim every attempt in @group.attempts {
-    every event in attempt.events {
-      if event.detail is :same_customer(ruling) {
-        (any other in @group.attempts { other.id == ruling.other })
-          or (@verdict is :unresolved and @refunds.is_empty())
-      }
-    }
+
+  // THE BILL
+  // The bill is a lower one that the payments that went through have settled. Failing that, it's
+  // the largest that any money is held toward, or with none held, the largest of all.
+  claim if bills.is_discounted(@group.attempts, @charges) {
+    @bill == gone_through(@charges)
+  } else {
+    bills.is_largest_bill(@bill, @group.attempts, @charges)
   }
-  // No verdict is given while the money is in doubt.
-  claim if is_in_doubt(@questions) { @verdict is :unresolved }
+
+  // THE VERDICT
+  // Nobody is told that they paid once, or never, until each attempt is answered or called off.
+  claim @verdict is :unresolved | :twice | :overpaid or every attempt in @group.attempts {
+    notices.is_called_off(attempt)
+      or any event in attempt.events { event.detail is :approval(_) | :decline | :reversal }
+  }
+  // Only the processor settles a timeout, even on an attempt that was canceled.
+  claim @verdict is :unresolved | :twice | :overpaid or every attempt in @group.attempts {
+    if notices.says(attempt.events, :timeout) { notices.is_answered(attempt) }
+  }
+  // A checkout is only left unresolved with a reason.
+  claim if @verdict is :unresolved { not @questions.is_empty() }
+  // No verdict is given while anything is wrong, other than a missing answer.
+  claim if questions.are_blocking(@questions) { @verdict is :unresolved }
   // Otherwise one that's over its bill is flagged, unless it has to wait for an answer. Payments
   // that add up to the bill, or to less, never are.
   claim (@verdict is :twice | :overpaid)
     == (@bill is some(bill)
       and held(@charges) > bill
-      and not is_in_doubt(@questions)
+      and not questions.are_blocking(@questions)
       and not waiting.has_to_wait(@group.attempts, @charges, bill))
   // It's "twice" if the bill would be covered without one of the charges.
   claim if @verdict is :twice | :overpaid and @bill is some(bill) {
     (@verdict is :twice)
       == any charge in @charges { charge.kept() > 0 and held(@charges) - charge.kept() >= bill }
   }
+  // What they're told agrees with the money.
+  claim if @verdict is :once | :split { @bill == held(@charges) }
+  claim if @verdict is :short { @bill is some(bill) and 0 < held(@charges) < bill }
+  claim if @verdict is :never_charged { held(@charges) == 0 }
+  // It's "once" if a single charge holds money, and "split" if several do.
+  claim if @verdict is :once { @charges.count(charge => charge.kept() > 0) == 1 }
+  claim if @verdict is :split { @charges.count(charge => charge.kept() > 0) > 1 }
+
+  // REFUNDS
   // The refunds leave exactly the bill paid, and no other checkout has any.
   claim if @verdict is :twice | :overpaid {
     @bill == held(@charges) - @refunds.sum(refund => refund.amount)
   } else {
     @refunds.is_empty()
+  }
+  // No charge is named in two refunds, and none gives back more than it holds.
+  claim @refunds.all_distinct(refund => refund.charge.id)
+  claim every refund in @refunds {
+    @charges.has(refund.charge) and refund.amount <= refund.charge.kept()
   }
   // Once the payments that went through cover the bill, nobody is left paying for one that didn't.
   claim if @verdict is :twice | :overpaid
@@ -127,36 +155,13 @@ pub type Checkout {
   }
   // Once all the money that's held settles the bill that it's toward, nothing more is refunded.
   claim if bills.are_toward(held(@charges), @group.attempts, @charges) { @refunds.is_empty() }
-  // What a charge holds follows from the notices, and every charge that they name is either counted
-  // or questioned.
-  claim every charge in @charges { notices.bear_out(@group.attempts, charge) }
-  claim every id: Id {
-    notices.is_named(@group.attempts, id)
-      == (@charges.any(charge => charge.id == id) or is_questioned(@questions, id))
-  }
-  claim every charge in @charges { not is_questioned(@questions, charge.id) }
-  // No charge is counted twice or named in two refunds, and none gives back more than it holds.
-  claim @charges.all_distinct(charge => charge.id)
-  claim @refunds.all_distinct(refund => refund.charge.id)
-  claim every refund in @refunds {
-    @charges.has(refund.charge) and refund.amount <= refund.charge.kept()
-  }
+
+  // RECEIPTS
   // The receipts that are listed are just those that are wrong or can't be confirmed.
   claim every attempt in @group.attempts { promises.are_listed(attempt, @charges, @receipts) }
   claim every finding in @receipts {
     any attempt in @group.attempts { promises.is_due(finding, attempt, @charges) }
   }
-
-// Whether anything is wrong, other than that an answer hasn't come yet.
-spec fn is_in_doubt(asked: [Question]) -> Bool {
-  any question in asked { question.reason is not :timed_out | :unanswered }
-}
-
-spec fn is_questioned(asked: [Question], charge: Id) -> Bool {
-  any question in asked {
-    question.id == charge and not questions.is_about_attempt(question.reason)
-  }
-}
 
 // A checkout goes by the id of its first attempt.
 pub fn Checkout.id(self) -> Str { @group.attempts[0].id }
@@ -279,66 +284,4 @@ pub fn review_all(timeline: [Event], window: Duration) -> List<Checkout> {
   var reviewed = List<Checkout>()
   for group in take groups { reviewed.push(review(group, contested)) }
   reviewed
-}
-
-// A customer can rely on a receipt that isn't listed. If it says approved, and later ones don't
-// take all that back, the processor approved just that amount, and neither declined nor reversed
-// it. After a reversal, the attempt's receipts never leave any of it looking paid. If it says
-// declined, nothing that was approved for the attempt is still held.
-pub proof fn unlisted_receipt_is_true(
-  checkout: Checkout,
-  attempt: Attempt,
-  at: Int,
-  receipt: Receipt,
-) {
-  require checkout.group.attempts.has(attempt), 0 <= at < attempt.events.size
-  require attempt.events[at].detail == :receipt(receipt)
-  require not any finding in checkout.receipts {
-    finding.attempt == attempt.id and finding.receipt == receipt
-  }
-
-  claim if receipt.says == :approved and not promises.is_withdrawn(receipt, attempt, at) {
-    (any id: Id { notices.approves_for(attempt.events, id, receipt.amount) })
-      and not (notices.says(attempt.events, :decline) or notices.says(attempt.events, :reversal))
-  }
-
-  claim if receipt.says == :approved and notices.says(attempt.events, :reversal) {
-    promises.promised_back(attempt.events) >= receipt.amount
-  }
-
-  claim if receipt.says == :declined {
-    every id: Id {
-      if notices.approves(attempt.events, id) {
-        any charge in checkout.charges { charge.id == id and charge.kept() == 0 }
-      }
-    }
-  }
-
-  prove not promises.needs_listing(attempt, at, checkout.charges)
-  prove every event in attempt.events {
-    if event.detail is :approval(approval) {
-      any charge in promises.own(attempt, checkout.charges) { charge.id == approval.charge }
-    }
-  }
-
-  prove every charge in promises.own(attempt, checkout.charges) {
-    notices.approves_for(attempt.events, charge.id, charge.amount)
-  } by {
-    prove notices.bear_out(checkout.group.attempts, charge)
-    prove every event in attempt.events {
-      if event.detail is :approval(approval) and approval.charge == charge.id {
-        notices.is_approved_for(checkout.group.attempts, charge.id, approval.amount)
-          and approval.amount == charge.amount
-      }
-    }
-  }
-}
-
-// Events can arrive in any order, and again with the same or a later time, and every checkout stays
-// the same: its verdict, its charges, its refunds and its receipts.
-pub proof fn repeats_and_order_change_nothing(a: Journal, b: Journal, window: Duration) {
-  require journal.differ_in_repeats(a.heard, b.heard)
-  claim identical(review_all(a.timeline(), window), review_all(b.timeline(), window))
-
-  journal.repeats_leave_the_timeline(a, b)
 }

@@ -28,6 +28,17 @@ pub spec fn is_about_attempt(reason: Reason) -> Bool {
   reason is :timed_out | :unanswered | :no_record | :records_differ | :unusable_ruling
 }
 
+// Whether anything is wrong, other than that an answer hasn't come yet.
+pub spec fn are_blocking(asked: [Question]) -> Bool {
+  any question in asked { question.reason is not :timed_out | :unanswered }
+}
+
+pub spec fn is_questioned(asked: [Question], charge: Id) -> Bool {
+  any question in asked {
+    question.id == charge and not is_about_attempt(question.reason)
+  }
+}
+
 // Whether `reason` is true of the attempt, whose checkout has the attempts `tried`.
 pub spec fn applies(reason: Reason, attempt: Attempt, tried: [Attempt]) -> Bool {
   records = attempt.events.count(event => event.detail is :attempt(_))

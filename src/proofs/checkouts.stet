@@ -1,0 +1,64 @@
+// What follows from the claims on a checkout, for the people who rely on it.
+part of checkouts
+
+// A customer can rely on a receipt that isn't listed. If it says approved, and later ones don't
+// take all that back, the processor approved just that amount, and neither declined nor reversed
+// it. After a reversal, the attempt's receipts never leave any of it looking paid. If it says
+// declined, nothing that was approved for the attempt is still held.
+pub proof fn unlisted_receipt_is_true(
+  checkout: Checkout,
+  attempt: Attempt,
+  at: Int,
+  receipt: Receipt,
+) {
+  require checkout.group.attempts.has(attempt), 0 <= at < attempt.events.size
+  require attempt.events[at].detail == :receipt(receipt)
+  require not any finding in checkout.receipts {
+    finding.attempt == attempt.id and finding.receipt == receipt
+  }
+
+  claim if receipt.says == :approved and not promises.is_withdrawn(receipt, attempt, at) {
+    (any id: Id { notices.approves_for(attempt.events, id, receipt.amount) })
+      and not (notices.says(attempt.events, :decline) or notices.says(attempt.events, :reversal))
+  }
+
+  claim if receipt.says == :approved and notices.says(attempt.events, :reversal) {
+    promises.promised_back(attempt.events) >= receipt.amount
+  }
+
+  claim if receipt.says == :declined {
+    every id: Id {
+      if notices.approves(attempt.events, id) {
+        any charge in checkout.charges { charge.id == id and charge.kept() == 0 }
+      }
+    }
+  }
+
+  prove not promises.needs_listing(attempt, at, checkout.charges)
+  prove every event in attempt.events {
+    if event.detail is :approval(approval) {
+      any charge in promises.own(attempt, checkout.charges) { charge.id == approval.charge }
+    }
+  }
+
+  prove every charge in promises.own(attempt, checkout.charges) {
+    notices.approves_for(attempt.events, charge.id, charge.amount)
+  } by {
+    prove notices.bear_out(checkout.group.attempts, charge)
+    prove every event in attempt.events {
+      if event.detail is :approval(approval) and approval.charge == charge.id {
+        notices.is_approved_for(checkout.group.attempts, charge.id, approval.amount)
+          and approval.amount == charge.amount
+      }
+    }
+  }
+}
+
+// Events can arrive in any order, and again with the same or a later time, and every checkout stays
+// the same: its verdict, its charges, its refunds and its receipts.
+pub proof fn repeats_and_order_change_nothing(a: Journal, b: Journal, window: Duration) {
+  require journal.differ_in_repeats(a.heard, b.heard)
+  claim identical(review_all(a.timeline(), window), review_all(b.timeline(), window))
+
+  journal.repeats_leave_the_timeline(a, b)
+}
