@@ -54,6 +54,13 @@ pub spec fn is_by_id(settled: Map<Id, Charge>) -> Bool {
   every id, charge in settled { charge.id == id }
 }
 
+pub fn Ledger.counted(self) -> List<Charge> {
+  proved require is_by_id(@charges)
+  claim result == @charges.values() and result.all_distinct(charge => charge.id)
+
+  @charges.values()
+}
+
 // All that a checkout's events say about one charge.
 data Evidence {
   attempt: Id? = none,

@@ -143,16 +143,6 @@ pub type Checkout {
         })
     }
   }
-  // Nobody loses a discount. If the payments that went through settle a lower bill, none of them is
-  // refunded, and every other charge gives back all that it holds.
-  claim if bills.settles_lower_bill(@group.attempts, @charges) {
-    every refund in @refunds {
-      refund.charge.looked_failed() and refund.amount == refund.charge.kept()
-    }
-  }
-  claim if bills.settles_lower_bill(@group.attempts, @charges) and @verdict is :twice | :overpaid {
-    @refunds.sum(refund => refund.amount) == held(@charges) - gone_through(@charges)
-  }
   // Once all the money that's held settles the bill that it's toward, nothing more is refunded.
   claim if bills.are_toward(held(@charges), @group.attempts, @charges) { @refunds.is_empty() }
 
@@ -206,16 +196,10 @@ fn review(take group: Group, contested: Set<Id>) -> Checkout {
   }
 
   ledger = charges.ledger_of(group.attempts, contested)
-  charged = ledger.charges.values()
-  prove charged.all_distinct(charge => charge.id)
+  charged = ledger.counted()
   asked = questions.about_all(group.attempts) + ledger.questions
   bill = bills.choose(group.attempts, charged)
-  is_waiting = group.attempts.any(attempt => attempt.is_waiting())
-
-  // Without this step, the proof takes a long search.
-  prove is_waiting == any attempt in group.attempts { notices.is_waiting(attempt) }
-  prove held(charged)
-    == gone_through(charged) + held(charged.filter(charge => charge.looked_failed()))
+  is_waiting = waiting.is_any_waiting(group.attempts)
 
   var verdict = Verdict.unresolved, proposals = List<Proposal>()
   if bill is some(owed)
@@ -223,10 +207,6 @@ fn review(take group: Group, contested: Set<Id>) -> Checkout {
       and (not is_waiting or waiting.can_refund_early(group.attempts, charged, owed)) {
     verdict = verdicts.decide(owed, charged.map(charge => charge.kept()), is_waiting)
     proposals = refunds.propose(charged, owed)
-    prove if held(charged) <= owed { proposals.is_empty() }
-    prove if bills.settles_lower_bill(group.attempts, charged) {
-      owed == gone_through(charged) or owed == held(charged)
-    }
   }
 
   findings = receipts.check_all(group.attempts, ledger.charges)

@@ -57,7 +57,7 @@ fn charges_of(attempt: Attempt, settled: Map<Id, Charge>) -> List<Charge>? {
     if event.detail is :approval(_) { own[id] = charge }
   }
 
-  proof same_charges(own.values(), promises.own(attempt, settled.values()))
+  proof charges.same_charges(own.values(), promises.own(attempt, settled.values()))
   own.values()
 }
 

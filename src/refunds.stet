@@ -134,6 +134,7 @@ proof fn failed_is_the_rest(preferred: [Charge], charged: [Charge]) {
 
 pub fn propose(charged: [Charge], bill: Amount) -> List<Proposal> {
   claim result.sum(proposal => proposal.amount) == max(held(charged) - bill, 0)
+  claim if held(charged) <= bill { result.is_empty() }
   claim every proposal in result { charged.has(proposal.charge) }
   claim if charged.all_distinct(charge => charge.id) {
     result.all_distinct(proposal => proposal.charge.id)

@@ -13,6 +13,12 @@ pub spec fn has_to_wait(tried: [Attempt], charged: [Charge], bill: Int) -> Bool 
     and not (has_one_bill and (has_no_parts or gone_through(charged) == bill))
 }
 
+pub fn is_any_waiting(tried: [Attempt]) -> Bool {
+  claim result == any attempt in tried { notices.is_waiting(attempt) }
+
+  tried.any(attempt => attempt.is_waiting())
+}
+
 // Whether the refunds that are due now would stay due, whatever the missing answers say. One more
 // charge could complete a split or settle another bill, but it's only spare if each attempt is for
 // the whole bill, or if the payments that went through have already paid it.

@@ -55,3 +55,9 @@ proof fn approved_has_amount(evidence: Evidence, tried: [Attempt], id: Id) {
     }
   }
 }
+
+pub proof fn same_charges(a: [Charge], b: [Charge]) {
+  require a.all_distinct(charge => charge.id), b.all_distinct(charge => charge.id)
+  require (every charge in a { b.has(charge) }), every charge in b { a.has(charge) }
+  claim is_permutation(a, b)
+}

@@ -1,6 +1,40 @@
 // What follows from the claims on a checkout, for the people who rely on it.
 part of checkouts
 
+// Nobody loses a discount. If the payments that went through settle a lower bill, none of them is
+// refunded, and every other charge gives back all that it holds.
+pub proof fn nobody_loses_a_discount(checkout: Checkout) {
+  require bills.settles_lower_bill(checkout.group.attempts, checkout.charges)
+  claim every refund in checkout.refunds {
+    refund.charge.looked_failed() and refund.amount == refund.charge.kept()
+  }
+
+  claim if checkout.verdict is :twice | :overpaid {
+    checkout.refunds.sum(refund => refund.amount)
+      == held(checkout.charges) - gone_through(checkout.charges)
+  }
+
+  if checkout.verdict is :twice | :overpaid {
+    prove checkout.bill == gone_through(checkout.charges)
+    failed = checkout.charges.filter(charge => charge.looked_failed() and charge.kept() > 0)
+    emptied = checkout.refunds.filter(refund => refund.charge.looked_failed())
+    prove held(failed) == held(checkout.charges) - gone_through(checkout.charges)
+    prove every refund in emptied { refund.amount == refund.charge.kept() }
+    sources = emptied.map(refund => refund.charge)
+    prove sources.all_distinct(charge => charge.id)
+    prove failed.all_distinct(charge => charge.id)
+    prove every charge in sources { failed.has(charge) }
+    prove every charge in failed {
+      any refund in emptied { refund.charge == charge }
+    }
+
+    prove every charge in failed { sources.has(charge) }
+    charges.same_charges(sources, failed)
+    prove held(sources) == held(failed)
+    prove emptied.sum(refund => refund.amount) == held(sources)
+  }
+}
+
 // A customer can rely on a receipt that isn't listed. If it says approved, and later ones don't
 // take all that back, the processor approved just that amount, and neither declined nor reversed
 // it. After a reversal, the attempt's receipts never leave any of it looking paid. If it says

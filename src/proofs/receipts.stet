@@ -14,12 +14,6 @@ spec fn sums_up(outcome: Outcome, attempt: Attempt, own: [Charge]) -> Bool {
       == (notices.says(attempt.events, :decline) or not notices.is_answered(attempt))
 }
 
-proof fn same_charges(a: [Charge], b: [Charge]) {
-  require a.all_distinct(charge => charge.id), b.all_distinct(charge => charge.id)
-  require (every charge in a { b.has(charge) }), every charge in b { a.has(charge) }
-  claim is_permutation(a, b)
-}
-
 proof fn something_is_kept(own: [Charge]) {
   claim own.sum(charge => charge.amount) >= own.sum(charge => charge.returned)
   claim (own.sum(charge => charge.amount) > own.sum(charge => charge.returned))
