@@ -61,6 +61,7 @@ pub fn Attempt.counts_as_declined(self) -> Bool {
     and not @events.any(event => event.detail is :receipt(receipt) and receipt.says != :declined)
 }
 
+// Whether the processor's answer is still waited for.
 pub fn Attempt.is_waiting(self) -> Bool { not @is_answered() and not @counts_as_declined() }
 
 pub fn Attempt.is_ruled_new(self) -> Bool { @events.any(event => event.detail is :new_customer(_)) }

@@ -47,7 +47,7 @@ pub fn total_gone_through(charged: [Charge]) -> Centavos {
   charged.sum(charge => if charge.looked_failed() { 0 } else { charge.kept() })
 }
 
-// A charge that's in doubt has a question instead of an entry, so it's in no total.
+// A charge that's questioned has no entry in `charges`, so it's in no total.
 pub data Ledger { charges: Map<Id, Charge> = Map(), questions: List<Question> = [] }
 
 pub spec fn is_by_id(settled: Map<Id, Charge>) -> Bool {

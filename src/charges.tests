@@ -7,7 +7,7 @@ fn ledger_for(reported: [Event]) -> Ledger {
   ledger_of(attempts.of_timeline(journal_of(reported).timeline()), Set())
 }
 
-// What each charge still holds, and then the reason for each one that's in doubt.
+// What each charge still holds, and then the reason for each one that's questioned.
 fn held(reported: [Event]) -> Text {
   ledger = ledger_for(reported)
   kept = ledger.charges.map((id, charge) => "{id}={charge.kept()}")

@@ -169,7 +169,7 @@ test "a refund of a discounted checkout can drop out of the list if it's made in
   expect verdicts_of(reported + [refund(9000, "a", 95)]) == [:split]
 }
 
-test "a sure second payment is refunded while a third is awaited, but not while one is in doubt" {
+test "a sure second payment is refunded while a third is awaited, but not while one is questioned" {
   waiting = retried() + [approval(900, "a"), start(20, "c"), timeout(35, "c")]
   proposed = reviewed(waiting)[0].refunds.map(proposal => "{proposal.charge.id} {proposal.amount}")
   expect proposed == ["ca 100"]

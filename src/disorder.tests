@@ -50,7 +50,7 @@ fn any_cancel(edit rng: random.Rng) -> Event {
   cancel([0, 0, 30, 60, 400][rng.below(5)], "a{rng.below(4)}")
 }
 
-// Half of the runs start from a real retry, so that not every checkout ends up in doubt.
+// Half of the runs start from a real retry, so that not every checkout ends up unresolved.
 fn any_events(edit rng: random.Rng) -> List<Event> {
   var reported = List<Event>()
   if rng.below(2) == 0 {

@@ -6,7 +6,7 @@ import ./events { Event, Id, Receipt }
 import ./notices
 import ./receipts { Finding }
 
-// Whether the attempt is waiting for no answer, and no charge that it names is in doubt.
+// Whether the attempt is waiting for no answer, and no charge that it names is questioned.
 pub spec fn is_confirmed(attempt: Attempt, charged: [Charge]) -> Bool {
   not notices.is_waiting(attempt) and every id: Id {
     if notices.names(attempt.events, id) {

@@ -4,7 +4,7 @@ import ./events { Id }
 import ./notices
 
 // A missing answer can only add money, so it holds up a refund only if it could change who gets it.
-// Any other question puts the money itself in doubt.
+// Any other question means that the evidence is incomplete or wrong, so it holds up every refund.
 pub table Reason        | blocks_refunds: Bool | subject: Str | problem: Str {
   timed_out             | false                | "attempt"    | "timed out, and the processor hasn't answered"
   unanswered            | false                | "attempt"    | "has no answer from the processor"

@@ -9,7 +9,7 @@ import ./notices
 import ./promises
 
 pub type Problem =
-  | unconfirmed  // The attempt has no answer yet, or its charge is in doubt.
+  | unconfirmed  // The attempt is still waited for, or a charge that it names is questioned.
   | was_declined
   | was_reversed
   | other_amount(charged: Centavos, charges: Int)
@@ -28,8 +28,8 @@ data Outcome {
   is_declined: Bool,
 } where returned <= charged and (charged > 0 or is_reversed or is_declined)
 
-// The charges that were approved for the attempt, or none if it names one that's in doubt. A refund
-// can be reported under any attempt in the checkout, so that doesn't make the charge its own.
+// The charges that were approved for the attempt, or none if it names one that's questioned. A
+// refund can be reported under any attempt in the checkout, so it doesn't make the charge its own.
 fn charges_of(attempt: Attempt, settled: Map<Id, Charge>) -> List<Charge>? {
   proved require charges.is_by_id(settled)
   claim (result is not none) == every id: Id {
@@ -109,7 +109,7 @@ fn check_reversed(promised: Int, outcome: Outcome) -> Problem? {
 }
 
 // Returns the attempt's receipts that are wrong or can't be confirmed, in the order of printing.
-pub fn check_attempt(attempt: Attempt, settled: Map<Id, Charge>) -> List<Finding> {
+fn check_attempt(attempt: Attempt, settled: Map<Id, Charge>) -> List<Finding> {
   proved require charges.is_by_id(settled)
   spec charged = settled.values()
   claim promises.are_listed(attempt, charged, result)

@@ -36,12 +36,16 @@ pub fn Retries.before(self, checkout: Checkout) -> List<Id> {
 }
 
 spec fn is_left_open(checkout: Checkout) -> Bool {
-  has_doubt = (any charge in checkout.charges { charge.looked_failed() and charge.kept() > 0 })
+  may_hold_failed_money = (any charge in checkout.charges {
+    charge.looked_failed() and charge.kept() > 0
+  })
     or any attempt in checkout.group.attempts {
       notices.says(attempt.events, :timeout) and not notices.is_answered(attempt)
     }
 
-  checkout.bill is some(bill) and totals.gone_through(checkout.charges) < bill and has_doubt
+  checkout.bill is some(bill)
+    and totals.gone_through(checkout.charges) < bill
+    and may_hold_failed_money
 }
 
 spec fn can_be_listed(checkout: Checkout) -> Bool {
@@ -83,9 +87,12 @@ fn as_open(checkout: Checkout, place: Size) -> Mark? {
   claim if result is some(mark) { mark.place == place and marks_open(mark, checkout) }
 
   bill = try checkout.bill
-  has_doubt = checkout.charges.any(charge => charge.looked_failed() and charge.kept() > 0)
-    or checkout.group.attempts.any(attempt => attempt.has(:timeout) and not attempt.is_answered())
-  if charges.total_gone_through(checkout.charges) >= bill or not has_doubt { return none }
+  may_hold_failed_money = checkout.charges.any(
+    charge => charge.looked_failed() and charge.kept() > 0
+  ) or checkout.group.attempts.any(attempt => attempt.has(:timeout) and not attempt.is_answered())
+  if charges.total_gone_through(checkout.charges) >= bill or not may_hold_failed_money {
+    return none
+  }
 
   at = try checkout.group.attempts.last()?.started_at()
   Mark { place, merchant: try checkout.group.merchant, at, bill }

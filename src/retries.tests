@@ -76,16 +76,16 @@ test "only a ruling on its first attempt keeps a checkout off the list" {
   expect listed(retried + [new_customer(999, "b")]).is_empty()
 }
 
-// A slow model, from the ticket's words.
+// A slow model of the rules on possible retries in README.md and NOTES.md.
 fn model(reviewed: [Checkout], open: Checkout) -> List<Size> {
   bill = open.bill else return []
-  var sure = 0, doubtful = 0
+  var gone_through = 0, failed = 0
   for charge in open.charges {
-    if charge.looked_failed() { doubtful += charge.kept() } else { sure += charge.kept() }
+    if charge.looked_failed() { failed += charge.kept() } else { gone_through += charge.kept() }
   }
 
   is_waiting = open.questions.any(question => question.reason == :timed_out)
-  if sure >= bill or (doubtful == 0 and not is_waiting) { return [] }
+  if gone_through >= bill or (failed == 0 and not is_waiting) { return [] }
 
   left_at = starts(open).max() else panic("a checkout with a bill has started")
   var found = List<(Int, Size)>()

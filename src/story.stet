@@ -12,7 +12,7 @@ const brasilia = zone.Offset { seconds: -3 * 3600, name: "BRT" }
 pub const far_apart_warning =
   "Attempts are over an hour apart: check that the order's id wasn't reused."
 
-pub fn local_time(at: Moment) -> Text { brasilia.format("%F %T", at) }
+fn local_time(at: Moment) -> Text { brasilia.format("%F %T", at) }
 
 // Mentions the bill, the merchant and the order only where they aren't the checkout's.
 fn describe_start(start: Start, checkout: Checkout) -> Text {

@@ -11,7 +11,8 @@ pub table Verdict | title: Str {
   once            | "charged once"
 }
 
-// `kept` is what each charge still holds. `is_waiting` says that an attempt has no answer yet.
+// `kept` is what each charge still holds. `is_waiting` says that an attempt is still waited for,
+// which one whose cancel counts as a decline isn't.
 pub fn decide(bill: Amount, kept: [Centavos], is_waiting: Bool) -> Verdict {
   claim (result is :twice | :overpaid) == (kept.sum() > bill)
   claim (result == :unresolved) == (is_waiting and kept.sum() <= bill)
