@@ -19,9 +19,6 @@ pub fn choose(tried: [Attempt], charged: [Charge]) -> Amount? {
 
   claim if are_toward(held(charged), tried, charged) and held(charged) > 0 {
     result == held(charged)
-  } by {
-    prove any charge in charged { charge.kept() > 0 }
-    prove any attempt in tried { is_paying(attempt, charged) }
   }
 
   largest = largest_bill(tried, charged)

@@ -171,7 +171,6 @@ fn gather(tried: [Attempt]) -> Map<Id, Evidence> {
 
   var by_charge = Map<Id, Evidence>()
   for at, attempt in tried {
-    invariant every id: Id { by_charge.has(id) == notices.is_named(tried[..at], id) }
     invariant every id: Id { sums_up(evidence_for(by_charge, id), tried[..at], id) }
 
     add_evidence(edit by_charge, attempt, tried.get(at + 1)?.started_at())

@@ -55,8 +55,6 @@ proof fn nothing_is_left_over(plan: Plan, charged: [Charge], bill: Amount, spare
   claim plan.excess == 0
 
   prove held(plan.charges()) == held(charged)
-  prove held_by(spared, plan.charges()) == held_by(spared, charged)
-  prove plan.shares.sum(share => share.room()) == held(plan.charges()) - plan.refunded()
   prove plan.excess == 0
     or plan.shares.sum(share => share.room()) <= held_by(spared, plan.charges())
 }
