@@ -95,7 +95,9 @@ fn Plan.new(take preferred: List<Charge>, excess: Amount) -> Plan {
   claim result.charges() == old preferred and result.excess == excess and result.refunded() == 0
   claim every share in result.shares { share.amount == 0 }
 
-  Plan { shares: preferred.map(charge => Share { charge, amount: 0 }), excess }
+  var shares = List<Share>()
+  for charge in take preferred { shares.push(Share { charge, amount: 0 }) }
+  Plan { shares, excess }
 }
 
 fn Plan.add(edit self, at: Size, amount: Centavos) {
@@ -150,7 +152,7 @@ fn Plan.proposals(self) -> List<Proposal> {
     result.all_distinct(proposal => proposal.charge.id)
   }
 
-  @shares
-    .filter(share => share.amount > 0)
-    .map(share => Proposal { charge: share.charge, amount: share.amount })
+  @shares.filter_map(share => {
+    if share.amount > 0 { Proposal { charge: share.charge, amount: share.amount } } else { none }
+  })
 }
